@@ -1,0 +1,56 @@
+// The lines of a session log. README.md describes each one.
+
+// A name can't have a zero byte, where the C module would cut it short.
+pub type Image = Text where not it.has(0)
+
+pub type Event =
+  | leaves(Size)
+  | shot(Image)
+  | retake(Image, replaces: Image?)
+  | slip(Image)
+  | foldout(Image)
+  | skip
+  | turn
+
+// Why a line of the log can't be accepted.
+pub data Mistake { message: Text }
+
+table Command | usage: Str {
+  leaves      | "leaves COUNT"
+  shot        | "shot IMAGE"
+  retake      | "retake IMAGE [of EARLIER]"
+  slip        | "slip IMAGE"
+  foldout     | "foldout IMAGE"
+  skip        | "skip"
+  turn        | "turn"
+}
+
+// Returns none for a blank line or a comment.
+pub fn parse(line: [u8]) -> Event? {
+  text = line.utf8() else fail Mistake { message: "the line isn't UTF-8" }
+  all_words = text.words().list()
+  words = all_words[..all_words.find_where(word => word.starts_with("#")) else all_words.size]
+  if words.any(word => word.char_list().any(c => c.is_unsafe_to_print())) {
+    fail Mistake { message: "the line has a control character" }
+  }
+
+  name = try words.first()
+  command = Command.from_name(name) else fail Mistake { message: "there's no command named {name}" }
+  event = parse_operands(command, words[1..])
+    else fail Mistake { message: "expected `{command.usage}`" }
+  event
+}
+
+fn parse_operands(command: Command, operands: [Str]) -> Event? {
+  match (command, operands) {
+    (:leaves, [count]) => :leaves(try Size.of(try count.parse_digits(10)))
+    (:shot, [image]) => :shot(image)
+    (:retake, [image]) => :retake(image, none)
+    (:retake, [image, "of", earlier]) => :retake(image, earlier)
+    (:slip, [image]) => :slip(image)
+    (:foldout, [image]) => :foldout(image)
+    (:skip, []) => :skip
+    (:turn, []) => :turn
+    else => none
+  }
+}

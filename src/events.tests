@@ -1,0 +1,27 @@
+test "each command is read" {
+  expect parse("leaves 12") == :leaves(12)
+  expect parse("shot a.tif") == :shot("a.tif")
+  expect parse("retake b") == :retake("b", none)
+  expect parse("retake b of a") == :retake("b", "a")
+  expect parse("slip a") == :slip("a")
+  expect parse("foldout a") == :foldout("a")
+  expect parse("skip") == :skip
+  expect parse("turn") == :turn
+}
+
+test "comments and spaces are ignored" {
+  expect parse(each("", " \t", "# shot a")) is none
+  expect parse("  shot\ta#1  # the title page") == :shot("a#1")
+}
+
+test "a count has to be a whole number" {
+  count = each("", "-1", "+1", "1.5", "1 2", "72057594037927937", "99999999999999999999")
+  expect parse("leaves {count}") fails Mistake { message: "expected `leaves COUNT`" }
+}
+
+test "a line that can't be read says why" {
+  expect parse("shoot a") fails Mistake { message: "there's no command named shoot" }
+  expect parse("retake b a") fails Mistake { message: "expected `retake IMAGE [of EARLIER]`" }
+  expect parse("shot a\0b") fails Mistake { message: "the line has a control character" }
+  expect parse([0xff]) fails Mistake { message: "the line isn't UTF-8" }
+}

@@ -1,0 +1,32 @@
+// Lays out what the command prints.
+import unicode
+import ./capture { Entry }
+
+type Cells = List<Text>
+
+pub fn text(entries: [Entry]) -> Text {
+  section("Old reading order", ["leaf", "front", "back"], old_order(entries))
+}
+
+fn section(title: Str, headings: Cells, rows: [Cells]) -> Text {
+  if rows.is_empty() { return "{title}: none\n" }
+  var text = "{title}:\n"
+  for line in unicode.format_table([headings] + rows, []).lines() { text.add("  {line}\n") }
+  text
+}
+
+// The old module can give two images the same label, so a cell may have several.
+fn old_order(entries: [Entry]) -> List<Cells> {
+  var rows = List<Cells>()
+  kept = entries.filter(entry => not entry.is_replaced).sorted_by(entry => entry.leaf)
+  for leaf in kept.chunks_by(entry => entry.leaf) {
+    rows.push(["{leaf[0].leaf}", old_cell(leaf, is_back: false), old_cell(leaf, is_back: true)])
+  }
+
+  rows
+}
+
+fn old_cell(leaf: [Entry], is_back: Bool) -> Text {
+  images = leaf.filter(entry => entry.is_back == is_back).map(entry => entry.image)
+  if images.is_empty() { "-" } else { images.join(", ") }
+}
