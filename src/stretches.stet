@@ -1,0 +1,101 @@
+// Works out which leaf each side in a pass belongs to, wherever counting can tell.
+//
+// A pass is a row of stops: the cover that it starts at, each leaf that was shot or skipped, and
+// the other cover. A position counts the leaves that are really there, from the same first cover.
+// If nothing went wrong, every stop's position is its own number.
+
+// A stop whose position is known without counting, as a cover's is.
+pub data Anchor { stop: Size, position: Size }
+
+// The stops between two anchors that are next to each other.
+pub data Stretch { from: Anchor, to: Anchor }
+
+pub fn Stretch.stops(self) -> Int { @to.stop - @from.stop - 1 }
+
+pub fn Stretch.leaves(self) -> Int { @to.position - @from.position - 1 }
+
+pub fn Stretch.agrees(self) -> Bool { @stops() == @leaves() }
+
+// A pass's anchors in shooting order, from cover to cover.
+pub type Anchors = List<Anchor>
+  where it.size >= 2 and it[0].stop == 0 and every i in 1..it.size {
+    it[i - 1].stop < it[i].stop and it[i - 1].position < it[i].position
+  }
+
+pub fn between(anchors: Anchors) -> List<Stretch> {
+  List.filled_by(anchors.size - 1, i => Stretch { from: anchors[i], to: anchors[i + 1] })
+}
+
+// Returns each stop's position. A leaf that was missed or shot twice could be anywhere in its
+// stretch, so a stretch that disagrees gets no positions at all.
+pub fn positions(anchors: Anchors) -> List<Size?> {
+  claim result.size == anchors[anchors.size - 1].stop + 1
+  claim every i in 1..anchors.size { is_counted_off(result, anchors[i - 1], anchors[i]) }
+  claim is_in_order(result)
+
+  var known: List<Size?> = [anchors[0].position]
+  for i in 1..anchors.size {
+    invariant known.size == anchors[i - 1].stop + 1
+    invariant known[known.size - 1] == anchors[i - 1].position
+    invariant every done in 1..i { is_counted_off(known, anchors[done - 1], anchors[done]) }
+    invariant is_in_order(known)
+
+    add_stretch(edit known, Stretch { from: anchors[i - 1], to: anchors[i] })
+  }
+
+  known
+}
+
+fn add_stretch(edit known: List<Size?>, stretch: Stretch) {
+  proved require known.size == stretch.from.stop + 1 and stretch.from.stop < stretch.to.stop
+  proved require known[stretch.from.stop] == stretch.from.position
+  proved require stretch.from.position < stretch.to.position and is_in_order(known)
+  claim known.size == stretch.to.stop + 1 and is_in_order(known)
+  claim every stop in 0..(old known).size { known[stop] == (old known)[stop] }
+  claim is_counted_off(known, stretch.from, stretch.to)
+
+  for counted in 1..stretch.stops() + 1 {
+    known.push(if stretch.agrees() { stretch.from.position + counted } else { none })
+  }
+
+  known.push(stretch.to.position)
+}
+
+// No leaf is given to two stops, and none comes before a leaf that was shot earlier.
+spec fn is_in_order(known: [Size?]) -> Bool {
+  every later in 0..known.size {
+    every earlier in 0..later {
+      if known[earlier] is some(a) and known[later] is some(b) { a < b }
+    }
+  }
+}
+
+// Both anchors keep their positions, and the stops between them are either all counted off or all
+// left out.
+spec fn is_counted_off(known: [Size?], from: Anchor, to: Anchor) -> Bool {
+  from.stop < to.stop < known.size
+    and known[from.stop] == from.position
+    and known[to.stop] == to.position
+    and every stop in from.stop + 1..to.stop {
+      if to.stop - from.stop == to.position - from.position {
+        known[stop] is some(position) and position - from.position == stop - from.stop
+      } else {
+        known[stop] is none
+      }
+    }
+}
+
+// If the two passes count different numbers of stops over the same leaves, then at most one of them
+// has any position there, so no front can be paired with a back.
+pub proof fn unequal_counts_never_pair(fronts: Anchors, f: Size, backs: Anchors, b: Size) {
+  require f + 1 < fronts.size and b + 1 < backs.size
+  require fronts[f + 1].position - fronts[f].position == backs[b + 1].position - backs[b].position
+  require fronts[f + 1].stop - fronts[f].stop != backs[b + 1].stop - backs[b].stop
+
+  claim has_no_position(positions(fronts), fronts[f], fronts[f + 1])
+    or has_no_position(positions(backs), backs[b], backs[b + 1])
+}
+
+spec fn has_no_position(known: [Size?], from: Anchor, to: Anchor) -> Bool {
+  every stop in from.stop + 1..to.stop { stop < known.size and known[stop] is none }
+}
