@@ -4,3 +4,21 @@ pub table Side | letter: Str | plural: Str {
   front        | "r"         | "fronts"
   back         | "v"         | "backs"
 }
+
+// Something with a front and a back: a leaf, a panel that folds out of it, or a slip after it.
+// Panels and slips are numbered from 1 in reading order, and slips before the first leaf have
+// leaf 0.
+pub data Sheet { leaf: Size, part: Part = :leaf }
+pub type Part = leaf | panel(Size) | slip(Size)
+
+pub data Page { sheet: Sheet, side: Side }
+
+pub fn Sheet.name(self) -> Text {
+  match @part {
+    :leaf => "{@leaf}"
+    :panel(number) => "{@leaf}.fold{number}"
+    :slip(number) => "{@leaf}.slip{number}"
+  }
+}
+
+pub fn Page.label(self) -> Text { "{@sheet.name()}{@side.letter}" }

@@ -1,0 +1,55 @@
+// Lists each shot's label, followed by the number of the shot that replaced it, if any did.
+fn labels_of(session: Session) -> Text {
+  outcomes(session.subjects, Placement(session.layout))
+    .map(outcome => {
+      label = outcome.page?.label() else "?"
+      if outcome.replaced_by is some(shot) { "{label}>{shot}" } else { label }
+    })
+    .join(" ")
+}
+
+fn shot_both_ways(leaves: Size, fronts: Size, backs: Size) -> Session {
+  var session = Session()
+  session.set_leaves(leaves)
+  for _ in 0..fronts { session.shoot_leaf() }
+  session.turn()
+  for _ in 0..backs { session.shoot_leaf() }
+  session
+}
+
+test "the backs are labeled in reverse" {
+  expect labels_of(shot_both_ways(3, 3, 3)) == "1r 2r 3r 3v 2v 1v"
+}
+
+test "a pass that disagrees with the count isn't labeled" {
+  expect labels_of(shot_both_ways(3, 3, 2)) == "1r 2r 3r ? ?"
+  expect labels_of(shot_both_ways(2, 3, 2)) == "? ? ? 2v 1v"
+}
+
+test "a late correction to the count applies to every shot" {
+  var session = shot_both_ways(3, 2, 2)
+  expect labels_of(session) == "? ? ? ?"
+  session.set_leaves(2)
+  expect labels_of(session) == "1r 2r 2v 1v"
+}
+
+test "a skipped side is counted" {
+  var session = shot_both_ways(2, 2, 0)
+  session.skip()
+  session.shoot_leaf()
+  expect labels_of(session) == "1r 2r 1v"
+}
+
+test "the latest retake is chosen, whichever shot of the page it names" {
+  var session = shot_both_ways(2, 2, 1)
+  session.retake(0)
+  session.retake(0)
+  session.shoot_leaf()
+  expect labels_of(session) == "1r>4 2r 2v 1r>4 1r 1v"
+}
+
+test "a shot with no label can still be replaced" {
+  var session = shot_both_ways(3, 2, 0)
+  session.retake(1)
+  expect labels_of(session) == "? ?>2 ?"
+}

@@ -1,0 +1,71 @@
+// What the photographer has logged. Nothing is labeled until the log ends, so a correction applies
+// to the shots before it too.
+import ./capture { Shot }
+import ./events { Mistake }
+import ./pages { Side }
+
+// What a shot shows, by where it came in its pass. Stop 0 is the cover that the pass starts at.
+pub type Subject = leaf(Side, stop: Size)
+
+// All that decides which page a subject is.
+pub data Layout { leaves: Size? = none, fronts: Pass = Pass {}, backs: Pass = Pass {} }
+
+pub data Pass { last_stop: Size = 0 }
+
+pub type Session {
+  pub readonly layout: Layout = Layout {},
+  pub readonly subjects: List<Subject> = [],  // One for each shot.
+  side: Side = :front,
+  on_stand: Shot? = none,  // The latest shot, until the volume is moved on.
+}
+
+pub fn Session.new() -> Session { Session {} }
+
+pub fn Layout.pass(self, side: Side) -> edit Pass {
+  match side {
+    :front => @fronts
+    :back => @backs
+  }
+}
+
+pub fn Session.set_leaves(edit self, count: Size) { @layout.leaves = count }
+
+pub fn Session.shoot_leaf(edit self) { @record(:leaf(@side, @advance())) }
+
+pub fn Session.skip(edit self) { _ = @advance() }
+
+pub fn Session.turn(edit self) {
+  if @side == :back {
+    fail Mistake { message: "the volume has already been turned" }
+  }
+
+  @side = :back
+  @on_stand = none
+}
+
+pub fn Session.retake(edit self, earlier: Shot) {
+  require earlier < @subjects.size
+  claim identical(@layout, old @layout)
+  claim @subjects == old @subjects + [(old @subjects)[earlier]]
+
+  @record(@subjects[earlier])
+}
+
+// The shot that a retake replaces if it names none. After a skip or the turn, the latest shot is of
+// some other page, and replacing it would lose that page's image.
+pub fn Session.shot_on_stand(self) -> Shot {
+  @on_stand else fail Mistake { message: "say which image this replaces, with `of EARLIER`" }
+}
+
+// Moves to the next leaf, and returns its stop.
+fn Session.advance(edit self) -> Size {
+  @on_stand = none
+  edit pass = @layout.pass(@side)
+  pass.last_stop += 1
+  pass.last_stop
+}
+
+fn Session.record(edit self, subject: Subject) {
+  @on_stand = @subjects.size
+  @subjects.push(subject)
+}
