@@ -5,19 +5,28 @@ pub table Side | letter: Str | plural: Str {
   back         | "v"         | "backs"
 }
 
+pub fn Side.other(self) -> Side {
+  if self == :front { :back } else { :front }
+}
+
+// What a volume has besides its numbered leaves.
+pub table Insert | tag: Str {
+  panel          | "fold"
+  slip           | "slip"
+}
+
 // Something with a front and a back: a leaf, a panel that folds out of it, or a slip after it.
 // Panels and slips are numbered from 1 in reading order, and slips before the first leaf have
 // leaf 0.
 pub data Sheet { leaf: Size, part: Part = :leaf }
-pub type Part = leaf | panel(Size) | slip(Size)
+pub type Part = leaf | insert(Insert, number: Size)
 
 pub data Page { sheet: Sheet, side: Side }
 
 pub fn Sheet.name(self) -> Text {
   match @part {
     :leaf => "{@leaf}"
-    :panel(number) => "{@leaf}.fold{number}"
-    :slip(number) => "{@leaf}.slip{number}"
+    :insert(kind, number) => "{@leaf}.{kind.tag}{number}"
   }
 }
 

@@ -1,6 +1,6 @@
 // The new labeling: decides which page each subject is, from the layout alone.
 import ./events { Mistake }
-import ./pages { Page, Sheet, Side }
+import ./pages { Insert, Page, Sheet, Side }
 import ./session { Layout, Pass, Subject }
 import ./stretches { Anchor, Anchors }
 import ./volume { Volume }
@@ -8,8 +8,14 @@ import ./volume { Volume }
 pub type Placement { pub readonly volume: Volume, fronts: PlacedPass, backs: PlacedPass }
 
 type PlacedPass {
-  leaves: List<Size?>,  // The leaf at each stop, including both covers.
+  side: Side,
+  positions: List<Size?>,  // One for each stop, including both covers.
+  group_sizes: Map<Group, Size>,
 }
+
+// The panels of one leaf, or the slips after it. The log doesn't say how many there should be, so
+// the two passes are checked against each other.
+data Group { leaf: Size, kind: Insert }
 
 pub fn Placement.new(layout: Layout) -> Placement {
   last_leaf = layout.leaves else fail Mistake { message: "the log has no `leaves COUNT` line" }
@@ -22,8 +28,41 @@ pub fn Placement.new(layout: Layout) -> Placement {
 // Returns none if the subject is in a stretch whose count disagrees.
 pub fn Placement.page_of(self, subject: Subject) -> Page? {
   match subject {
-    :leaf(side, stop) => Page { sheet: Sheet { leaf: try @pass(side).leaves[stop] }, side }
+    :leaf(side, stop) => {
+      leaf = @volume.leaf_at(side, try @pass(side).positions[stop])
+      Page { sheet: Sheet { leaf }, side }
+    }
+    :insert(side, stop, kind, nth) => {
+      group = try @pass(side).group_after(stop, kind, @volume)
+      number = try insert_number(side, nth, @count(side, group), @count(side.other(), group))
+      Page { sheet: Sheet { leaf: group.leaf, part: :insert(kind, number) }, side }
+    }
   }
+}
+
+// The pass that saw more of a group names its sheets. There's no telling which ones the other
+// missed.
+fn insert_number(side: Side, nth: Size, own_count: Size, other_count: Size) -> Size? {
+  require 1 <= nth <= own_count
+
+  if own_count < other_count { return none }
+  match side {
+    :front => nth
+    :back => own_count + 1 - nth
+  }
+}
+
+// Where the passes count a group differently, only one of them labels it, so nothing is paired.
+pub proof fn unequal_groups_never_pair(front: Size, fronts: Size, back: Size, backs: Size) {
+  require 1 <= front <= fronts and 1 <= back <= backs
+
+  claim (fronts == backs)
+    == (insert_number(:front, front, fronts, backs) is not none
+      and insert_number(:back, back, backs, fronts) is not none)
+}
+
+fn Placement.count(self, side: Side, group: Group) -> Size {
+  @pass(side).group_sizes.get(group) else 0
 }
 
 fn Placement.pass(self, side: Side) -> read PlacedPass {
@@ -33,9 +72,29 @@ fn Placement.pass(self, side: Side) -> read PlacedPass {
   }
 }
 
+// Finds the group that the inserts shot after this stop belong to.
+fn PlacedPass.group_after(self, stop: Size, kind: Insert, volume: Volume) -> Group? {
+  here = try @positions[stop]
+  leaf = volume.leaf_at(@side, here)
+  match kind {
+    :panel => Group { leaf, kind }
+    :slip => {
+      // If a leaf may have been missed before the next stop, the slip could be on either side of
+      // it.
+      if @positions[stop + 1] != here + 1 { return none }
+      Group { leaf: min(leaf, volume.leaf_at(@side, here + 1)), kind }
+    }
+  }
+}
+
 fn place(pass: Pass, side: Side, volume: Volume) -> PlacedPass {
   positions = stretches.positions(anchors_of(pass, volume))
-  PlacedPass { leaves: positions.map(known => known.map(at => volume.leaf_at(side, at))) }
+  var placed = PlacedPass { side, positions, group_sizes: Map() }
+  for (stop, kind), count in pass.inserts {
+    if placed.group_after(stop, kind, volume) is some(group) { placed.group_sizes[group] = count }
+  }
+
+  placed
 }
 
 fn anchors_of(pass: Pass, volume: Volume) -> Anchors {

@@ -2,15 +2,20 @@
 // to the shots before it too.
 import ./capture { Shot }
 import ./events { Mistake }
-import ./pages { Side }
+import ./pages { Insert, Side }
 
 // What a shot shows, by where it came in its pass. Stop 0 is the cover that the pass starts at.
-pub type Subject = leaf(Side, stop: Size)
+pub type Subject =
+  | leaf(Side, stop: Size)
+  | insert(Side, stop: Size, Insert, nth: Size)  // The nth of its kind since that stop, from 1.
 
 // All that decides which page a subject is.
 pub data Layout { leaves: Size? = none, fronts: Pass = Pass {}, backs: Pass = Pass {} }
 
-pub data Pass { last_stop: Size = 0 }
+pub data Pass {
+  last_stop: Size = 0,
+  inserts: Map<(Size, Insert), Size> = Map(),  // How many of each kind were shot after each stop.
+}
 
 pub type Session {
   pub readonly layout: Layout = Layout {},
@@ -31,6 +36,17 @@ pub fn Layout.pass(self, side: Side) -> edit Pass {
 pub fn Session.set_leaves(edit self, count: Size) { @layout.leaves = count }
 
 pub fn Session.shoot_leaf(edit self) { @record(:leaf(@side, @advance())) }
+
+pub fn Session.shoot_slip(edit self) { @shoot_insert(:slip) }
+
+pub fn Session.shoot_panel(edit self) {
+  pass = @layout.pass(@side)
+  if pass.last_stop == 0 or pass.inserts.has((pass.last_stop, :slip)) {
+    fail Mistake { message: "a foldout has to follow its leaf, with no slip between them" }
+  }
+
+  @shoot_insert(:panel)
+}
 
 pub fn Session.skip(edit self) { _ = @advance() }
 
@@ -63,6 +79,14 @@ fn Session.advance(edit self) -> Size {
   edit pass = @layout.pass(@side)
   pass.last_stop += 1
   pass.last_stop
+}
+
+fn Session.shoot_insert(edit self, kind: Insert) {
+  edit pass = @layout.pass(@side)
+  stop = pass.last_stop
+  nth = (pass.inserts.get((stop, kind)) else 0) + 1
+  pass.inserts[(stop, kind)] = nth
+  @record(:insert(@side, stop, kind, nth))
 }
 
 fn Session.record(edit self, subject: Subject) {
