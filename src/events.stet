@@ -3,8 +3,11 @@
 // A name can't have a zero byte, where the C module would cut it short.
 pub type Image = Text where not it.has(0)
 
+// The back cover is counted after the last leaf, so it needs a number too.
+pub type LeafNumber = Size where it < Size.largest()
+
 pub type Event =
-  | leaves(Size)
+  | leaves(LeafNumber)
   | shot(Image)
   | retake(Image, replaces: Image?)
   | slip(Image)
@@ -43,7 +46,7 @@ pub fn parse(line: [u8]) -> Event? {
 
 fn parse_operands(command: Command, operands: [Str]) -> Event? {
   match (command, operands) {
-    (:leaves, [count]) => :leaves(try Size.of(try count.parse_digits(10)))
+    (:leaves, [count]) => :leaves(try parse_number(count))
     (:shot, [image]) => :shot(image)
     (:retake, [image]) => :retake(image, none)
     (:retake, [image, "of", earlier]) => :retake(image, earlier)
@@ -54,3 +57,5 @@ fn parse_operands(command: Command, operands: [Str]) -> Event? {
     else => none
   }
 }
+
+fn parse_number(digits: Str) -> LeafNumber? { LeafNumber.of(try digits.parse_digits(10)) }

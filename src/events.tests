@@ -15,7 +15,7 @@ test "comments and spaces are ignored" {
 }
 
 test "a count has to be a whole number" {
-  count = each("", "-1", "+1", "1.5", "1 2", "72057594037927937", "99999999999999999999")
+  count = each("", "-1", "+1", "1.5", "1 2", "72057594037927936", "99999999999999999999")
   expect parse("leaves {count}") fails Mistake { message: "expected `leaves COUNT`" }
 }
 

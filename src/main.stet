@@ -22,7 +22,7 @@ fn report_on(log: cli.File?) -> Text {
     fail Mistake { message: "line {line_number}: {mistake.message}" }
   }
 
-  report.text(replay.entries())
+  report.text(replay.entries(), replay.session)
 }
 
 fn main() -> u8 {

@@ -45,9 +45,38 @@ test "the old module can give two images one label" with scenarios {
   })
 }
 
+test "the new order keeps slips, foldouts and retakes out of the count" with scenarios {
+  with_tool(() => {
+    fronts = "shot a; slip b; shot c; foldout d; retake e of a; shot f"
+    backs = "shot g; retake h; shot i; foldout j; slip k; shot l"
+    expect rows("leaves 3; {fronts}; turn; {backs}", "New reading order")
+      == "1 e l; 1.slip1 b k; 2 c i; 2.fold1 d j; 3 f h"
+  })
+}
+
+test "leaves with no images share a row" with scenarios {
+  with_tool(() => {
+    expect rows("leaves 5; skip; skip; slip a; skip; shot b; skip", "New reading order")
+      == "1 to 2 - -; 2.slip1 a -; 3 - -; 4 b -; 5 - -"
+    expect rows("leaves 72057594037927935", "New reading order") == "1 to 72057594037927935 - -"
+    expect rows("leaves 0", "New reading order") == "none"
+  })
+}
+
+test "a retake can't guess which image it replaces" with scenarios {
+  with_tool(() => {
+    expect_refusal(
+      each("leaves 2; ; retake b", "shot a; skip; retake b", "shot a; turn; retake b"),
+      "line 3: say which image this replaces, with `of EARLIER`",
+    )
+  })
+}
+
 test "a mistake is reported with its line" with scenarios {
   with_tool(() => {
     expect_refusal("# MS 41; ; shot", "line 3: expected `shot IMAGE`")
+    expect_refusal("turn; turn", "line 2: the volume has already been turned")
+    expect_refusal("shot a", "the log has no `leaves COUNT` line")
     expect_refusal("shot a; slip a", "line 2: there's already an image named a")
     expect_refusal("shot a; retake b of b", "line 2: there's no earlier image named b")
   })

@@ -30,4 +30,12 @@ pub fn Sheet.name(self) -> Text {
   }
 }
 
+pub fn Sheet.reading_key(self) -> (Int, Int, Int) {
+  match @part {
+    :leaf => (@leaf, 0, 0)
+    :insert(:panel, number) => (@leaf, 1, number)
+    :insert(:slip, number) => (@leaf, 2, number)
+  }
+}
+
 pub fn Page.label(self) -> Text { "{@sheet.name()}{@side.letter}" }

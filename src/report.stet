@@ -1,11 +1,21 @@
 // Lays out what the command prints.
 import unicode
-import ./capture { Entry }
+import ./capture { Entry, Shot }
+import ./labels
+import ./order { Row }
+import ./placement { Placement }
+import ./session { Session }
 
 type Cells = List<Text>
 
-pub fn text(entries: [Entry]) -> Text {
-  section("Old reading order", ["leaf", "front", "back"], old_order(entries))
+pub fn text(entries: [Entry], session: Session) -> Text {
+  placement = Placement(session.layout)
+  outcomes = labels.outcomes(session.subjects, placement)
+  rows = order.rows(outcomes, placement.volume)
+  [
+    section("Old reading order", ["leaf", "front", "back"], old_order(entries)),
+    section("New reading order", ["leaf", "front", "back"], new_order(rows, entries)),
+  ].join("\n")
 }
 
 fn section(title: Str, headings: Cells, rows: [Cells]) -> Text {
@@ -29,4 +39,24 @@ fn old_order(entries: [Entry]) -> List<Cells> {
 fn old_cell(leaf: [Entry], is_back: Bool) -> Text {
   images = leaf.filter(entry => entry.is_back == is_back).map(entry => entry.image)
   if images.is_empty() { "-" } else { images.join(", ") }
+}
+
+fn new_order(rows: [Row], entries: [Entry]) -> List<Cells> {
+  rows.map(row => match row {
+    :sheet(sheet, pair) => [
+      sheet.name(),
+      new_cell(pair.front, entries),
+      new_cell(pair.back, entries),
+    ]
+    :missing(leaf) => ["{leaf}", "(missing)"]
+    :unshot(first, last) => [span("{first}", "{last}"), "-", "-"]
+  })
+}
+
+fn new_cell(chosen: Shot?, entries: [Entry]) -> Text {
+  if chosen is some(shot) { entries[shot].image } else { "-" }
+}
+
+fn span(first: Str, last: Str) -> Text {
+  if first == last { first } else { "{first} to {last}" }
 }
