@@ -12,6 +12,8 @@ pub type Event =
   | retake(Image, replaces: Image?)
   | slip(Image)
   | foldout(Image)
+  | mark(Image, LeafNumber)
+  | missing(LeafNumber)
   | skip
   | turn
 
@@ -24,6 +26,8 @@ table Command | usage: Str {
   retake      | "retake IMAGE [of EARLIER]"
   slip        | "slip IMAGE"
   foldout     | "foldout IMAGE"
+  mark        | "mark IMAGE LEAF"
+  missing     | "missing LEAF"
   skip        | "skip"
   turn        | "turn"
 }
@@ -52,6 +56,8 @@ fn parse_operands(command: Command, operands: [Str]) -> Event? {
     (:retake, [image, "of", earlier]) => :retake(image, earlier)
     (:slip, [image]) => :slip(image)
     (:foldout, [image]) => :foldout(image)
+    (:mark, [image, leaf]) => :mark(image, try parse_number(leaf))
+    (:missing, [leaf]) => :missing(try parse_number(leaf))
     (:skip, []) => :skip
     (:turn, []) => :turn
     else => none

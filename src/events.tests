@@ -5,6 +5,8 @@ test "each command is read" {
   expect parse("retake b of a") == :retake("b", "a")
   expect parse("slip a") == :slip("a")
   expect parse("foldout a") == :foldout("a")
+  expect parse("mark a 7") == :mark("a", 7)
+  expect parse("missing 7") == :missing(7)
   expect parse("skip") == :skip
   expect parse("turn") == :turn
 }

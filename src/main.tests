@@ -63,6 +63,50 @@ test "leaves with no images share a row" with scenarios {
   })
 }
 
+test "a missing leaf keeps its number, even if it's noticed at the end" with scenarios {
+  with_tool(() => {
+    log = "leaves 3; shot a; slip b; shot c; turn; shot d; slip e; shot f"
+    expect rows(log, "New reading order") == "1 to 3 - -"
+    expect rows("{log}; missing 2", "New reading order") == "1 a f; 1.slip1 b e; 2 (missing); 3 c d"
+  })
+}
+
+test "marks narrow a disagreement down, and a later one corrects an earlier one" with scenarios {
+  with_tool(() => {
+    log = "leaves 5; shot a; shot b; shot c; shot d; shot e; turn; shot f; shot g; shot h; shot i"
+    expect rows(log, "New reading order") == "1 a -; 2 b -; 3 c -; 4 d -; 5 e -"
+    expect rows("{log}; mark g 4", "New reading order") == "1 a -; 2 b -; 3 c -; 4 d g; 5 e f"
+    expect rows("{log}; mark g 4; mark h 2", "New reading order")
+      == "1 a i; 2 b h; 3 c -; 4 d g; 5 e f"
+    expect rows("{log}; mark g 4; retake j of g; mark j 3", "New reading order")
+      == "1 a i; 2 b h; 3 c j; 4 d -; 5 e -"
+  })
+}
+
+test "a slip beside a leaf that was missed has no place" with scenarios {
+  with_tool(() => {
+    expect rows("leaves 3; shot a; mark a 1; slip b; shot c; mark c 3", "New reading order")
+      == "1 a -; 2 - -; 3 c -"
+  })
+}
+
+test "marks and missing leaves have to fit the volume" with scenarios {
+  with_tool(() => {
+    expect_refusal("slip a; mark a 1", "line 2: only a `shot` or a retake of one can be marked")
+    expect_refusal("leaves 2; missing 3", "missing leaf 3 isn't among the 2 in the count")
+    expect_refusal("leaves 2; missing 0", "missing leaf 0 isn't among the 2 in the count")
+    expect_refusal(
+      "leaves 2; shot a; mark a 2; {each("leaves 1", "missing 2")}",
+      "the fronts have a mark for leaf 2, which isn't in the volume",
+    )
+    earlier = each(1, 2)
+    expect_refusal(
+      "leaves 2; turn; shot a; shot b; mark b 2; mark a {earlier}",
+      "the backs have a mark for leaf 2 after one for leaf {earlier}",
+    )
+  })
+}
+
 test "a retake can't guess which image it replaces" with scenarios {
   with_tool(() => {
     expect_refusal(

@@ -19,7 +19,13 @@ data Group { leaf: Size, kind: Insert }
 
 pub fn Placement.new(layout: Layout) -> Placement {
   last_leaf = layout.leaves else fail Mistake { message: "the log has no `leaves COUNT` line" }
-  volume = Volume(last_leaf, Set())
+  for leaf in layout.missing {
+    if not (1 <= leaf <= last_leaf) {
+      fail Mistake { message: "missing leaf {leaf} isn't among the {last_leaf} in the count" }
+    }
+  }
+
+  volume = Volume(last_leaf, layout.missing)
   fronts = place(layout.fronts, :front, volume)
   backs = place(layout.backs, :back, volume)
   Placement { volume, fronts, backs }
@@ -88,7 +94,7 @@ fn PlacedPass.group_after(self, stop: Size, kind: Insert, volume: Volume) -> Gro
 }
 
 fn place(pass: Pass, side: Side, volume: Volume) -> PlacedPass {
-  positions = stretches.positions(anchors_of(pass, volume))
+  positions = stretches.positions(anchors_of(pass, side, volume))
   var placed = PlacedPass { side, positions, group_sizes: Map() }
   for (stop, kind), count in pass.inserts {
     if placed.group_after(stop, kind, volume) is some(group) { placed.group_sizes[group] = count }
@@ -97,9 +103,29 @@ fn place(pass: Pass, side: Side, volume: Volume) -> PlacedPass {
   placed
 }
 
-fn anchors_of(pass: Pass, volume: Volume) -> Anchors {
-  [
-    Anchor { stop: 0, position: 0 },
-    Anchor { stop: pass.last_stop + 1, position: volume.far_cover() },
-  ]
+// The covers, and the marks between them.
+fn anchors_of(pass: Pass, side: Side, volume: Volume) -> Anchors {
+  var anchors: List<Anchor> = [Anchor { stop: 0, position: 0 }]
+  for stop in pass.marks.keys().sorted() {
+    leaf = pass.marks[stop]
+    if not volume.has(leaf) {
+      fail Mistake {
+        message: "the {side.plural} have a mark for leaf {leaf}, which isn't in the volume",
+      }
+    }
+
+    position = volume.position_of(side, leaf)
+    previous = anchors[anchors.size - 1].position
+    if position <= previous {
+      earlier = volume.leaf_at(side, previous)
+      fail Mistake {
+        message: "the {side.plural} have a mark for leaf {leaf} after one for leaf {earlier}",
+      }
+    }
+
+    anchors.push(Anchor { stop, position })
+  }
+
+  anchors.push(Anchor { stop: pass.last_stop + 1, position: volume.far_cover() })
+  anchors
 }

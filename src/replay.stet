@@ -11,7 +11,8 @@ pub fn Replay.new() -> Replay { Replay { capture: Capture.open(), session: Sessi
 pub fn Replay.entries(self) -> List<Entry> { @capture.entries() }
 
 // The old module can only count a shot as the next leaf, or redo the latest one. So it takes a
-// slip, a foldout or a late retake for a leaf, just as it does at the camera stand.
+// slip, a foldout or a late retake for a leaf, just as it does at the camera stand. It has no
+// way to hear of a mark or a missing leaf.
 pub fn Replay.apply(edit self, event: Event) {
   match event {
     :leaves(count) => {
@@ -35,6 +36,8 @@ pub fn Replay.apply(edit self, event: Event) {
       @register(image)
       @session.shoot_panel()
     }
+    :mark(image, leaf) => @session.mark(@find(image), leaf)
+    :missing(leaf) => @session.add_missing(leaf)
     :skip => {
       @capture.skip()
       @session.skip()

@@ -10,10 +10,16 @@ pub type Subject =
   | insert(Side, stop: Size, Insert, nth: Size)  // The nth of its kind since that stop, from 1.
 
 // All that decides which page a subject is.
-pub data Layout { leaves: Size? = none, fronts: Pass = Pass {}, backs: Pass = Pass {} }
+pub data Layout {
+  leaves: Size? = none,
+  missing: Set<Size> = Set(),
+  fronts: Pass = Pass {},
+  backs: Pass = Pass {},
+}
 
 pub data Pass {
   last_stop: Size = 0,
+  marks: Map<Size, Size> = Map(),              // The leaf number that was read at a stop.
   inserts: Map<(Size, Insert), Size> = Map(),  // How many of each kind were shot after each stop.
 }
 
@@ -34,6 +40,15 @@ pub fn Layout.pass(self, side: Side) -> edit Pass {
 }
 
 pub fn Session.set_leaves(edit self, count: Size) { @layout.leaves = count }
+
+pub fn Session.add_missing(edit self, leaf: Size) { _ = @layout.missing.add(leaf) }
+
+// A later mark on the same side of a leaf corrects an earlier one.
+pub fn Session.mark(edit self, shot: Shot, leaf: Size) {
+  :leaf(side, stop) = @subjects[shot]
+    else fail Mistake { message: "only a `shot` or a retake of one can be marked" }
+  @layout.pass(side).marks[stop] = leaf
+}
 
 pub fn Session.shoot_leaf(edit self) { @record(:leaf(@side, @advance())) }
 
