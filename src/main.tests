@@ -107,6 +107,47 @@ test "marks and missing leaves have to fit the volume" with scenarios {
   })
 }
 
+const disagreeing = "Counts that disagree"
+const needed = "Pages that need another photograph"
+
+test "a skipped side needs a photograph, and a missing leaf doesn't" with scenarios {
+  with_tool(() => {
+    log = "leaves 5; missing 3; skip; skip; skip; shot a; turn; skip; shot b; shot c; shot d"
+    expect rows(log, needed) == "front 1r to 2r; front 4r; back 5v"
+    expect rows(log, disagreeing) == "none"
+    expect rows("leaves 1; shot a; turn; shot b", needed) == "none"
+  })
+}
+
+test "each side in a stretch that disagrees needs a photograph" with scenarios {
+  with_tool(() => {
+    log = "leaves 4; shot a; mark a 1; shot b; turn; shot c; mark c 4; shot d; shot e; mark e 1"
+    expect rows(log, needed) == "front 2r to 4r; back 2v to 3v"
+    expect rows(log, disagreeing)
+      == "fronts between leaf 1 and the back cover 1 3; backs between leaf 4 and leaf 1 1 2"
+  })
+}
+
+test "an extra shot between two marks costs no page its image" with scenarios {
+  with_tool(() => {
+    log = "leaves 1; shot a; shot b; mark b 1; turn; shot c"
+    expect rows(log, needed) == "none"
+    expect rows(log, disagreeing) == "fronts between the front cover and leaf 1 1 0"
+  })
+}
+
+test "slips and panels that only one pass saw need their other sides" with scenarios {
+  with_tool(() => {
+    fronts = "shot a; foldout b; slip c; slip d"
+    backs = "slip e; shot f; foldout g; foldout h; slip i"
+    log = "leaves 1; {fronts}; turn; {backs}"
+    expect rows(log, needed)
+      == "front 0.slip1r; front 1.fold1r; front 1.fold2r; back 1.slip1v; back 1.slip2v"
+    expect rows(log, disagreeing)
+      == "fronts of the foldout on leaf 1 1 2; backs of the slips after leaf 1 1 2"
+  })
+}
+
 test "a retake can't guess which image it replaces" with scenarios {
   with_tool(() => {
     expect_refusal(

@@ -1,10 +1,14 @@
 // Puts the chosen images in reading order, with each front beside its back.
 import ./capture { Shot }
 import ./labels { Outcome }
-import ./pages { Sheet }
+import ./pages { Sheet, Side }
 import ./volume { Volume }
 
 pub data Pair { front: Shot? = none, back: Shot? = none }
+
+fn Pair.on(self, side: Side) -> Shot? {
+  if side == :front { @front } else { @back }
+}
 
 pub type Row =
   | sheet(Sheet, Pair)
@@ -29,6 +33,36 @@ pub fn rows(outcomes: [Outcome], volume: Volume) -> List<Row> {
 
   if listed < volume.last_leaf { in_order.push(:unshot(listed + 1, volume.last_leaf)) }
   in_order
+}
+
+// One sheet, or a run of leaves with consecutive numbers.
+pub data Run { first: Sheet, last: Sheet }
+
+// The sheets that have no chosen image on this side, and so need another photograph.
+pub fn lacking(rows: [Row], side: Side) -> List<Run> {
+  var runs = List<Run>()
+  for row in rows {
+    run = row.lacking(side) else continue
+    if edit runs.last() is some(previous) and previous.last.is_leaf_before(run.first) {
+      previous.last = run.last
+    } else {
+      runs.push(run)
+    }
+  }
+
+  runs
+}
+
+fn Row.lacking(self, side: Side) -> Run? {
+  match self {
+    :sheet(sheet, pair) => if pair.on(side) is none {
+      Run { first: sheet, last: sheet }
+    } else {
+      none
+    }
+    :missing(_) => none
+    :unshot(first, last) => Run { first: Sheet { leaf: first }, last: Sheet { leaf: last } }
+  }
 }
 
 fn pairs(outcomes: [Outcome]) -> Map<Sheet, Pair> {

@@ -38,4 +38,8 @@ pub fn Sheet.reading_key(self) -> (Int, Int, Int) {
   }
 }
 
+pub fn Sheet.is_leaf_before(self, next: Sheet) -> Bool {
+  @part is :leaf and next.part is :leaf and @leaf + 1 == next.leaf
+}
+
 pub fn Page.label(self) -> Text { "{@sheet.name()}{@side.letter}" }

@@ -9,13 +9,20 @@ pub type Placement { pub readonly volume: Volume, fronts: PlacedPass, backs: Pla
 
 type PlacedPass {
   side: Side,
+  anchors: Anchors,
   positions: List<Size?>,  // One for each stop, including both covers.
   group_sizes: Map<Group, Size>,
 }
 
 // The panels of one leaf, or the slips after it. The log doesn't say how many there should be, so
 // the two passes are checked against each other.
-data Group { leaf: Size, kind: Insert }
+pub data Group { leaf: Size, kind: Insert }
+
+// A part of one pass that was left without labels, and the two counts that differ.
+pub data Disagreement { side: Side, place: Place, counted: Size, expected: Size }
+
+// A stretch lies between two leaves, which are in shooting order and may be covers.
+pub type Place = between(Size, Size) | group(Group)
 
 pub fn Placement.new(layout: Layout) -> Placement {
   last_leaf = layout.leaves else fail Mistake { message: "the log has no `leaves COUNT` line" }
@@ -67,6 +74,27 @@ pub proof fn unequal_groups_never_pair(front: Size, fronts: Size, back: Size, ba
       and insert_number(:back, back, backs, fronts) is not none)
 }
 
+pub fn Placement.disagreements(self, side: Side) -> List<Disagreement> {
+  var found = List<Disagreement>()
+  for stretch in stretches.between(@pass(side).anchors) {
+    if stretch.agrees() { continue }
+    place = Place.between(
+      @volume.leaf_at(side, stretch.from.position),
+      @volume.leaf_at(side, stretch.to.position),
+    )
+    found.push(Disagreement { side, place, counted: stretch.stops(), expected: stretch.leaves() })
+  }
+
+  for group, counted in @pass(side).group_sizes {
+    expected = @count(side.other(), group)
+    if counted < expected {
+      found.push(Disagreement { side, place: :group(group), counted, expected })
+    }
+  }
+
+  found
+}
+
 fn Placement.count(self, side: Side, group: Group) -> Size {
   @pass(side).group_sizes.get(group) else 0
 }
@@ -94,8 +122,14 @@ fn PlacedPass.group_after(self, stop: Size, kind: Insert, volume: Volume) -> Gro
 }
 
 fn place(pass: Pass, side: Side, volume: Volume) -> PlacedPass {
-  positions = stretches.positions(anchors_of(pass, side, volume))
-  var placed = PlacedPass { side, positions, group_sizes: Map() }
+  anchors = anchors_of(pass, side, volume)
+  var placed = PlacedPass {
+    side,
+    anchors,
+    positions: stretches.positions(anchors),
+    group_sizes: Map(),
+  }
+
   for (stop, kind), count in pass.inserts {
     if placed.group_after(stop, kind, volume) is some(group) { placed.group_sizes[group] = count }
   }

@@ -3,8 +3,10 @@ import unicode
 import ./capture { Entry, Shot }
 import ./labels
 import ./order { Row }
-import ./placement { Placement }
+import ./pages { Page, Side }
+import ./placement { Disagreement, Placement }
 import ./session { Session }
+import ./volume { Volume }
 
 type Cells = List<Text>
 
@@ -15,6 +17,8 @@ pub fn text(entries: [Entry], session: Session) -> Text {
   [
     section("Old reading order", ["leaf", "front", "back"], old_order(entries)),
     section("New reading order", ["leaf", "front", "back"], new_order(rows, entries)),
+    section("Counts that disagree", ["where", "counted", "expected"], disagreements(placement)),
+    section("Pages that need another photograph", ["side", "pages"], needed(rows)),
   ].join("\n")
 }
 
@@ -55,6 +59,47 @@ fn new_order(rows: [Row], entries: [Entry]) -> List<Cells> {
 
 fn new_cell(chosen: Shot?, entries: [Entry]) -> Text {
   if chosen is some(shot) { entries[shot].image } else { "-" }
+}
+
+fn disagreements(placement: Placement) -> List<Cells> {
+  Side.all.flat_map(side => placement.disagreements(side)).map(found => {
+    [where_is(found, placement.volume), "{found.counted}", "{found.expected}"]
+  })
+}
+
+fn where_is(found: Disagreement, volume: Volume) -> Text {
+  place = match found.place {
+    :between(from, to) => "between {landmark(from, volume)} and {landmark(to, volume)}"
+    :group(group) => match group.kind {
+      :panel => "of the foldout on leaf {group.leaf}"
+      :slip => "of the slips after {landmark(group.leaf, volume)}"
+    }
+  }
+
+  "{found.side.plural} {place}"
+}
+
+fn landmark(leaf: Size, volume: Volume) -> Text {
+  if leaf == 0 {
+    "the front cover"
+  } else if leaf > volume.last_leaf {
+    "the back cover"
+  } else {
+    "leaf {leaf}"
+  }
+}
+
+fn needed(rows: [Row]) -> List<Cells> {
+  var cells = List<Cells>()
+  for side in Side.all {
+    for run in order.lacking(rows, side) {
+      first = Page { sheet: run.first, side }
+      last = Page { sheet: run.last, side }
+      cells.push([side.name, span(first.label(), last.label())])
+    }
+  }
+
+  cells
 }
 
 fn span(first: Str, last: Str) -> Text {
