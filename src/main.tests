@@ -107,6 +107,38 @@ test "marks and missing leaves have to fit the volume" with scenarios {
   })
 }
 
+const renamed = "Images with different names"
+
+test "the two labelings agree on a session that the old module can follow" with scenarios {
+  with_tool(() => {
+    expect rows("leaves 2; shot a; retake b; shot c; turn; skip; shot d", renamed) == "none"
+  })
+}
+
+test "a foldout or a late retake shifts the old labels, and not the new" with scenarios {
+  with_tool(() => {
+    expect rows("leaves 2; shot a; foldout b; shot c", renamed) == "b 2r 1.fold1r; c 3r 2r"
+    expect rows("leaves 3; shot a; shot b; retake c of a; shot d", renamed) == "c 3r 1r; d 4r 3r"
+  })
+}
+
+test "the old module pairs across a missed back, and the new labeling doesn't" with scenarios {
+  with_tool(() => {
+    log = "leaves 2; shot a; shot b; turn; shot c"
+    expect rows(log, "Old reading order") == "1 a -; 2 b c"
+    expect rows(log, "New reading order") == "1 a -; 2 b -"
+    expect rows(log, renamed) == "c 2v -"
+  })
+}
+
+test "shots that are replaced or have no label stay on record" with scenarios {
+  with_tool(() => {
+    log = "leaves 2; shot a; retake b; shot c; turn; shot d; retake e; slip f; retake g of a"
+    expect rows(log, "Replaced shots") == "a 1r g; b 1r g; d - e"
+    expect rows(log, "Shots with no label") == "e back of a leaf; f back of a slip"
+  })
+}
+
 const disagreeing = "Counts that disagree"
 const needed = "Pages that need another photograph"
 

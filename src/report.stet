@@ -1,11 +1,11 @@
 // Lays out what the command prints.
 import unicode
 import ./capture { Entry, Shot }
-import ./labels
+import ./labels { Outcome }
 import ./order { Row }
 import ./pages { Page, Side }
 import ./placement { Disagreement, Placement }
-import ./session { Session }
+import ./session { Session, Subject }
 import ./volume { Volume }
 
 type Cells = List<Text>
@@ -17,6 +17,13 @@ pub fn text(entries: [Entry], session: Session) -> Text {
   [
     section("Old reading order", ["leaf", "front", "back"], old_order(entries)),
     section("New reading order", ["leaf", "front", "back"], new_order(rows, entries)),
+    section("Images with different names", ["image", "old", "new"], renamed(outcomes, entries)),
+    section("Replaced shots", ["image", "page", "replaced by"], replaced(outcomes, entries)),
+    section(
+      "Shots with no label",
+      ["image", "shows"],
+      unplaced(outcomes, entries, session.subjects),
+    ),
     section("Counts that disagree", ["where", "counted", "expected"], disagreements(placement)),
     section("Pages that need another photograph", ["side", "pages"], needed(rows)),
   ].join("\n")
@@ -59,6 +66,48 @@ fn new_order(rows: [Row], entries: [Entry]) -> List<Cells> {
 
 fn new_cell(chosen: Shot?, entries: [Entry]) -> Text {
   if chosen is some(shot) { entries[shot].image } else { "-" }
+}
+
+fn new_label(outcome: Outcome) -> Text { outcome.page?.label() else "-" }
+
+fn renamed(outcomes: [Outcome], entries: [Entry]) -> List<Cells> {
+  var cells = List<Cells>()
+  for shot, entry in entries {
+    label = new_label(outcomes[shot])
+    if label != entry.label() { cells.push([entry.image, entry.label(), label]) }
+  }
+
+  cells
+}
+
+fn replaced(outcomes: [Outcome], entries: [Entry]) -> List<Cells> {
+  var cells = List<Cells>()
+  for shot, outcome in outcomes {
+    latest = outcome.replaced_by else continue
+    cells.push([entries[shot].image, new_label(outcome), entries[latest].image])
+  }
+
+  cells
+}
+
+// A slip or a panel that neither pass could place has no name to ask for it by, so this is the only
+// section that says it exists.
+fn unplaced(outcomes: [Outcome], entries: [Entry], subjects: [Subject]) -> List<Cells> {
+  var cells = List<Cells>()
+  for shot, outcome in outcomes {
+    if outcome.page is none and outcome.replaced_by is none {
+      cells.push([entries[shot].image, describe(subjects[shot])])
+    }
+  }
+
+  cells
+}
+
+fn describe(subject: Subject) -> Text {
+  match subject {
+    :leaf(side, _) => "{side.name} of a leaf"
+    :insert(side, _, kind, _) => "{side.name} of a {kind.name}"
+  }
 }
 
 fn disagreements(placement: Placement) -> List<Cells> {
