@@ -1,10 +1,8 @@
 // The lines of a session log. README.md describes each one.
+import ./pages { LeafNumber, Page, parse_number }
 
 // A name can't have a zero byte, where the C module would cut it short.
 pub type Image = Text where not it.has(0)
-
-// The back cover is counted after the last leaf, so it needs a number too.
-pub type LeafNumber = Size where it < Size.largest()
 
 pub type Event =
   | leaves(LeafNumber)
@@ -12,6 +10,7 @@ pub type Event =
   | retake(Image, replaces: Image?)
   | slip(Image)
   | foldout(Image)
+  | pickup(Image, Page)
   | mark(Image, LeafNumber)
   | missing(LeafNumber)
   | skip
@@ -26,6 +25,7 @@ table Command | usage: Str {
   retake      | "retake IMAGE [of EARLIER]"
   slip        | "slip IMAGE"
   foldout     | "foldout IMAGE"
+  pickup      | "pickup IMAGE PAGE"
   mark        | "mark IMAGE LEAF"
   missing     | "missing LEAF"
   skip        | "skip"
@@ -56,6 +56,7 @@ fn parse_operands(command: Command, operands: [Str]) -> Event? {
     (:retake, [image, "of", earlier]) => :retake(image, earlier)
     (:slip, [image]) => :slip(image)
     (:foldout, [image]) => :foldout(image)
+    (:pickup, [image, label]) => :pickup(image, try Page.from_label(label))
     (:mark, [image, leaf]) => :mark(image, try parse_number(leaf))
     (:missing, [leaf]) => :missing(try parse_number(leaf))
     (:skip, []) => :skip
@@ -63,5 +64,3 @@ fn parse_operands(command: Command, operands: [Str]) -> Event? {
     else => none
   }
 }
-
-fn parse_number(digits: Str) -> LeafNumber? { LeafNumber.of(try digits.parse_digits(10)) }

@@ -21,6 +21,16 @@ test "a count has to be a whole number" {
   expect parse("leaves {count}") fails Mistake { message: "expected `leaves COUNT`" }
 }
 
+test "a pickup names its page as the report does" {
+  label = each("1r", "12v", "0.slip1r", "3.fold12v")
+  expect parse("pickup a {label}") is some(:pickup("a", page)) and page.label() == label
+}
+
+test "a pickup needs a whole label" {
+  label = each("1", "r", "1rr", "-1r", "1.r", "1.slipr", "1.slip0r", "1.flap1r", "1.fold1.slip1r")
+  expect parse("pickup a {label}") fails Mistake { message: "expected `pickup IMAGE PAGE`" }
+}
+
 test "a line that can't be read says why" {
   expect parse("shoot a") fails Mistake { message: "there's no command named shoot" }
   expect parse("retake b a") fails Mistake { message: "expected `retake IMAGE [of EARLIER]`" }

@@ -180,6 +180,37 @@ test "slips and panels that only one pass saw need their other sides" with scena
   })
 }
 
+test "pickups supply the pages that were needed, and move no others" with scenarios {
+  with_tool(() => {
+    log = "leaves 2; skip; slip a; pickup b 1r; shot c; turn; shot d"
+    expect rows(log, needed) == "back 1v; back 1.slip1v; back 2v"
+
+    done = "{log}; pickup e 1v; pickup f 1.slip1v; pickup g 2v; retake h"
+    expect rows(done, needed) == "none"
+    expect rows(done, "New reading order") == "1 b e; 1.slip1 a f; 2 c h"
+  })
+}
+
+test "the latest shot of a page is chosen, be it a pickup or not" with scenarios {
+  with_tool(() => {
+    expect rows("leaves 1; shot a; pickup b 1r", "Replaced shots") == "a 1r b"
+    expect rows("leaves 1; pickup a 1r; shot b", "Replaced shots") == "a 1r b"
+    expect rows("leaves 1; shot a; pickup b 1r; retake c of a", "Replaced shots")
+      == "a 1r c; b 1r c"
+  })
+}
+
+test "a pickup has to be of a page that the volume has room for" with scenarios {
+  with_tool(() => {
+    label = each("0r", "0.fold1r", "2v", "2.slip1r", "4r")
+    expect_refusal(
+      "leaves 3; missing 2; pickup a {label}",
+      "there's a pickup for {label}, which isn't in the volume",
+    )
+    expect rows("pickup a 0.slip1r; pickup b 1v; leaves 1", needed) == "front 1r; back 0.slip1v"
+  })
+}
+
 test "a retake can't guess which image it replaces" with scenarios {
   with_tool(() => {
     expect_refusal(

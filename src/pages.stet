@@ -1,5 +1,8 @@
 // The names of the things that get photographed.
 
+// The back cover is counted after the last leaf, so it needs a number too.
+pub type LeafNumber = Size where it < Size.largest()
+
 pub table Side | letter: Str | plural: Str {
   front        | "r"         | "fronts"
   back         | "v"         | "backs"
@@ -43,3 +46,18 @@ pub fn Sheet.is_leaf_before(self, next: Sheet) -> Bool {
 }
 
 pub fn Page.label(self) -> Text { "{@sheet.name()}{@side.letter}" }
+
+pub fn Page.from_label(label: Str) -> Page? {
+  side = try Side.all.first_where(each => label.ends_with(each.letter))
+  (leaf, insert) = label.trim_suffix(side.letter).cut('.')
+  part = if insert is some(name) { try parse_insert(name) } else { Part.leaf }
+  Page { sheet: Sheet { leaf: try parse_number(leaf), part }, side }
+}
+
+fn parse_insert(name: Str) -> Part? {
+  kind = try Insert.all.first_where(each => name.starts_with(each.tag))
+  number = try parse_number(name.trim_prefix(kind.tag))
+  if number == 0 { none } else { :insert(kind, number) }
+}
+
+pub fn parse_number(digits: Str) -> LeafNumber? { LeafNumber.of(try digits.parse_digits(10)) }

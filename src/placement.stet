@@ -50,6 +50,16 @@ pub fn Placement.page_of(self, subject: Subject) -> Page? {
       number = try insert_number(side, nth, @count(side, group), @count(side.other(), group))
       Page { sheet: Sheet { leaf: group.leaf, part: :insert(kind, number) }, side }
     }
+    :named(page) => page
+  }
+}
+
+// A pickup is only checked once the log has ended, since the count may be corrected after it.
+pub fn Placement.check_pickups(self, subjects: [Subject]) {
+  for subject in subjects {
+    if subject is :named(page) and not @volume.has_room_for(page.sheet) {
+      fail Mistake { message: "there's a pickup for {page.label()}, which isn't in the volume" }
+    }
   }
 }
 

@@ -11,8 +11,8 @@ pub fn Replay.new() -> Replay { Replay { capture: Capture.open(), session: Sessi
 pub fn Replay.entries(self) -> List<Entry> { @capture.entries() }
 
 // The old module can only count a shot as the next leaf, or redo the latest one. So it takes a
-// slip, a foldout or a late retake for a leaf, just as it does at the camera stand. It has no
-// way to hear of a mark or a missing leaf.
+// slip, a foldout, a pickup or a late retake for a leaf, just as it does at the camera stand. It
+// has no way to hear of a mark or a missing leaf.
 pub fn Replay.apply(edit self, event: Event) {
   match event {
     :leaves(count) => {
@@ -35,6 +35,10 @@ pub fn Replay.apply(edit self, event: Event) {
     :foldout(image) => {
       @register(image)
       @session.shoot_panel()
+    }
+    :pickup(image, page) => {
+      @register(image)
+      @session.pick_up(page)
     }
     :mark(image, leaf) => @session.mark(@find(image), leaf)
     :missing(leaf) => @session.add_missing(leaf)

@@ -12,6 +12,7 @@ type Cells = List<Text>
 
 pub fn text(entries: [Entry], session: Session) -> Text {
   placement = Placement(session.layout)
+  placement.check_pickups(session.subjects)
   outcomes = labels.outcomes(session.subjects, placement)
   rows = order.rows(outcomes, placement.volume)
   [
@@ -107,6 +108,7 @@ fn describe(subject: Subject) -> Text {
   match subject {
     :leaf(side, _) => "{side.name} of a leaf"
     :insert(side, _, kind, _) => "{side.name} of a {kind.name}"
+    :named(page) => page.label()
   }
 }
 

@@ -2,12 +2,13 @@
 // to the shots before it too.
 import ./capture { Shot }
 import ./events { Mistake }
-import ./pages { Insert, Side }
+import ./pages { Insert, Page, Side }
 
 // What a shot shows, by where it came in its pass. Stop 0 is the cover that the pass starts at.
 pub type Subject =
   | leaf(Side, stop: Size)
   | insert(Side, stop: Size, Insert, nth: Size)  // The nth of its kind since that stop, from 1.
+  | named(Page)                                  // A pickup, which isn't part of either pass.
 
 // All that decides which page a subject is.
 pub data Layout {
@@ -62,6 +63,8 @@ pub fn Session.shoot_panel(edit self) {
 
   @shoot_insert(:panel)
 }
+
+pub fn Session.pick_up(edit self, page: Page) { @record(:named(page)) }
 
 pub fn Session.skip(edit self) { _ = @advance() }
 

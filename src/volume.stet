@@ -1,5 +1,5 @@
 // Which leaves a volume has. A missing leaf keeps its number, but no pass stops at it.
-import ./pages { Side }
+import ./pages { Sheet, Side }
 
 pub type Volume {
   pub readonly last_leaf: Size,
@@ -17,6 +17,11 @@ pub fn Volume.new(last_leaf: Size, missing: Set<Size>) -> Volume {
 
 pub fn Volume.has(self, leaf: Size) -> Bool {
   1 <= leaf <= @last_leaf and @missing.get(@missing_before(leaf)) != leaf
+}
+
+// A slip may also come before the first leaf.
+pub fn Volume.has_room_for(self, sheet: Sheet) -> Bool {
+  @has(sheet.leaf) or (sheet.leaf == 0 and sheet.part is :insert(:slip, _))
 }
 
 // The position of the cover that a pass ends at.
