@@ -1,5 +1,6 @@
 // These tests run the real main, and the real C module, on a simulated machine.
 import server/scenarios { CommandResult, run_command, start_command }
+import ./helpers { section_of }
 
 fn with_tool(scene: fn()) {
   scenarios.run(main, autostart: false, files: [("log", "leaves 1\nshot a\n")], scene)
@@ -12,11 +13,8 @@ fn run_log(log: Str) -> CommandResult { run_command("", input: log.replace("; ",
 fn rows(log: Str, title: Str) -> Text {
   outcome = run_log(log)
   expect outcome.exit_code == 0 and outcome.stderr == ""
-  lines = outcome.stdout.lines()
-  if lines.has("{title}: none") { return "none" }
-  start = (lines.find("{title}:") else panic("the report has every section")) + 2
-  size = lines[start..].find("") else lines.size - start
-  lines[start..start + size].map(line => line.words().list().join(" ")).join("; ")
+  found = section_of(outcome.stdout, title)
+  if found.is_empty() { "none" } else { found.map(row => row.join(" ")).join("; ") }
 }
 
 fn expect_refusal(log: Str, message: Str) {

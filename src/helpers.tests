@@ -1,0 +1,52 @@
+// Makes reports, and reads them back.
+import ./events
+import ./replay { Replay }
+import ./report
+
+// Returns the rows of one section of a report, each as its words.
+pub fn section_of(printed: Str, title: Str) -> List<List<Text>> {
+  lines = printed.lines()
+  if lines.has("{title}: none") { return [] }
+  start = (lines.find("{title}:") else panic("the report has every section")) + 2
+  size = lines[start..].find("") else lines.size - start
+  lines[start..start + size].map(line => line.words().map(word => "{word}"))
+}
+
+pub fn report_on(log: [Text]) -> Text {
+  var replay = Replay()
+  for line in log {
+    replay.apply(events.parse(line) else panic("no line is blank"))
+  }
+
+  report.text(replay.entries(), replay.session)
+}
+
+// Each chosen image, by its page's label.
+pub fn chosen_in(printed: Str) -> Map<Text, Text> {
+  var chosen = Map<Text, Text>()
+  for row in section_of(printed, "New reading order") {
+    [sheet, front, back] = row else continue
+    expect not chosen.has("{sheet}r") and not chosen.has("{sheet}v")
+    if front != "-" { chosen["{sheet}r"] = front }
+    if back != "-" { chosen["{sheet}v"] = back }
+  }
+
+  chosen
+}
+
+pub fn leaf_in(label: Str) -> Int {
+  label[..label.size - 1].to_int() else panic("a run is of leaves")
+}
+
+pub fn needed_in(printed: Str) -> List<Text> {
+  var needed = List<Text>()
+  for row in section_of(printed, "Pages that need another photograph") {
+    if row is [_, first, "to", last] {
+      for leaf in leaf_in(first)..=leaf_in(last) { needed.push("{leaf}{first.last_bytes(1)}") }
+    } else {
+      needed.push(row[1])
+    }
+  }
+
+  needed
+}

@@ -1,0 +1,85 @@
+// A generated volume is shot by a photographer who makes mistakes, and the report is checked
+// against what each image really shows.
+import ./helpers { chosen_in, leaf_in, needed_in, report_on, section_of }
+
+type Few = Int where 0 <= it <= 2
+type Handling = shot | marked | retaken | retaken_late | skipped | missed
+data RealLeaf { is_lost: Bool, panels: Few, slips: Few, front: Handling, back: Handling }
+
+// Each image is named for what it really shows, as in 3r, or 3r+ for its retake.
+fn shoot_leaf(edit log: List<Text>, edit late: List<Text>, page: Str, handling: Handling) {
+  leaf = leaf_in(page)
+  match handling {
+    :shot => log.push("shot {page}")
+    :marked => log.extend(["shot {page}", "mark {page} {leaf}"])
+    :retaken => log.extend(["shot {page}", "retake {page}+"])
+    :retaken_late => {
+      log.push("shot {page}")
+      late.push("retake {page}+ of {page}")
+    }
+    :skipped => log.push("skip")
+    :missed => {}
+  }
+}
+
+fn session_on(volume: [RealLeaf]) -> List<Text> {
+  var log: List<Text> = ["leaves 3"], late: List<Text> = ["leaves {volume.size}"]
+  for i, leaf in volume {
+    if leaf.is_lost {
+      late.push("missing {i + 1}")
+      continue
+    }
+
+    shoot_leaf(edit log, edit late, "{i + 1}r", leaf.front)
+    if leaf.front != :missed {
+      for n in 1..=leaf.panels { log.push("foldout {i + 1}.fold{n}r") }
+    }
+
+    for n in 1..=leaf.slips { log.push("slip {i + 1}.slip{n}r") }
+  }
+
+  log.push("turn")
+  for i in reverse 0..volume.size {
+    leaf = volume[i]
+    if leaf.is_lost { continue }
+    for n in reverse 1..leaf.slips + 1 { log.push("slip {i + 1}.slip{n}v") }
+    shoot_leaf(edit log, edit late, "{i + 1}v", leaf.back)
+    if leaf.back == :missed { continue }
+    for n in reverse 1..leaf.panels + 1 { log.push("foldout {i + 1}.fold{n}v") }
+  }
+
+  log + late
+}
+
+test "no image gets another page's label, whichever leaves were missed" (volume: List<RealLeaf>) {
+  log = session_on(volume)
+  report = report_on(log)
+  chosen = chosen_in(report)
+  for label, image in chosen {
+    was_retaken = log.any(line => line.starts_with("retake {label}+"))
+    expect image == if was_retaken { "{label}+" } else { label }
+  }
+
+  needed = needed_in(report)
+  for i, leaf in volume {
+    for label in ["{i + 1}r", "{i + 1}v"] {
+      expect needed.has(label) == (not leaf.is_lost and not chosen.has(label))
+    }
+  }
+
+  // Taking the photographs that it asks for finishes the job.
+  finished = report_on(log + needed.map(label => "pickup {label}++ {label}"))
+  expect needed_in(finished) == []
+}
+
+test "every shot is labeled if no leaf was missed" (volume: List<RealLeaf>) {
+  careful = volume.map(leaf => RealLeaf {
+    ..leaf,
+    front: if leaf.front == :missed { :shot } else { leaf.front },
+    back: if leaf.back == :missed { :shot } else { leaf.back },
+  })
+
+  report = report_on(session_on(careful))
+  expect section_of(report, "Shots with no label") == []
+  expect section_of(report, "Counts that disagree") == []
+}
