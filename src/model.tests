@@ -1,0 +1,163 @@
+// A slow, plain version of the new labeling, written from README.md. Unlike a real photographer,
+// its sessions may have any number of shots, slips and panels anywhere.
+import ./helpers { chosen_in, needed_in, report_on, section_of }
+
+type Few = Int where 0 <= it <= 2
+type Step = shot | skip | slip | panel | marked(leaves_passed: Few) | retake(u8) | pickup(u8)
+
+// Something that a pass counted. Its mark is an index in the pass's route.
+data Item { kind: Kind, mark: Int? = none }
+type Kind = leaf | slip | fold
+
+// A route lists the leaves that are there, between the two covers, in shooting order.
+data Walk { letter: Text, route: List<Int>, items: List<Item> = [] }
+
+type Shows = item(walk: Size, index: Size) | label(Text)
+
+type Model { log: List<Text>, walks: List<Walk>, shots: List<Shows> = [] }
+
+fn Model.photograph(edit self, command: Str, operands: Str, shows: Shows) {
+  @log.push("{command} i{@shots.size} {operands}")
+  @shots.push(shows)
+}
+
+fn Model.count(edit self, walk: Size, command: Str, item: Item) {
+  @photograph(command, "", :item(walk, @walks[walk].items.size))
+  @walks[walk].items.push(item)
+}
+
+// Leaves out a step that the log would be refused for. main.tests has those.
+fn Model.take_step(edit self, walk: Size, step: Step) {
+  Walk { letter, route, items } = copy @walks[walk]
+  match step {
+    :shot => @count(walk, "shot", Item { kind: :leaf })
+    :slip => @count(walk, "slip", Item { kind: :slip })
+    :panel => if items.last() is some(last) and last.kind != :slip {
+      @count(walk, "foldout", Item { kind: :fold })
+    }
+    :skip => {
+      @log.push("skip")
+      @walks[walk].items.push(Item { kind: :leaf })
+    }
+    :marked(leaves_passed) => {
+      mark = (items.filter_map(item => item.mark).last() else 0) + 1 + leaves_passed
+      if mark >= route.size - 1 { return }
+      @count(walk, "shot", Item { kind: :leaf, mark })
+      @log.push("mark i{@shots.size - 1} {route[mark]}")
+    }
+    :retake(pick) => if @shots.size > 0 {
+      earlier = Int(pick) % @shots.size
+      @photograph("retake", "of i{earlier}", @shots[earlier])
+    }
+    :pickup(pick) => if route.size > 2 {
+      label = "{route[1 + Int(pick) % (route.size - 2)]}{letter}"
+      @photograph("pickup", label, :label(label))
+    }
+  }
+}
+
+// The leaf that an item is, folds out of or lies after, if the count around it is right.
+fn Walk.leaf_of(self, index: Int) -> Int? {
+  start = (@items[..=index].find_last_where(item => item.mark is not none) else -1) + 1
+  end = start + (@items[start..].find_where(item => item.mark is not none) else @items.size - start)
+  from = @items.get(start - 1)?.mark else 0
+  to = @items.get(end)?.mark else @route.size - 1
+  at = from + @items[start..index + 1].count(item => item.kind == :leaf)
+  kind = @items[index].kind
+  if at == from and kind != :slip { return @route[at] }
+  if @items[start..end].count(item => item.kind == :leaf) != to - from - 1 { return none }
+  if kind == :slip { min(@route[at], @route[at + 1]) } else { @route[at] }
+}
+
+fn Walk.all_of(self, kind: Kind, leaf: Int) -> List<Int> {
+  var found = List<Int>()
+  for i, item in @items {
+    if item.kind == kind and @leaf_of(i) == leaf { found.push(i) }
+  }
+
+  if @letter == "v" { found.reverse() }
+  found
+}
+
+fn Model.label(self, shows: Shows) -> Text? {
+  match shows {
+    :label(label) => label
+    :item(walk, index) => {
+      leaf = try @walks[walk].leaf_of(index)
+      kind = @walks[walk].items[index].kind
+      letter = @walks[walk].letter
+      if kind == :leaf { return "{leaf}{letter}" }
+      group = @walks[walk].all_of(kind, leaf)
+      if group.size < @walks[1 - walk].all_of(kind, leaf).size { return none }
+      "{leaf}.{kind.name}{(try group.find(index)) + 1}{letter}"
+    }
+  }
+}
+
+fn check_against_model(is_lost: [Bool], fronts: [Step], backs: [Step]) {
+  var log: List<Text> = ["leaves {is_lost.size}"], present = List<Int>()
+  for i, lost in is_lost {
+    if lost { log.push("missing {i + 1}") } else { present.push(i + 1) }
+  }
+
+  route: List<Int> = [0] + present + [is_lost.size + 1]
+  var model = Model {
+    log,
+    walks: [Walk { letter: "r", route }, Walk { letter: "v", route: route.reversed() }],
+  }
+
+  for step in fronts { model.take_step(0, step) }
+  model.log.push("turn")
+  for step in backs { model.take_step(1, step) }
+
+  // Each shot belongs in exactly one of these.
+  var chosen = Map<Text, Text>(), replaced = List<List<Text>>(), unlabeled = List<Text>()
+  labels = model.shots.map(shows => model.label(shows))
+  for shot, label in labels {
+    latest = (if label is none {
+      model.shots.find_last_where(shows => shows == model.shots[shot])
+    } else {
+      labels.find_last_where(other => other == label)
+    }) else panic("a shot matches itself")
+
+    if latest != shot {
+      replaced.push(["i{shot}", label else "-", "i{latest}"])
+    } else if label is some(page) {
+      chosen[page] = "i{shot}"
+    } else {
+      unlabeled.push("i{shot}")
+    }
+  }
+
+  var sheets = Set.of(present.map(leaf => "{leaf}"))
+  for label, _ in chosen { _ = sheets.add(label[..label.size - 1]) }
+  pages = sheets.map(sheet => "{sheet}r") + sheets.map(sheet => "{sheet}v")
+
+  report = report_on(model.log)
+  expect chosen_in(report) == chosen
+  expect section_of(report, "Replaced shots") == replaced
+  expect section_of(report, "Shots with no label").map(row => row[0]) == unlabeled
+  expect needed_in(report).sorted() == pages.filter(page => not chosen.has(page)).sorted()
+}
+
+test "the report matches a plain model" (
+  is_lost: List<Bool>,
+  fronts: List<Step>,
+  backs: List<Step>,
+) {
+  check_against_model(is_lost, fronts, backs)
+}
+
+// Counts seldom agree by chance, so here both passes have the right number of leaves.
+test "the report matches a plain model where the counts agree" (between: List<(Extras, Extras)>) {
+  var fronts = List<Step>(), backs = List<Step>()
+  for (front, back) in between {
+    fronts += [:shot] + front
+    backs += back + [:shot]
+  }
+
+  check_against_model(List.filled(between.size, false), fronts, backs)
+}
+
+type Extras = List<Step>
+  where it.size <= 3 and it.all(step => step is not :shot | :skip | :marked(_))
