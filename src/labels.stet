@@ -24,6 +24,15 @@ pub fn outcomes(subjects: [Subject], placement: Placement) -> List<Outcome> {
         and every later in shot + 1..result.size { result[later].page != result[shot].page })
   }
 
+  // A shot only gives way to a later one of the same page, which isn't replaced itself.
+  claim every shot in 0..result.size {
+    if result[shot].replaced_by is some(later) {
+      shot < later < result.size
+        and result[later].page == result[shot].page
+        and result[later].replaced_by is none
+    }
+  }
+
   pages = subjects.map(subject => placement.page_of(subject))
   latest =
     latest_shots(List.filled_by(subjects.size, shot => target_of(subjects[shot], pages[shot])))

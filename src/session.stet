@@ -79,7 +79,9 @@ pub fn Session.turn(edit self) {
 
 pub fn Session.retake(edit self, earlier: Shot) {
   require earlier < @subjects.size
-  claim identical(@layout, old @layout)
+
+  // The shots that follow are counted from these two, so their labels can't shift.
+  claim identical(@layout, old @layout) and @side == old @side
   claim @subjects == old @subjects + [(old @subjects)[earlier]]
 
   @record(@subjects[earlier])
