@@ -18,6 +18,10 @@ expect_text() {
   grep -qF -- "$2" "$1" || { echo "expected '$2' in $1, but got: $(cat "$1")"; exit 1; }
 }
 
+examples=$(dirname "$0")/../examples
+expect_exit 0 "$PROGRAM" "$examples/herbal.log"
+diff "$examples/herbal.out" out
+
 printf 'leaves 1\r\nshot a\r\nturn\r\nshot b' > log
 expect_exit 0 "$PROGRAM" log
 expect_text out '  1     a      b'
@@ -28,6 +32,11 @@ expect_text err 'line 1: expected `shot IMAGE`'
 
 expect_exit 2 "$PROGRAM" missing
 expect_text err 'no such file or folder'
+
+code=0
+"$PROGRAM" log > /dev/full 2> err || code=$?
+test "$code" = 3
+expect_text err 'the output is incomplete'
 
 expect_exit 0 "$PROGRAM" --help
 expect_text out usage

@@ -1,0 +1,34 @@
+#!/bin/sh
+# Runs a volume far larger than any real one, to catch work that grows faster than the log. Every
+# tenth leaf is missing, every hundredth is marked on both sides, and the back of leaf 555 is missed.
+set -eu
+
+awk 'BEGIN {
+  print "leaves 100000"
+  for (leaf = 1; leaf <= 100000; leaf++) {
+    if (leaf % 10 == 0) { print "missing " leaf; continue }
+    print "shot f" leaf
+    if (leaf % 100 == 1) print "mark f" leaf " " leaf "\nretake r" leaf " of f1"
+  }
+  print "turn"
+  for (leaf = 100000; leaf >= 1; leaf--) {
+    if (leaf % 10 == 0 || leaf == 555) continue
+    print "shot b" leaf
+    if (leaf % 100 == 1) print "mark b" leaf " " leaf
+  }
+}' | "$PROGRAM" > out
+
+# Prints a section's rows, with single spaces.
+rows() { sed -n "/^$1:/,/^\$/p" out | sed '1,2d; /^$/d; s/  */ /g; s/^ //'; }
+
+test "$(rows 'Counts that disagree')" = 'backs between leaf 601 and leaf 501 88 89'
+test "$(rows 'Shots with no label' | wc -l)" -eq 88
+test "$(rows 'Replaced shots' | wc -l)" -eq 1000
+
+awk 'BEGIN {
+  for (leaf = 1; leaf <= 100000; leaf++) {
+    if (leaf % 10 == 0) print leaf, "(missing)"
+    else print leaf, (leaf == 1 ? "r99901" : "f" leaf), (501 < leaf && leaf < 601 ? "-" : "b" leaf)
+  }
+}' > expected
+rows 'New reading order' | cmp - expected
