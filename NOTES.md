@@ -16,3 +16,18 @@ SPEC.md is a short brief, so these were decided without the lab.
 3. A retake never shifts another shot's label.
 4. Fronts and backs aren't paired across a stretch where their counts disagree.
 5. Each side of each leaf in the volume either has an image or is listed as needing one.
+
+## Other rules
+- A log that contradicts itself gets no report. That covers marks out of order, a second `turn`, and
+  a mark, a pickup or a missing leaf that doesn't fit the final count.
+- After a `skip` or the `turn`, a retake has to name the image that it replaces.
+- A `foldout` is refused before a pass's first leaf, or after a slip.
+- A later mark on the same side of a leaf replaces an earlier one.
+- A marked shot keeps its label, as do its panels, even between stretches that disagree.
+- An unfinished pass is a stretch that disagrees. Marking its last shot labels the part that's done.
+- A slip is named for the last leaf before it that isn't missing, or for leaf 0 if there's none.
+- A slip or a panel that neither pass could place is only listed under "Shots with no label". It
+  stays there after a pickup, since nothing says that the two show the same sheet.
+- Consecutive leaves with no images, or that need the same side, are printed as a range.
+- The old module takes a pickup for the next leaf, and never hears of marks or missing leaves.
+- A line with a control character outside its comment is refused, and so is a number from 2^56 up.
