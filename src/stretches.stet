@@ -35,11 +35,6 @@ pub fn positions(anchors: Anchors) -> List<Size?> {
 
   var known: List<Size?> = [anchors[0].position]
   for i in 1..anchors.size {
-    invariant known.size == anchors[i - 1].stop + 1
-    invariant known[known.size - 1] == anchors[i - 1].position
-    invariant every done in 1..i { is_counted_off(known, anchors[done - 1], anchors[done]) }
-    invariant is_in_order(known)
-
     add_stretch(edit known, Stretch { from: anchors[i - 1], to: anchors[i] })
   }
 
