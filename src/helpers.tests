@@ -12,6 +12,11 @@ pub fn section_of(printed: Str, title: Str) -> List<List<Text>> {
   lines[start..start + size].map(line => line.words().map(word => "{word}"))
 }
 
+// The same, with each row's words joined by single spaces.
+pub fn rows_of(printed: Str, title: Str) -> List<Text> {
+  section_of(printed, title).map(row => row.join(" "))
+}
+
 pub fn report_on(log: [Text]) -> Text {
   var replay = Replay()
   for line in log {

@@ -1,9 +1,19 @@
 // A slow, plain version of the new labeling, written from README.md. Unlike a real photographer,
 // its sessions may have any number of shots, slips and panels anywhere.
-import ./helpers { chosen_in, needed_in, report_on, section_of }
+import ./helpers { chosen_in, needed_in, report_on, rows_of, section_of }
+import ./old_model
 
 type Few = Int where 0 <= it <= 2
-type Step = shot | skip | slip | panel | marked(leaves_passed: Few) | retake(u8) | pickup(u8)
+
+type Step =
+  | shot
+  | skip
+  | slip
+  | panel
+  | marked(leaves_passed: Few)
+  | retake(u8)
+  | pickup(u8)
+  | recount(u8)
 
 // Something that a pass counted. Its mark is an index in the pass's route.
 data Item { kind: Kind, mark: Int? = none }
@@ -53,6 +63,7 @@ fn Model.take_step(edit self, walk: Size, step: Step) {
       label = "{route[1 + Int(pick) % (route.size - 2)]}{letter}"
       @photograph("pickup", label, :label(label))
     }
+    :recount(count) => @log.push("leaves {count % 8}")
   }
 }
 
@@ -109,6 +120,7 @@ fn check_against_model(is_lost: [Bool], fronts: [Step], backs: [Step]) {
   for step in fronts { model.take_step(0, step) }
   model.log.push("turn")
   for step in backs { model.take_step(1, step) }
+  model.log.push("leaves {is_lost.size}")  // This corrects any recount.
 
   // Each shot belongs in exactly one of these.
   var chosen = Map<Text, Text>(), replaced = List<List<Text>>(), unlabeled = List<Text>()
@@ -138,6 +150,17 @@ fn check_against_model(is_lost: [Bool], fronts: [Step], backs: [Step]) {
   expect section_of(report, "Replaced shots") == replaced
   expect section_of(report, "Shots with no label").map(row => row[0]) == unlabeled
   expect needed_in(report).sorted() == pages.filter(page => not chosen.has(page)).sorted()
+
+  old_shots = old_model.old_shots(model.log)
+  var renamed = List<Text>()
+  for shot, was in old_shots {
+    if labels[shot] != was.label() {
+      renamed.push("i{shot} {was.label()} {labels[shot] else "-"}")
+    }
+  }
+
+  expect rows_of(report, "Old reading order") == old_model.old_order(old_shots)
+  expect rows_of(report, "Images with different names") == renamed
 }
 
 test "the report matches a plain model" (

@@ -1,0 +1,49 @@
+// A plain version of the old module's labeling, written from legacy/capture.h and NOTES.md. It
+// reads the log's words itself, so it also checks what Replay passes on to the C.
+
+pub data OldShot { image: Text, leaf: Int, letter: Text, is_replaced: Bool = false }
+
+pub fn OldShot.label(self) -> Text { "{@leaf}{@letter}" }
+
+pub fn old_shots(log: [Text]) -> List<OldShot> {
+  var shots = List<OldShot>(), fronts = 0, backs = 0, count_down_from: Int? = none
+  for line in log {
+    words = line.words().list()
+    match words {
+      ["turn"] => count_down_from = fronts
+      ["leaves", count] => if count_down_from is not none { count_down_from = count.to_int() }
+      ["mark" | "missing", ..] => {}
+      ["retake", image, ..] if words.size == 2 or words[3] == shots.last()?.image => {
+        latest = shots.size - 1
+        shots.push(OldShot { ..shots[latest], image })
+        shots[latest].is_replaced = true
+      }
+      else => {
+        (leaf, letter) = if count_down_from is some(last) {
+          backs += 1
+          (last + 1 - backs, "v")
+        } else {
+          fronts += 1
+          (fronts, "r")
+        }
+
+        if words is [_, image, ..] { shots.push(OldShot { image, leaf, letter }) }
+      }
+    }
+  }
+
+  shots
+}
+
+// The rows of the old reading order, with single spaces.
+pub fn old_order(shots: [OldShot]) -> List<Text> {
+  kept = shots.filter(shot => not shot.is_replaced)
+  Set.of(kept.map(shot => shot.leaf)).keys().sorted().map(leaf => {
+    "{leaf} {images_of("{leaf}r", kept)} {images_of("{leaf}v", kept)}"
+  })
+}
+
+fn images_of(label: Str, shots: [OldShot]) -> Text {
+  images = shots.filter(shot => shot.label() == label).map(shot => shot.image)
+  if images.is_empty() { "-" } else { images.join(", ") }
+}
