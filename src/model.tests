@@ -105,6 +105,38 @@ fn Model.label(self, shows: Shows) -> Text? {
   }
 }
 
+// The rows of "Counts that disagree" for one pass: its stretches, and then its slips and panels.
+fn Model.disagreements(self, walk: Size) -> List<Text> {
+  Walk { letter, route, items } = copy @walks[walk]
+  side = if letter == "r" { "fronts" } else { "backs" }
+  var rows = List<Text>(), from = 0, counted = 0
+  for item in items + [Item { kind: :leaf, mark: route.size - 1 }] {
+    if item.mark is some(to) {
+      place = "between {landmark(route[from], route)} and {landmark(route[to], route)}"
+      if counted != to - from - 1 { rows.push("{side} {place} {counted} {to - from - 1}") }
+      (from, counted) = (to, 0)
+    } else if item.kind == :leaf {
+      counted += 1
+    }
+  }
+
+  for index, item in items {
+    leaf = @walks[walk].leaf_of(index) else continue
+    own = @walks[walk].all_of(item.kind, leaf).size
+    other = @walks[1 - walk].all_of(item.kind, leaf).size
+    if item.kind == :leaf or own >= other { continue }
+    group = if item.kind == :fold { "foldout on" } else { "slips after" }
+    _ = rows.push_unique("{side} of the {group} {landmark(leaf, route)} {own} {other}")
+  }
+
+  rows
+}
+
+fn landmark(leaf: Int, route: [Int]) -> Text {
+  if leaf == route.min() { return "the front cover" }
+  if leaf == route.max() { "the back cover" } else { "leaf {leaf}" }
+}
+
 fn check_against_model(is_lost: [Bool], fronts: [Step], backs: [Step]) {
   var log: List<Text> = ["leaves {is_lost.size}"], present = List<Int>()
   for i, lost in is_lost {
@@ -150,6 +182,7 @@ fn check_against_model(is_lost: [Bool], fronts: [Step], backs: [Step]) {
   expect section_of(report, "Replaced shots") == replaced
   expect section_of(report, "Shots with no label").map(row => row[0]) == unlabeled
   expect needed_in(report).sorted() == pages.filter(page => not chosen.has(page)).sorted()
+  expect rows_of(report, "Counts that disagree") == model.disagreements(0) + model.disagreements(1)
 
   old_shots = old_model.old_shots(model.log)
   var renamed = List<Text>()
@@ -184,3 +217,23 @@ test "the report matches a plain model where the counts agree" (between: List<(E
 
 type Extras = List<Step>
   where it.size <= 3 and it.all(step => step is not :shot | :skip | :marked(_))
+
+// The passes seldom have slips or panels at the same place by chance, so here they often do.
+test "the report matches a plain model where each leaf has slips and panels" (
+  leaves: List<(Inserts, Inserts)>,
+) {
+  var fronts = List<Step>(), backs = List<Step>()
+  for (front, back) in leaves {
+    fronts += front.steps()
+    backs += back.steps()
+  }
+
+  // Each pass also has a slip inside the cover that it starts at.
+  check_against_model(List.filled(leaves.size, false), [:slip] + fronts, [:slip] + backs)
+}
+
+data Inserts { panels: Few, slips: Few }
+
+fn Inserts.steps(self) -> List<Step> {
+  [Step.shot] + List.filled(@panels, Step.panel) + List.filled(@slips, Step.slip)
+}
