@@ -4,6 +4,7 @@ import ./helpers { chosen_in, needed_in, report_on, rows_of, section_of }
 import ./old_model
 
 type Few = Int where 0 <= it <= 2
+type Slack = Int where -1 <= it <= 1
 
 type Step =
   | shot
@@ -11,8 +12,10 @@ type Step =
   | slip
   | panel
   | marked(leaves_passed: Few)
+  | late_mark(u8, off_by: Slack, first_read_as: u8?)
   | retake(u8)
-  | pickup(u8)
+  | retake_latest
+  | pickup(u8, of: Kind, number: Few)
   | recount(u8)
 
 // Something that a pass counted. Its mark is an index in the pass's route.
@@ -55,15 +58,46 @@ fn Model.take_step(edit self, walk: Size, step: Step) {
       @count(walk, "shot", Item { kind: :leaf, mark })
       @log.push("mark i{@shots.size - 1} {route[mark]}")
     }
+    :late_mark(pick, off_by, first_read_as) => if @shots.size > 0 {
+      @mark(@shots.size - 1 - Int(pick) % @shots.size, off_by, first_read_as)
+    }
     :retake(pick) => if @shots.size > 0 {
       earlier = Int(pick) % @shots.size
       @photograph("retake", "of i{earlier}", @shots[earlier])
     }
-    :pickup(pick) => if route.size > 2 {
-      label = "{route[1 + Int(pick) % (route.size - 2)]}{letter}"
+    :retake_latest => if @has_shot_on_stand() { @photograph("retake", "", @shots[@shots.size - 1]) }
+    :pickup(pick, kind, number) => if route.size > 2 {
+      part = if kind == :leaf { "" } else { ".{kind.name}{number + 1}" }
+      label = "{route[1 + Int(pick) % (route.size - 2)]}{part}{letter}"
       @photograph("pickup", label, :label(label))
     }
     :recount(count) => @log.push("leaves {count % 8}")
+  }
+}
+
+fn Model.has_shot_on_stand(self) -> Bool {
+  latest = @log.last_where(line => line.words().first() is not "leaves" | "missing" | "mark")
+  latest is some(line) and line is not "skip" | "turn"
+}
+
+// Marks a shot of either pass, or a retake, whether or not its leaf has a mark already. The leaf
+// may be misread at first, as any number at all, and is then corrected by way of its first shot.
+fn Model.mark(edit self, shot: Size, off_by: Slack, first_read_as: u8?) {
+  :item(walk, index) = copy @shots[shot] else return
+  Walk { route, items, .. } = copy @walks[walk]
+  if items[index].kind != :leaf { return }
+  start = (items[..index].find_last_where(item => item.mark is not none) else -1) + 1
+  from = items.get(start - 1)?.mark else 0
+  to = items[index + 1..].filter_map(item => item.mark).first() else route.size - 1
+  mark = from + items[start..=index].count(item => item.kind == :leaf) + off_by
+  if not (from < mark < to) { return }
+
+  @walks[walk].items[index].mark = mark
+  if first_read_as is some(leaf) {
+    first_shot = @shots.find(@shots[shot]) else panic("a shot matches itself")
+    @log.extend(["mark i{shot} {leaf}", "mark i{first_shot} {route[mark]}"])
+  } else {
+    @log.push("mark i{shot} {route[mark]}")
   }
 }
 
@@ -215,13 +249,18 @@ test "the report matches a plain model where the counts agree" (between: List<(E
   check_against_model(List.filled(between.size, false), fronts, backs)
 }
 
-type Extras = List<Step>
-  where it.size <= 3 and it.all(step => step is not :shot | :skip | :marked(_))
+type Extras = List<Step> where it.size <= 3 and it.all(step => keeps_the_count(step))
+
+fn keeps_the_count(step: Step) -> Bool {
+  match step {
+    :shot | :skip | :marked(_) => false
+    :late_mark(_, off_by, _) => off_by == 0
+    else => true
+  }
+}
 
 // The passes seldom have slips or panels at the same place by chance, so here they often do.
-test "the report matches a plain model where each leaf has slips and panels" (
-  leaves: List<(Inserts, Inserts)>,
-) {
+test "the report matches a plain model where each leaf has slips and panels" (leaves: FewLeaves) {
   var fronts = List<Step>(), backs = List<Step>()
   for (front, back) in leaves {
     fronts += front.steps()
@@ -231,6 +270,9 @@ test "the report matches a plain model where each leaf has slips and panels" (
   // Each pass also has a slip inside the cover that it starts at.
   check_against_model(List.filled(leaves.size, false), [:slip] + fronts, [:slip] + backs)
 }
+
+// The model is too slow for a long volume that's this full.
+type FewLeaves = List<(Inserts, Inserts)> where it.size <= 6
 
 data Inserts { panels: Few, slips: Few }
 

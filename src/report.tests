@@ -3,8 +3,25 @@
 import ./helpers { chosen_in, leaf_in, needed_in, report_on, section_of }
 
 type Few = Int where 0 <= it <= 2
-type Handling = shot | marked | retaken | retaken_late | skipped | missed
-data RealLeaf { is_lost: Bool, panels: Few, slips: Few, front: Handling, back: Handling }
+
+type Handling =
+  | shot
+  | marked
+  | mismarked(read_as: u8)
+  | retaken
+  | retaken_late
+  | retake_marked
+  | skipped
+  | missed
+
+data RealLeaf {
+  is_lost: Bool,
+  panels: Few,
+  slips: Few,
+  front: Handling,
+  back: Handling,
+  retaken_insert: Few,  // Which of its panels and of its slips is retaken at once, if any is.
+}
 
 // Each image is named for what it really shows, as in 3r, or 3r+ for its retake.
 fn shoot_leaf(edit log: List<Text>, edit late: List<Text>, page: Str, handling: Handling) {
@@ -12,6 +29,11 @@ fn shoot_leaf(edit log: List<Text>, edit late: List<Text>, page: Str, handling: 
   match handling {
     :shot => log.push("shot {page}")
     :marked => log.extend(["shot {page}", "mark {page} {leaf}"])
+    :mismarked(read_as) => {
+      log.extend(["shot {page}", "mark {page} {read_as}"])
+      late.push("mark {page} {leaf}")
+    }
+    :retake_marked => log.extend(["shot {page}", "retake {page}+", "mark {page}+ {leaf}"])
     :retaken => log.extend(["shot {page}", "retake {page}+"])
     :retaken_late => {
       log.push("shot {page}")
@@ -20,6 +42,11 @@ fn shoot_leaf(edit log: List<Text>, edit late: List<Text>, page: Str, handling: 
     :skipped => log.push("skip")
     :missed => {}
   }
+}
+
+fn shoot_insert(edit log: List<Text>, command: Str, page: Str, is_retaken: Bool) {
+  log.push("{command} {page}")
+  if is_retaken { log.push("retake {page}+") }
 }
 
 fn session_on(volume: [RealLeaf]) -> List<Text> {
@@ -32,20 +59,29 @@ fn session_on(volume: [RealLeaf]) -> List<Text> {
 
     shoot_leaf(edit log, edit late, "{i + 1}r", leaf.front)
     if leaf.front != :missed {
-      for n in 1..=leaf.panels { log.push("foldout {i + 1}.fold{n}r") }
+      for n in 1..=leaf.panels {
+        shoot_insert(edit log, "foldout", "{i + 1}.fold{n}r", n == leaf.retaken_insert)
+      }
     }
 
-    for n in 1..=leaf.slips { log.push("slip {i + 1}.slip{n}r") }
+    for n in 1..=leaf.slips {
+      shoot_insert(edit log, "slip", "{i + 1}.slip{n}r", n == leaf.retaken_insert)
+    }
   }
 
   log.push("turn")
   for i in reverse 0..volume.size {
     leaf = volume[i]
     if leaf.is_lost { continue }
-    for n in reverse 1..leaf.slips + 1 { log.push("slip {i + 1}.slip{n}v") }
+    for n in reverse 1..leaf.slips + 1 {
+      shoot_insert(edit log, "slip", "{i + 1}.slip{n}v", n == leaf.retaken_insert)
+    }
+
     shoot_leaf(edit log, edit late, "{i + 1}v", leaf.back)
     if leaf.back == :missed { continue }
-    for n in reverse 1..leaf.panels + 1 { log.push("foldout {i + 1}.fold{n}v") }
+    for n in reverse 1..leaf.panels + 1 {
+      shoot_insert(edit log, "foldout", "{i + 1}.fold{n}v", n == leaf.retaken_insert)
+    }
   }
 
   log + late
