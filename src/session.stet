@@ -2,7 +2,7 @@
 // to the shots before it too.
 import ./capture { Shot }
 import ./events { Mistake }
-import ./pages { Insert, Page, Side }
+import ./pages { Insert, LeafNumber, Page, Side }
 
 // What a shot shows, by where it came in its pass. Stop 0 is the cover that the pass starts at.
 pub type Subject =
@@ -12,7 +12,7 @@ pub type Subject =
 
 // All that decides which page a subject is.
 pub data Layout {
-  leaves: Size? = none,
+  leaves: LeafNumber? = none,
   missing: Set<Size> = Set(),
   fronts: Pass = Pass {},
   backs: Pass = Pass {},
@@ -40,7 +40,7 @@ pub fn Layout.pass(self, side: Side) -> edit Pass {
   }
 }
 
-pub fn Session.set_leaves(edit self, count: Size) { @layout.leaves = count }
+pub fn Session.set_leaves(edit self, count: LeafNumber) { @layout.leaves = count }
 
 pub fn Session.add_missing(edit self, leaf: Size) { _ = @layout.missing.add(leaf) }
 
