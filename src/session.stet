@@ -27,8 +27,26 @@ pub data Pass {
 pub type Session {
   pub readonly layout: Layout = Layout {},
   pub readonly subjects: List<Subject> = [],  // One for each shot.
-  side: Side = :front,
+  pub readonly side: Side = :front,
   on_stand: Shot? = none,  // The latest shot, until the volume is moved on.
+}
+  claim @layout.fronts.is_consistent() and @layout.backs.is_consistent()
+  claim every subject in @subjects { @layout.has_counted(subject) }
+  claim if @on_stand is some(shot) { shot == @subjects.size - 1 }
+
+// Marks and panels are at leaves that the pass has reached. A slip may also be inside its cover.
+pub spec fn Pass.is_consistent(self) -> Bool {
+  (every stop, _ in @marks { 1 <= stop <= @last_stop })
+    and every (stop, kind), _ in @inserts { stop <= @last_stop and (stop > 0 or kind == :slip) }
+}
+
+pub spec fn Layout.has_counted(self, subject: Subject) -> Bool {
+  match subject {
+    :leaf(side, stop) => 1 <= stop <= @pass(side).last_stop
+    :insert(side, stop, kind, nth) =>
+      @pass(side).inserts.get((stop, kind)) is some(count) and 1 <= nth <= count
+    :named(_) => true
+  }
 }
 
 pub fn Session.new() -> Session { Session {} }
@@ -46,6 +64,10 @@ pub fn Session.add_missing(edit self, leaf: Size) { _ = @layout.missing.add(leaf
 
 // A later mark on the same side of a leaf corrects an earlier one.
 pub fn Session.mark(edit self, shot: Shot, leaf: Size) {
+  claim if succeeds {
+    @subjects[shot] is :leaf(side, stop) and @layout.pass(side).marks.get(stop) == leaf
+  }
+
   :leaf(side, stop) = @subjects[shot]
     else fail Mistake { message: "only a `shot` or a retake of one can be marked" }
   @layout.pass(side).marks[stop] = leaf
@@ -102,6 +124,8 @@ fn Session.advance(edit self) -> Size {
 }
 
 fn Session.shoot_insert(edit self, kind: Insert) {
+  proved require kind == :slip or @layout.pass(@side).last_stop > 0
+
   edit pass = @layout.pass(@side)
   stop = pass.last_stop
   nth = (pass.inserts.get((stop, kind)) else 0) + 1
@@ -110,6 +134,8 @@ fn Session.shoot_insert(edit self, kind: Insert) {
 }
 
 fn Session.record(edit self, subject: Subject) {
+  proved require @layout.has_counted(subject)
+
   @on_stand = @subjects.size
   @subjects.push(subject)
 }
