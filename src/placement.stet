@@ -1,17 +1,45 @@
 // The new labeling: decides which page each subject is, from the layout alone.
+import ./counting { Walk }
 import ./events { Mistake }
 import ./pages { Insert, Page, Sheet, Side }
 import ./session { Layout, Pass, Subject }
 import ./stretches { Anchor, Anchors }
 import ./volume { Volume }
 
-pub type Placement { pub readonly volume: Volume, fronts: PlacedPass, backs: PlacedPass }
+pub type Placement {
+  pub readonly volume: Volume,
+  pub readonly layout: ProofOnly<Layout>,  // What it was made from.
+  fronts: PlacedPass,
+  backs: PlacedPass,
+}
+  claim @fronts.follows(Walk { pass: @layout.fronts, side: :front, volume: @volume })
+  claim @backs.follows(Walk { pass: @layout.backs, side: :back, volume: @volume })
+
+pub spec fn Placement.walk(self, side: Side) -> Walk {
+  Walk { pass: @layout.pass(side), side, volume: @volume }
+}
 
 type PlacedPass {
   side: Side,
   anchors: Anchors,
   positions: List<Size?>,  // One for each stop, including both covers.
   group_sizes: Map<Group, Size>,
+}
+
+spec fn PlacedPass.follows(self, walk: Walk) -> Bool {
+  @side == walk.side
+    and walk.is_sound()
+    and are_anchors(@anchors, walk)
+    and @positions.size == walk.pass.last_stop + 2
+    and every stop in 0..@positions.size { is_position(@positions[stop], walk, stop) }
+}
+
+spec fn is_position(position: Size?, walk: Walk, stop: Int) -> Bool {
+  if position is some(known) {
+    walk.agrees_at(stop) and known == walk.position(stop)
+  } else {
+    not walk.agrees_at(stop)
+  }
 }
 
 // The panels of one leaf, or the slips after it. The log doesn't say how many there should be, so
@@ -25,6 +53,24 @@ pub data Disagreement { side: Side, place: Place, counted: Size, expected: Size 
 pub type Place = between(Size, Size) | group(Group)
 
 pub fn Placement.new(layout: Layout) -> Placement {
+  proved require layout.fronts.is_consistent() and layout.backs.is_consistent()
+  claim if succeeds {
+    identical(result.layout, layout) and layout.leaves == result.volume.last_leaf
+  }
+
+  claim if succeeds {
+    every leaf: Size { result.volume.is_lost(leaf) == layout.missing.has(leaf) }
+  }
+
+  // A log is refused exactly if it has no count, or its missing leaves or marks don't fit.
+  claim if layout.leaves is some(last) and layout.missing.all(leaf => 1 <= leaf <= last) {
+    if Volume(last, layout.missing) returns volume {
+      succeeds == every side: Side { Walk { pass: layout.pass(side), side, volume }.is_sound() }
+    }
+  } else {
+    fails
+  }
+
   last_leaf = layout.leaves else fail Mistake { message: "the log has no `leaves COUNT` line" }
   for leaf in layout.missing {
     if not (1 <= leaf <= last_leaf) {
@@ -35,11 +81,22 @@ pub fn Placement.new(layout: Layout) -> Placement {
   volume = Volume(last_leaf, layout.missing)
   fronts = place(layout.fronts, :front, volume)
   backs = place(layout.backs, :back, volume)
-  Placement { volume, fronts, backs }
+  Placement { volume, layout: proof_only(layout), fronts, backs }
 }
 
 // Returns none if the subject is in a stretch whose count disagrees.
 pub fn Placement.page_of(self, subject: Subject) -> Page? {
+  // A leaf has a label exactly if its stretch agrees, and the label is the one that counting gives.
+  claim if subject is :leaf(side, stop) and @layout.has_counted(subject) {
+    (result is not none) == @walk(side).agrees_at(stop)
+      and if result is some(page) {
+        page.side == side
+          and page.sheet.part is :leaf
+          and @volume.is_present(page.sheet.leaf)
+          and @volume.steps_from_cover(side, page.sheet.leaf) == @walk(side).position(stop)
+      }
+  }
+
   match subject {
     :leaf(side, stop) => {
       leaf = @volume.leaf_at(side, try @pass(side).positions[stop])
@@ -132,6 +189,10 @@ fn PlacedPass.group_after(self, stop: Size, kind: Insert, volume: Volume) -> Gro
 }
 
 fn place(pass: Pass, side: Side, volume: Volume) -> PlacedPass {
+  proved require pass.is_consistent()
+  claim succeeds == Walk { pass, side, volume }.is_sound()
+  claim if succeeds { result.follows(Walk { pass, side, volume }) }
+
   anchors = anchors_of(pass, side, volume)
   var placed = PlacedPass {
     side,
@@ -140,6 +201,12 @@ fn place(pass: Pass, side: Side, volume: Volume) -> PlacedPass {
     group_sizes: Map(),
   }
 
+  proof counts_off(
+    placed.positions,
+    placed.anchors,
+    Walk { pass, side, volume },
+    placed.anchors.size - 1,
+  )
   for (stop, kind), count in pass.inserts {
     if placed.group_after(stop, kind, volume) is some(group) { placed.group_sizes[group] = count }
   }
@@ -149,8 +216,25 @@ fn place(pass: Pass, side: Side, volume: Volume) -> PlacedPass {
 
 // The covers, and the marks between them.
 fn anchors_of(pass: Pass, side: Side, volume: Volume) -> Anchors {
+  proved require pass.is_consistent()
+  spec walk = Walk { pass, side, volume }
+  claim succeeds == walk.is_sound()
+  claim if succeeds { are_anchors(result, walk) }
+
   var anchors: List<Anchor> = [Anchor { stop: 0, position: 0 }]
-  for stop in pass.marks.keys().sorted() {
+  stops = pass.marks.keys().sorted()
+  for done, stop in stops {
+    invariant anchors.size == done + 1 and anchors[0] == Anchor { stop: 0, position: 0 }
+    invariant every i in 0..done {
+      anchors[i + 1].stop == stops[i]
+        and anchors[i + 1].position == walk.known_position(stops[i])
+        and volume.is_present(pass.marks[stops[i]])
+    }
+
+    invariant every later in 0..done {
+      every earlier in 0..later { anchors[earlier + 1].position < anchors[later + 1].position }
+    }
+
     leaf = pass.marks[stop]
     if not volume.has(leaf) {
       fail Mistake {
@@ -172,4 +256,35 @@ fn anchors_of(pass: Pass, side: Side, volume: Volume) -> Anchors {
 
   anchors.push(Anchor { stop: pass.last_stop + 1, position: volume.far_cover() })
   anchors
+}
+
+// The anchors are the stops that are known, with none left out.
+spec fn are_anchors(anchors: Anchors, walk: Walk) -> Bool {
+  anchors[anchors.size - 1].stop == walk.pass.last_stop + 1
+    and (every anchor in anchors {
+      walk.is_known(anchor.stop) and anchor.position == walk.known_position(anchor.stop)
+    })
+    and every i in 1..anchors.size {
+      every stop in anchors[i - 1].stop + 1..anchors[i].stop { not walk.is_known(stop) }
+    }
+}
+
+proof fn counts_off(positions: [Size?], anchors: Anchors, walk: Walk, last: Int) {
+  require are_anchors(anchors, walk) and 0 <= last < anchors.size
+  require every i in 1..anchors.size {
+    stretches.is_counted_off(positions, anchors[i - 1], anchors[i])
+  }
+
+  claim anchors[last].stop < positions.size
+    and every stop in 0..anchors[last].stop + 1 { is_position(positions[stop], walk, stop) }
+  decreases last
+
+  if last > 0 {
+    counts_off(positions, anchors, walk, last - 1)
+    prove every stop in anchors[last - 1].stop + 1..anchors[last].stop {
+      walk.start(stop) == anchors[last - 1].stop and walk.end(stop) == anchors[last].stop
+    }
+  } else {
+    prove stretches.is_counted_off(positions, anchors[0], anchors[1])
+  }
 }

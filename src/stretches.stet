@@ -67,7 +67,7 @@ spec fn is_in_order(known: [Size?]) -> Bool {
 
 // Both anchors keep their positions, and the stops between them are either all counted off or all
 // left out.
-spec fn is_counted_off(known: [Size?], from: Anchor, to: Anchor) -> Bool {
+pub spec fn is_counted_off(known: [Size?], from: Anchor, to: Anchor) -> Bool {
   from.stop < to.stop < known.size
     and known[from.stop] == from.position
     and known[to.stop] == to.position
