@@ -1,7 +1,7 @@
 // The rule for counting off a pass, stated from the log alone. It's only used in claims, which
 // placement.stet has to meet.
-import ./pages { Side }
-import ./session { Pass }
+import ./pages { Insert, Page, Side }
+import ./session { Layout, Pass, Subject }
 import ./volume { Volume }
 
 // One pass over a volume.
@@ -56,6 +56,94 @@ pub spec fn Walk.agrees_at(self, stop: Int) -> Bool {
 // Where a stop is in the pass, if its stretch agrees.
 pub spec fn Walk.position(self, stop: Int) -> Int {
   @known_position(@start(stop)) + stop - @start(stop)
+}
+
+// Whether counting tells where the slips or panels after a stop are. A slip needs both of its
+// neighbors.
+pub spec fn Walk.places(self, stop: Int, kind: Insert) -> Bool {
+  @agrees_at(stop)
+    and (kind == :panel or (@agrees_at(stop + 1) and @position(stop + 1) == @position(stop) + 1))
+}
+
+// How far from the front cover the leaf is that they're named for.
+pub spec fn Walk.group_steps(self, stop: Int, kind: Insert) -> Int {
+  if @side == :front { return @position(stop) }
+  @volume.steps_to(@volume.last_leaf + 1) - @position(stop) - Int(kind == :slip)
+}
+
+pub spec fn Walk.group_size(self, stop: Size, kind: Insert) -> Int {
+  @pass.inserts.get((stop, kind)) else 0
+}
+
+// Whether the other pass saw more slips or panels at the same place.
+pub spec fn Walk.is_outnumbered(self, stop: Size, kind: Insert, other: Walk) -> Bool {
+  any (other_stop, other_kind), count in other.pass.inserts {
+    other_kind == kind
+      and other.places(other_stop, kind)
+      and other.group_steps(other_stop, kind) == @group_steps(stop, kind)
+      and count > @group_size(stop, kind)
+  }
+}
+
+// Both passes over a volume.
+pub spec data Count { layout: Layout, volume: Volume }
+
+pub spec fn Count.walk(self, side: Side) -> Walk {
+  Walk { pass: @layout.pass(side), side, volume: @volume }
+}
+
+pub spec fn Count.is_sound(self) -> Bool { @walk(:front).is_sound() and @walk(:back).is_sound() }
+
+pub spec fn Count.has_label(self, subject: Subject) -> Bool {
+  match subject {
+    :leaf(side, stop) => @walk(side).agrees_at(stop)
+    :insert(side, stop, kind, _) => @walk(side).places(stop, kind)
+      and not @walk(side).is_outnumbered(stop, kind, @walk(side.other()))
+    :named(_) => true
+  }
+}
+
+pub spec fn Count.is_label(self, subject: Subject, page: Page) -> Bool {
+  @has_label(subject) and match subject {
+    :leaf(side, stop) => page.side == side
+      and page.sheet.part is :leaf
+      and @volume.is_present(page.sheet.leaf)
+      and @volume.steps_from_cover(side, page.sheet.leaf) == @walk(side).position(stop)
+    :insert(side, stop, kind, nth) => page.side == side
+      and page.sheet.part is :insert(its_kind, number)
+      and its_kind == kind
+      and number
+        == (if side == :front { nth } else { @walk(side).group_size(stop, kind) + 1 - nth })
+      and (@volume.is_present(page.sheet.leaf) or (page.sheet.leaf == 0 and kind == :slip))
+      and @volume.steps_to(page.sheet.leaf) == @walk(side).group_steps(stop, kind)
+    :named(named) => page == named
+  }
+}
+
+// Stops that are counted off keep their order, so no two of them are in the same place.
+pub proof fn positions_rise(walk: Walk, earlier: Int, later: Int) {
+  about walk.position(earlier), walk.position(later)
+  claim if walk.is_sound()
+      and 0 <= earlier < later <= walk.pass.last_stop + 1
+      and walk.agrees_at(earlier)
+      and walk.agrees_at(later) {
+    walk.position(earlier) < walk.position(later)
+  }
+
+  if walk.is_sound() and 0 <= earlier < later <= walk.pass.last_stop + 1 {
+    if walk.end(earlier) <= walk.start(later) {
+      known_positions_rise(walk, walk.end(earlier), walk.start(later))
+    } else {
+      prove walk.start(earlier) == walk.start(later)
+    }
+  }
+}
+
+proof fn known_positions_rise(walk: Walk, earlier: Int, later: Int) {
+  require walk.is_sound() and walk.is_known(earlier) and walk.is_known(later)
+  claim if 0 <= earlier < later <= walk.pass.last_stop + 1 {
+    walk.known_position(earlier) < walk.known_position(later)
+  }
 }
 
 // Counting gives no shot another leaf's place, as long as the marks are right and the photographer

@@ -1,5 +1,5 @@
 // The new labeling: decides which page each subject is, from the layout alone.
-import ./counting { Walk }
+import ./counting { Count, Walk }
 import ./events { Mistake }
 import ./pages { Insert, Page, Sheet, Side }
 import ./session { Layout, Pass, Subject }
@@ -14,10 +14,18 @@ pub type Placement {
 }
   claim @fronts.follows(Walk { pass: @layout.fronts, side: :front, volume: @volume })
   claim @backs.follows(Walk { pass: @layout.backs, side: :back, volume: @volume })
+  claim has_group_sizes(@fronts.group_sizes, Walk {
+    pass: @layout.fronts,
+    side: :front,
+    volume: @volume,
+  })
+  claim has_group_sizes(@backs.group_sizes, Walk {
+    pass: @layout.backs,
+    side: :back,
+    volume: @volume,
+  })
 
-pub spec fn Placement.walk(self, side: Side) -> Walk {
-  Walk { pass: @layout.pass(side), side, volume: @volume }
-}
+pub spec fn Placement.rule(self) -> Count { Count { layout: @layout, volume: @volume } }
 
 type PlacedPass {
   side: Side,
@@ -29,7 +37,6 @@ type PlacedPass {
 spec fn PlacedPass.follows(self, walk: Walk) -> Bool {
   @side == walk.side
     and walk.is_sound()
-    and are_anchors(@anchors, walk)
     and @positions.size == walk.pass.last_stop + 2
     and every stop in 0..@positions.size { is_position(@positions[stop], walk, stop) }
 }
@@ -86,15 +93,13 @@ pub fn Placement.new(layout: Layout) -> Placement {
 
 // Returns none if the subject is in a stretch whose count disagrees.
 pub fn Placement.page_of(self, subject: Subject) -> Page? {
-  // A leaf has a label exactly if its stretch agrees, and the label is the one that counting gives.
-  claim if subject is :leaf(side, stop) and @layout.has_counted(subject) {
-    (result is not none) == @walk(side).agrees_at(stop)
-      and if result is some(page) {
-        page.side == side
-          and page.sheet.part is :leaf
-          and @volume.is_present(page.sheet.leaf)
-          and @volume.steps_from_cover(side, page.sheet.leaf) == @walk(side).position(stop)
-      }
+  // A subject has a label exactly if counting gives it one, and that's the one that it has.
+  claim if @layout.has_counted(subject) {
+    if result is some(page) {
+      @rule().is_label(subject, page)
+    } else {
+      not @rule().has_label(subject)
+    }
   }
 
   match subject {
@@ -175,6 +180,17 @@ fn Placement.pass(self, side: Side) -> read PlacedPass {
 
 // Finds the group that the inserts shot after this stop belong to.
 fn PlacedPass.group_after(self, stop: Size, kind: Insert, volume: Volume) -> Group? {
+  claim every pass: Pass {
+    if @follows(Walk { pass, side: @side, volume }) and pass.inserts.has((stop, kind)) {
+      if result is some(group) {
+        is_group(group, Walk { pass, side: @side, volume }, stop, kind)
+          and (volume.is_present(group.leaf) or (group.leaf == 0 and kind == :slip))
+      } else {
+        not Walk { pass, side: @side, volume }.places(stop, kind)
+      }
+    }
+  }
+
   here = try @positions[stop]
   leaf = volume.leaf_at(@side, here)
   match kind {
@@ -190,8 +206,10 @@ fn PlacedPass.group_after(self, stop: Size, kind: Insert, volume: Volume) -> Gro
 
 fn place(pass: Pass, side: Side, volume: Volume) -> PlacedPass {
   proved require pass.is_consistent()
-  claim succeeds == Walk { pass, side, volume }.is_sound()
-  claim if succeeds { result.follows(Walk { pass, side, volume }) }
+  spec walk = Walk { pass, side, volume }
+  claim succeeds == walk.is_sound()
+  claim if succeeds { result.follows(walk) }
+  claim if succeeds { has_group_sizes(result.group_sizes, walk) }
 
   anchors = anchors_of(pass, side, volume)
   var placed = PlacedPass {
@@ -201,13 +219,19 @@ fn place(pass: Pass, side: Side, volume: Volume) -> PlacedPass {
     group_sizes: Map(),
   }
 
-  proof counts_off(
-    placed.positions,
-    placed.anchors,
-    Walk { pass, side, volume },
-    placed.anchors.size - 1,
-  )
+  proof counts_off(placed.positions, placed.anchors, walk, placed.anchors.size - 1)
   for (stop, kind), count in pass.inserts {
+    invariant placed.side == side and placed.follows(walk)
+    invariant every (done, its_kind), size in pass.inserts {
+      every group: Group {
+        if not _rest.has((done, its_kind)) and is_group(group, walk, done, its_kind) {
+          placed.group_sizes.get(group) == size
+        }
+      }
+    }
+
+    invariant were_counted(placed.group_sizes, walk)
+
     if placed.group_after(stop, kind, volume) is some(group) { placed.group_sizes[group] = count }
   }
 
@@ -286,5 +310,28 @@ proof fn counts_off(positions: [Size?], anchors: Anchors, walk: Walk, last: Int)
     }
   } else {
     prove stretches.is_counted_off(positions, anchors[0], anchors[1])
+  }
+}
+
+spec fn is_group(group: Group, walk: Walk, stop: Size, kind: Insert) -> Bool {
+  group.kind == kind
+    and walk.places(stop, kind)
+    and not walk.volume.is_lost(group.leaf)
+    and walk.volume.steps_to(group.leaf) == walk.group_steps(stop, kind)
+}
+
+spec fn has_group_sizes(sizes: Map<Group, Size>, walk: Walk) -> Bool {
+  were_counted(sizes, walk) and every (stop, kind), count in walk.pass.inserts {
+    every group: Group {
+      if is_group(group, walk, stop, kind) { sizes.get(group) == count }
+    }
+  }
+}
+
+spec fn were_counted(sizes: Map<Group, Size>, walk: Walk) -> Bool {
+  every group, size in sizes {
+    any (stop, kind), count in walk.pass.inserts {
+      is_group(group, walk, stop, kind) and count == size
+    }
   }
 }
