@@ -145,34 +145,3 @@ proof fn known_positions_rise(walk: Walk, earlier: Int, later: Int) {
     walk.known_position(earlier) < walk.known_position(later)
   }
 }
-
-// Counting gives no shot another leaf's place, as long as the marks are right and the photographer
-// only misses leaves. `really` has the position that each stop was really at.
-pub proof fn missed_leaves_mislead_nobody(walk: Walk, really: [Int], stop: Int) {
-  require really.size == walk.pass.last_stop + 2 and 0 <= stop < really.size
-  require every at in 0..really.size {
-    if walk.is_known(at) { really[at] == walk.known_position(at) }
-  }
-
-  require every at in 1..really.size { really[at] - really[at - 1] >= 1 }
-  claim if walk.agrees_at(stop) { walk.position(stop) == really[stop] }
-
-  prove every to in 0..really.size {
-    every from in 0..to + 1 { really[to] - really[from] >= to - from }
-  }
-}
-
-// Nor does it if the photographer misses none, but shoots some twice.
-pub proof fn doubled_leaves_mislead_nobody(walk: Walk, really: [Int], stop: Int) {
-  require really.size == walk.pass.last_stop + 2 and 0 <= stop < really.size
-  require every at in 0..really.size {
-    if walk.is_known(at) { really[at] == walk.known_position(at) }
-  }
-
-  require every at in 1..really.size { really[at] - really[at - 1] <= 1 }
-  claim if walk.agrees_at(stop) { walk.position(stop) == really[stop] }
-
-  prove every to in 0..really.size {
-    every from in 0..to + 1 { really[to] - really[from] <= to - from }
-  }
-}

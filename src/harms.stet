@@ -1,0 +1,146 @@
+// What must never come of the rule in counting.stet, whatever the log says.
+import ./counting { Count, Walk }
+import ./pages { Page, Sheet }
+import ./session { Subject }
+
+// Whether two shots may be shown as the sides of this sheet. A pickup names its page, and isn't
+// counted.
+pub spec fn may_pair(count: Count, sheet: Sheet, front: Subject, back: Subject) -> Bool {
+  match (front, back) {
+    (:named(_), _) | (_, :named(_)) => true
+    (:leaf(:front, _), :leaf(:back, _)) => not counts_differ_around(count, sheet.leaf)
+    (:insert(:front, front_stop, kind, _), :insert(:back, back_stop, _, _)) => count.walk(:front)
+        .group_size(front_stop, kind)
+      == count.walk(:back).group_size(back_stop, kind)
+    else => false
+  }
+}
+
+// Whether both passes have a stretch between the same two leaves, on either side of this one, and
+// count it differently.
+spec fn counts_differ_around(count: Count, leaf: Int) -> Bool {
+  fronts = count.walk(:front)
+  backs = count.walk(:back)
+  any front: Stops {
+    any back: Stops {
+      is_stretch_around(fronts, front, leaf)
+        and is_stretch_around(backs, back, leaf)
+        and known_leaf(fronts, front.start) == known_leaf(backs, back.end)
+        and known_leaf(fronts, front.end) == known_leaf(backs, back.start)
+        and front.end - front.start != back.end - back.start
+    }
+  }
+}
+
+spec data Stops { start: Int, end: Int }
+
+spec fn is_stretch_around(walk: Walk, stops: Stops, leaf: Int) -> Bool {
+  from = known_leaf(walk, stops.start)
+  to = known_leaf(walk, stops.end)
+  0 <= stops.start <= walk.pass.last_stop
+    and walk.is_known(stops.start)
+    and stops.end == walk.end(stops.start + 1)
+    and min(from, to) < leaf < max(from, to)
+}
+
+// The leaf number at a mark or a cover.
+spec fn known_leaf(walk: Walk, stop: Int) -> Int {
+  if 0 < stop <= walk.pass.last_stop and walk.pass.marks.get(stop) is some(leaf) { return leaf }
+  if (stop <= 0) == (walk.side == :front) { 0 } else { walk.volume.last_leaf + 1 }
+}
+
+// Fronts and backs aren't paired across a stretch where their counts disagree.
+pub proof fn pairs_have_equal_counts(count: Count, sheet: Sheet, front: Subject, back: Subject) {
+  require count.is_sound() and count.layout.has_counted(front) and count.layout.has_counted(back)
+  require count.is_label(front, Page { sheet, side: :front })
+    and count.is_label(back, Page { sheet, side: :back })
+  claim may_pair(count, sheet, front, back)
+
+  if front is :leaf(_, front_stop) and back is :leaf(_, back_stop) {
+    stretch_around_label_agrees(count.walk(:front), front_stop, sheet.leaf)
+    stretch_around_label_agrees(count.walk(:back), back_stop, sheet.leaf)
+  }
+}
+
+// The plainest case, which shows that the claim above rules something out. With no marks, passes of
+// different lengths differ around every leaf.
+pub proof fn unmarked_passes_differ_throughout(count: Count, leaf: Int) {
+  require count.layout.fronts.marks.is_empty() and count.layout.backs.marks.is_empty()
+  require count.layout.fronts.last_stop != count.layout.backs.last_stop
+  claim if count.volume.is_present(leaf) { counts_differ_around(count, leaf) }
+
+  prove if count.volume.is_present(leaf) {
+    is_stretch_around(
+      count.walk(:front),
+      Stops { start: 0, end: count.layout.fronts.last_stop + 1 },
+      leaf,
+    )
+      and is_stretch_around(
+        count.walk(:back),
+        Stops { start: 0, end: count.layout.backs.last_stop + 1 },
+        leaf,
+      )
+  }
+}
+
+proof fn stretch_around_label_agrees(walk: Walk, stop: Int, leaf: Int) {
+  require walk.is_sound() and walk.volume.is_present(leaf)
+  require 1 <= stop <= walk.pass.last_stop and walk.agrees_at(stop)
+  require walk.volume.steps_from_cover(walk.side, leaf) == walk.position(stop)
+  claim every stops: Stops {
+    if is_stretch_around(walk, stops, leaf) {
+      stops.end - stops.start
+        == walk.volume.steps_from_cover(walk.side, known_leaf(walk, stops.end))
+          - walk.volume.steps_from_cover(walk.side, known_leaf(walk, stops.start))
+    }
+  } by {
+    counting.positions_rise(walk, stops.start, stops.end)
+    counting.positions_rise(walk, stop, stops.start)
+    counting.positions_rise(walk, stops.end, stop)
+    prove walk.position(stops.start)
+      == walk.volume.steps_from_cover(walk.side, known_leaf(walk, stops.start))
+    prove walk.position(stops.end)
+      == walk.volume.steps_from_cover(walk.side, known_leaf(walk, stops.end))
+    prove stops.start < stop < stops.end
+    prove walk.start(stop) == stops.start and walk.end(stop) == stops.end
+  }
+}
+
+// Two things that were counted apart never get one label, so only a retake or a pickup can replace
+// an image.
+pub proof fn labels_are_distinct(count: Count, one: Subject, other: Subject, page: Page) {
+  require count.is_sound() and count.layout.has_counted(one) and count.layout.has_counted(other)
+  require one is not :named(_) and other is not :named(_)
+  claim if count.is_label(one, page) and count.is_label(other, page) { one == other }
+}
+
+// Counting gives no shot another leaf's place, as long as the marks are right and the photographer
+// only misses leaves. `really` has the position that each stop was really at.
+pub proof fn missed_leaves_mislead_nobody(walk: Walk, really: [Int], stop: Int) {
+  require really.size == walk.pass.last_stop + 2 and 0 <= stop < really.size
+  require every at in 0..really.size {
+    if walk.is_known(at) { really[at] == walk.known_position(at) }
+  }
+
+  require every at in 1..really.size { really[at] - really[at - 1] >= 1 }
+  claim if walk.agrees_at(stop) { walk.position(stop) == really[stop] }
+
+  prove every to in 0..really.size {
+    every from in 0..to + 1 { really[to] - really[from] >= to - from }
+  }
+}
+
+// Nor does it if the photographer misses none, but shoots some twice.
+pub proof fn doubled_leaves_mislead_nobody(walk: Walk, really: [Int], stop: Int) {
+  require really.size == walk.pass.last_stop + 2 and 0 <= stop < really.size
+  require every at in 0..really.size {
+    if walk.is_known(at) { really[at] == walk.known_position(at) }
+  }
+
+  require every at in 1..really.size { really[at] - really[at - 1] <= 1 }
+  claim if walk.agrees_at(stop) { walk.position(stop) == really[stop] }
+
+  prove every to in 0..really.size {
+    every from in 0..to + 1 { really[to] - really[from] <= to - from }
+  }
+}
