@@ -1,12 +1,12 @@
 // Puts the chosen images in reading order, with each front beside its back.
 import ./capture { Shot }
 import ./labels { Outcome }
-import ./pages { Sheet, Side }
+import ./pages { Page, Sheet, Side }
 import ./volume { Volume }
 
 pub data Pair { front: Shot? = none, back: Shot? = none }
 
-fn Pair.on(self, side: Side) -> Shot? {
+pub fn Pair.on(self, side: Side) -> Shot? {
   if side == :front { @front } else { @back }
 }
 
@@ -16,22 +16,188 @@ pub type Row =
   // Leaves with no image at all share a row, so that a mistyped count can't flood the report.
   | unshot(first: Size, last: Size)
 
-// Every leaf of the volume is in exactly one row.
+pub spec fn Row.has(self, sheet: Sheet) -> Bool {
+  match self {
+    :sheet(own, _) => own == sheet
+    :missing(leaf) => sheet == Sheet { leaf }
+    :unshot(first, last) => sheet.part is :leaf and first <= sheet.leaf <= last
+  }
+}
+
+pub spec fn Row.image(self, side: Side) -> Shot? {
+  if self is :sheet(_, pair) { pair.on(side) } else { none }
+}
+
+spec fn Row.first(self) -> Sheet {
+  match self {
+    :sheet(sheet, _) => sheet
+    :missing(leaf) | :unshot(leaf, _) => Sheet { leaf }
+  }
+}
+
+spec fn Row.last(self) -> Sheet {
+  if self is :unshot(_, leaf) { Sheet { leaf } } else { @first() }
+}
+
+// A leaf comes first, then its panels, and then the slips after it.
+spec fn is_read_before(one: Sheet, other: Sheet) -> Bool {
+  if one.leaf != other.leaf { return one.leaf < other.leaf }
+  match (one.part, other.part) {
+    (_, :leaf) => false
+    (:leaf, _) => true
+    (:insert(kind, number), :insert(other_kind, other_number)) => if kind == other_kind {
+      number < other_number
+    } else {
+      kind == :panel
+    }
+  }
+}
+
+pub spec fn is_in_order(rows: [Row]) -> Bool {
+  every later in 0..rows.size {
+    every earlier in 0..later { is_read_before(rows[earlier].last(), rows[later].first()) }
+  }
+}
+
+pub spec fn is_chosen_for(outcomes: [Outcome], shot: Int, page: Page) -> Bool {
+  0 <= shot < outcomes.size and outcomes[shot].page == page and outcomes[shot].replaced_by is none
+}
+
+pub spec fn has_one_choice_per_page(outcomes: [Outcome]) -> Bool {
+  every shot in 0..outcomes.size {
+    every later in shot + 1..outcomes.size {
+      if outcomes[shot].is_chosen() { outcomes[later].page != outcomes[shot].page }
+    }
+  }
+}
+
+// Whether a pair has an image, and has only those that were chosen for this sheet.
+spec fn is_pair_of(pair: Pair, sheet: Sheet, outcomes: [Outcome]) -> Bool {
+  (pair.front is not none or pair.back is not none)
+    and (if pair.front is some(shot) {
+      is_chosen_for(outcomes, shot, Page { sheet, side: :front })
+    })
+    and (if pair.back is some(shot) { is_chosen_for(outcomes, shot, Page { sheet, side: :back }) })
+}
+
+pub spec fn Row.is_true(self, outcomes: [Outcome], volume: Volume) -> Bool {
+  match self {
+    :sheet(sheet, pair) => is_pair_of(pair, sheet, outcomes) and volume.fits(sheet)
+    :missing(leaf) => volume.is_lost(leaf)
+    :unshot(first, last) => 1 <= first <= last <= volume.last_leaf
+  }
+}
+
+pub spec fn has_every_choice(rows: [Row], outcomes: [Outcome]) -> Bool {
+  every shot, outcome in outcomes {
+    if outcome.replaced_by is none and outcome.page is some(page) {
+      any row in rows { row.has(page.sheet) and row.image(page.side) == shot }
+    }
+  }
+}
+
+pub spec fn has_leaves(rows: [Row], last: Int) -> Bool {
+  every leaf: Size {
+    if 1 <= leaf <= last {
+      any row in rows { row.has(Sheet { leaf }) }
+    }
+  }
+}
+
 pub fn rows(outcomes: [Outcome], volume: Volume) -> List<Row> {
-  var known = List<(Sheet, Row)>()
-  for sheet, pair in pairs(outcomes) { known.push((sheet, :sheet(sheet, pair))) }
-  for leaf in volume.missing { known.push((Sheet { leaf }, :missing(leaf))) }
+  proved require has_one_choice_per_page(outcomes)
+  proved require every outcome in outcomes {
+    if outcome.page is some(page) { volume.fits(page.sheet) }
+  }
+
+  // The rows are in reading order, so no sheet is in two. Each leaf and each chosen image is in
+  // one.
+  claim is_in_order(result)
+  claim every row in result { row.is_true(outcomes, volume) }
+  claim has_every_choice(result, outcomes) and has_leaves(result, volume.last_leaf)
+  claim every leaf in volume.missing { result.has(:missing(leaf)) }
+
+  with_unshot(known_rows(outcomes, volume), volume.last_leaf)
+}
+
+// The rows for the sheets that have an image, and for the missing leaves.
+fn known_rows(outcomes: [Outcome], volume: Volume) -> List<(Sheet, Row)> {
+  proved require has_one_choice_per_page(outcomes)
+  proved require every outcome in outcomes {
+    if outcome.page is some(page) { volume.fits(page.sheet) }
+  }
+
+  claim every later in 0..result.size {
+    every earlier in 0..later { is_read_before(result[earlier].0, result[later].0) }
+  }
+
+  claim every (sheet, row) in result {
+    row is not :unshot(..) and row.first() == sheet and row.is_true(outcomes, volume)
+  }
+
+  claim every shot, outcome in outcomes {
+    if outcome.replaced_by is none and outcome.page is some(page) {
+      any (sheet, row) in result { sheet == page.sheet and row.image(page.side) == shot }
+    }
+  }
+
+  claim every leaf in volume.missing {
+    any (_, row) in result { row == :missing(leaf) }
+  }
+
+  by_sheet = pairs(outcomes)
+  var known: List<(Sheet, Row)> = by_sheet.map((sheet, pair) => (sheet, Row.sheet(sheet, pair)))
+  known.append(volume.missing.map(leaf => (Sheet { leaf }, Row.missing(leaf))))
+  prove every sheet, _ in by_sheet { volume.fits(sheet) }
+  prove every later in 0..known.size {
+    every earlier in 0..later { known[earlier].0 != known[later].0 }
+  }
+
+  prove every sheet, pair in by_sheet { known.has((sheet, :sheet(sheet, pair))) }
   known.sort_by(((sheet, _)) => sheet.reading_key())
+  prove every later in 0..known.size {
+    every earlier in 0..later { known[earlier].0 != known[later].0 }
+  }
+
+  prove every sheet, pair in by_sheet { known.has((sheet, :sheet(sheet, pair))) }
+  known
+}
+
+// Fills the gaps between those.
+fn with_unshot(known: [(Sheet, Row)], last_leaf: Size) -> List<Row> {
+  proved require every later in 0..known.size {
+    every earlier in 0..later { is_read_before(known[earlier].0, known[later].0) }
+  }
+
+  proved require every (sheet, row) in known {
+    row is not :unshot(..) and row.first() == sheet and sheet.leaf <= last_leaf
+  }
+
+  claim is_in_order(result) and has_leaves(result, last_leaf)
+  claim every (_, row) in known { result.has(row) }
+  claim every row in result {
+    if row is :unshot(first, last) {
+      1 <= first <= last <= last_leaf
+    } else {
+      any (_, its) in known { its == row }
+    }
+  }
 
   var in_order = List<Row>(), listed: Size = 0
-  for (sheet, row) in take known {
+  for done, (sheet, row) in known {
+    invariant listed == if done == 0 { 0 } else { known[done - 1].0.leaf }
+    invariant is_in_order(in_order) and has_leaves(in_order, listed)
+    invariant every added in in_order {
+      done > 0 and not is_read_before(known[done - 1].0, added.last())
+    }
+
     leaf_before = if sheet.part is :leaf { sheet.leaf - 1 } else { sheet.leaf }
     if listed < leaf_before { in_order.push(:unshot(listed + 1, leaf_before)) }
     in_order.push(row)
     listed = sheet.leaf
   }
 
-  if listed < volume.last_leaf { in_order.push(:unshot(listed + 1, volume.last_leaf)) }
+  if listed < last_leaf { in_order.push(:unshot(listed + 1, last_leaf)) }
   in_order
 }
 
@@ -66,6 +232,14 @@ fn Row.lacking(self, side: Side) -> Run? {
 }
 
 fn pairs(outcomes: [Outcome]) -> Map<Sheet, Pair> {
+  proved require has_one_choice_per_page(outcomes)
+  claim every sheet, pair in result { is_pair_of(pair, sheet, outcomes) }
+  claim every shot, outcome in outcomes {
+    if outcome.replaced_by is none and outcome.page is some(page) {
+      result.get(page.sheet) is some(pair) and pair.on(page.side) == shot
+    }
+  }
+
   var by_sheet = Map<Sheet, Pair>()
   for shot, outcome in outcomes {
     if outcome.is_chosen() and outcome.page is some(page) {

@@ -118,6 +118,10 @@ pub fn Placement.page_of(self, subject: Subject) -> Page? {
 
 // A pickup is only checked once the log has ended, since the count may be corrected after it.
 pub fn Placement.check_pickups(self, subjects: [Subject]) {
+  claim succeeds == every subject in subjects {
+    if subject is :named(page) { @volume.fits(page.sheet) }
+  }
+
   for subject in subjects {
     if subject is :named(page) and not @volume.has_room_for(page.sheet) {
       fail Mistake { message: "there's a pickup for {page.label()}, which isn't in the volume" }

@@ -25,6 +25,11 @@ pub spec fn Volume.is_present(self, leaf: Int) -> Bool {
   1 <= leaf <= @last_leaf and not @is_lost(leaf)
 }
 
+// A slip may also come before the first leaf.
+pub spec fn Volume.fits(self, sheet: Sheet) -> Bool {
+  @is_present(sheet.leaf) or (sheet.leaf == 0 and sheet.part is :insert(:slip, _))
+}
+
 // How many times the fronts' pass moves on to get from the front cover to this leaf.
 pub spec fn Volume.steps_to(self, leaf: Int) -> Int {
   if leaf <= 0 { return 0 }
@@ -52,8 +57,9 @@ pub fn Volume.has(self, leaf: Size) -> Bool {
   1 <= leaf <= @last_leaf and @missing.get(@missing_before(leaf)) != leaf
 }
 
-// A slip may also come before the first leaf.
 pub fn Volume.has_room_for(self, sheet: Sheet) -> Bool {
+  claim result == @fits(sheet)
+
   @has(sheet.leaf) or (sheet.leaf == 0 and sheet.part is :insert(:slip, _))
 }
 
