@@ -204,10 +204,41 @@ fn with_unshot(known: [(Sheet, Row)], last_leaf: Size) -> List<Row> {
 // One sheet, or a run of leaves with consecutive numbers.
 pub data Run { first: Sheet, last: Sheet }
 
+pub spec fn Run.has(self, sheet: Sheet) -> Bool {
+  if @first.part is :leaf and @last.part is :leaf {
+    sheet.part is :leaf and @first.leaf <= sheet.leaf <= @last.leaf
+  } else {
+    sheet == @first
+  }
+}
+
+pub spec fn Run.is_valid(self) -> Bool {
+  @first == @last or (@first.part is :leaf and @last.part is :leaf and @first.leaf < @last.leaf)
+}
+
+pub spec fn Row.lacks(self, page: Page) -> Bool {
+  self is not :missing(_) and @has(page.sheet) and @image(page.side) is none
+}
+
 // The sheets that have no chosen image on this side, and so need another photograph.
 pub fn lacking(rows: [Row], side: Side) -> List<Run> {
+  proved require every row in rows {
+    if row is :unshot(first, last) { first <= last }
+  }
+
+  claim every run in result { run.is_valid() }
+  claim every sheet: Sheet {
+    (any run in result { run.has(sheet) }) == any row in rows { row.lacks(Page { sheet, side }) }
+  }
+
   var runs = List<Run>()
-  for row in rows {
+  for done, row in rows {
+    invariant every run in runs { run.is_valid() }
+    invariant every sheet: Sheet {
+      (any run in runs { run.has(sheet) })
+        == any earlier in rows[..done] { earlier.lacks(Page { sheet, side }) }
+    }
+
     run = row.lacking(side) else continue
     if edit runs.last() is some(previous) and previous.last.is_leaf_before(run.first) {
       previous.last = run.last

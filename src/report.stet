@@ -1,6 +1,7 @@
 // Lays out what the command prints.
 import unicode
 import ./capture { Entry, Shot }
+import ./findings { Findings }
 import ./labels { Outcome }
 import ./order { Row }
 import ./pages { Page, Side }
@@ -11,13 +12,11 @@ import ./volume { Volume }
 type Cells = List<Text>
 
 pub fn text(entries: [Entry], session: Session) -> Text {
-  placement = Placement(session.layout)
-  placement.check_pickups(session.subjects)
-  outcomes = labels.outcomes(session.subjects, placement)
-  rows = order.rows(outcomes, placement.volume)
+  found = Findings(session)
+  outcomes = found.outcomes
   [
     section("Old reading order", ["leaf", "front", "back"], old_order(entries)),
-    section("New reading order", ["leaf", "front", "back"], new_order(rows, entries)),
+    section("New reading order", ["leaf", "front", "back"], new_order(found.rows, entries)),
     section("Images with different names", ["image", "old", "new"], renamed(outcomes, entries)),
     section("Replaced shots", ["image", "page", "replaced by"], replaced(outcomes, entries)),
     section(
@@ -25,8 +24,12 @@ pub fn text(entries: [Entry], session: Session) -> Text {
       ["image", "shows"],
       unplaced(outcomes, entries, session.subjects),
     ),
-    section("Counts that disagree", ["where", "counted", "expected"], disagreements(placement)),
-    section("Pages that need another photograph", ["side", "pages"], needed(rows)),
+    section(
+      "Counts that disagree",
+      ["where", "counted", "expected"],
+      disagreements(found.placement),
+    ),
+    section("Pages that need another photograph", ["side", "pages"], needed(found)),
   ].join("\n")
 }
 
@@ -140,10 +143,10 @@ fn landmark(leaf: Size, volume: Volume) -> Text {
   }
 }
 
-fn needed(rows: [Row]) -> List<Cells> {
+fn needed(found: Findings) -> List<Cells> {
   var cells = List<Cells>()
   for side in Side.all {
-    for run in order.lacking(rows, side) {
+    for run in found.needed(side) {
       first = Page { sheet: run.first, side }
       last = Page { sheet: run.last, side }
       cells.push([side.name, span(first.label(), last.label())])

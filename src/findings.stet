@@ -1,0 +1,133 @@
+// All that the new labeling finds in a session. The claims here are rules 1, 4 and 5 of NOTES.md.
+import ./harms
+import ./labels { Outcome }
+import ./order { Row, Run }
+import ./pages { Page, Sheet, Side }
+import ./placement { Placement }
+import ./session { Session }
+
+pub type Findings {
+  pub readonly placement: Placement,
+  pub readonly outcomes: List<Outcome>,  // One for each shot.
+  pub readonly rows: List<Row>,
+}
+  claim order.is_in_order(@rows)
+  claim every row in @rows { row.is_true(@outcomes, @placement.volume) }
+  claim order.has_every_choice(@rows, @outcomes)
+    and order.has_leaves(@rows, @placement.volume.last_leaf)
+  claim every leaf in @placement.volume.missing { @rows.has(:missing(leaf)) }
+
+pub fn Findings.new(session: Session) -> Findings {
+  // It only refuses a log that Placement does, or one with a pickup that doesn't fit the volume.
+  claim if Placement(session.layout) returns placed {
+    succeeds == every subject in session.subjects {
+      if subject is :named(page) { placed.volume.fits(page.sheet) }
+    }
+  }
+
+  // It's about this session's log, and every shot has the label that counting gives it, if any.
+  claim if succeeds {
+    identical(result.placement.layout, session.layout)
+      and session.layout.leaves == result.placement.volume.last_leaf
+      and every leaf: Size {
+        result.placement.volume.is_lost(leaf) == session.layout.missing.has(leaf)
+      }
+  }
+
+  claim if succeeds {
+    result.outcomes.size == session.subjects.size and every shot, subject in session.subjects {
+      if result.outcomes[shot].page is some(page) {
+        result.placement.rule().is_label(subject, page)
+      } else {
+        not result.placement.rule().has_label(subject)
+      }
+    }
+  }
+
+  // The latest shot of each page is in the reading order, and the order has no other shot.
+  claim if succeeds {
+    every shot, outcome in result.outcomes {
+      if outcome.page is some(page) and is_latest(result.outcomes, shot) {
+        any row in result.rows { row.has(page.sheet) and row.image(page.side) == shot }
+      }
+    }
+  }
+
+  claim if succeeds {
+    every row in result.rows {
+      every side: Side {
+        if row is :sheet(sheet, pair) and pair.on(side) is some(shot) {
+          shot < result.outcomes.size
+            and result.outcomes[shot].page == Page { sheet, side }
+            and is_latest(result.outcomes, shot)
+        }
+      }
+    }
+  }
+
+  // No row pairs a front with a back where the passes' counts disagree.
+  claim if succeeds {
+    every row in result.rows {
+      if row is :sheet(sheet, pair) and pair.front is some(front) and pair.back is some(back) {
+        harms.may_pair(
+          result.placement.rule(),
+          sheet,
+          session.subjects[front],
+          session.subjects[back],
+        )
+      }
+    }
+  }
+
+  placement = Placement(session.layout)
+  placement.check_pickups(session.subjects)
+  outcomes = labels.outcomes(session.subjects, placement)
+  rows = order.rows(outcomes, placement.volume)
+  prove every row in rows {
+    if row is :sheet(sheet, pair) and pair.front is some(front) and pair.back is some(back) {
+      harms.may_pair(placement.rule(), sheet, session.subjects[front], session.subjects[back])
+    }
+  } by {
+    if row is :sheet(sheet, pair) and pair.front is some(front) and pair.back is some(back) {
+      harms.pairs_have_equal_counts(
+        placement.rule(),
+        sheet,
+        session.subjects[front],
+        session.subjects[back],
+      )
+    }
+  }
+
+  Findings { placement, outcomes, rows }
+}
+
+spec fn is_latest(outcomes: [Outcome], shot: Int) -> Bool {
+  0 <= shot < outcomes.size
+    and every later in shot + 1..outcomes.size { outcomes[later].page != outcomes[shot].page }
+}
+
+// The sheets that need another photograph of this side.
+pub fn Findings.needed(self, side: Side) -> List<Run> {
+  claim every run in result { run.is_valid() }
+
+  // A side is needed exactly if it has no image, and is of a leaf that's there or has an image on
+  // its other side.
+  claim every sheet: Sheet {
+    (any run in result { run.has(sheet) })
+      == (not @has_image(Page { sheet, side })
+        and ((sheet.part is :leaf and @placement.volume.is_present(sheet.leaf))
+          or @has_image(Page { sheet, side: side.other() })))
+  }
+
+  order.lacking(@rows, side)
+}
+
+// Whether the reading order shows an image for this page.
+spec fn Findings.has_image(self, page: Page) -> Bool {
+  any row in @rows { row.has(page.sheet) and row.image(page.side) is not none }
+}
+
+pub proof fn no_sheet_has_two_rows(found: Findings, sheet: Sheet, one: Size, other: Size) {
+  require one < other < found.rows.size
+  claim not (found.rows[one].has(sheet) and found.rows[other].has(sheet))
+}
