@@ -3,7 +3,7 @@ import unicode
 import ./capture { Entry, Shot }
 import ./findings { Findings }
 import ./labels { Outcome }
-import ./order { Row }
+import ./order { Row, Run }
 import ./pages { Page, Side }
 import ./placement { Disagreement, Placement }
 import ./session { Session, Subject }
@@ -12,6 +12,8 @@ import ./volume { Volume }
 type Cells = List<Text>
 
 pub fn text(entries: [Entry], session: Session) -> Text {
+  require entries.size == session.subjects.size  // The register has neither lost nor gained a shot.
+
   found = Findings(session)
   outcomes = found.outcomes
   [
@@ -57,6 +59,19 @@ fn old_cell(leaf: [Entry], is_back: Bool) -> Text {
 }
 
 fn new_order(rows: [Row], entries: [Entry]) -> List<Cells> {
+  // Each row is printed once, and an image is only printed beside its sheet, under its own side.
+  claim result.size == rows.size
+  claim every i, row in rows {
+    match row {
+      :sheet(sheet, pair) => result[i] is [name, front, back]
+        and name == sheet.name()
+        and shows(front, pair.front, entries)
+        and shows(back, pair.back, entries)
+      :missing(leaf) => result[i] is [name, "(missing)"] and name == "{leaf}"
+      :unshot(first, last) => result[i] is [name, "-", "-"] and name == span("{first}", "{last}")
+    }
+  }
+
   rows.map(row => match row {
     :sheet(sheet, pair) => [
       sheet.name(),
@@ -66,6 +81,14 @@ fn new_order(rows: [Row], entries: [Entry]) -> List<Cells> {
     :missing(leaf) => ["{leaf}", "(missing)"]
     :unshot(first, last) => [span("{first}", "{last}"), "-", "-"]
   })
+}
+
+spec fn shows(cell: Str, chosen: Shot?, entries: [Entry]) -> Bool {
+  if chosen is some(shot) {
+    shot < entries.size and cell == entries[shot].image
+  } else {
+    cell == "-"
+  }
 }
 
 fn new_cell(chosen: Shot?, entries: [Entry]) -> Text {
@@ -85,6 +108,16 @@ fn renamed(outcomes: [Outcome], entries: [Entry]) -> List<Cells> {
 }
 
 fn replaced(outcomes: [Outcome], entries: [Entry]) -> List<Cells> {
+  // Each replaced shot is listed with the one that replaced it, and no other shot is.
+  claim result.size == outcomes.count(outcome => outcome.replaced_by is not none)
+  claim every shot, outcome in outcomes {
+    if outcome.replaced_by is some(later) {
+      any row in result {
+        row is [image, _, by] and shows(image, shot, entries) and shows(by, later, entries)
+      }
+    }
+  }
+
   var cells = List<Cells>()
   for shot, outcome in outcomes {
     latest = outcome.replaced_by else continue
@@ -97,6 +130,15 @@ fn replaced(outcomes: [Outcome], entries: [Entry]) -> List<Cells> {
 // A slip or a panel that neither pass could place has no name to ask for it by, so this is the only
 // section that says it exists.
 fn unplaced(outcomes: [Outcome], entries: [Entry], subjects: [Subject]) -> List<Cells> {
+  // Each shot that's neither chosen nor replaced is listed, and no other shot is.
+  claim result.size
+    == outcomes.count(outcome => not outcome.is_chosen() and outcome.replaced_by is none)
+  claim every shot, outcome in outcomes {
+    if not outcome.is_chosen() and outcome.replaced_by is none {
+      any row in result { row is [image, _] and shows(image, shot, entries) }
+    }
+  }
+
   var cells = List<Cells>()
   for shot, outcome in outcomes {
     if outcome.page is none and outcome.replaced_by is none {
@@ -144,16 +186,19 @@ fn landmark(leaf: Size, volume: Volume) -> Text {
 }
 
 fn needed(found: Findings) -> List<Cells> {
-  var cells = List<Cells>()
-  for side in Side.all {
-    for run in found.needed(side) {
-      first = Page { sheet: run.first, side }
-      last = Page { sheet: run.last, side }
-      cells.push([side.name, span(first.label(), last.label())])
-    }
-  }
+  // Each run that's needed is listed, and nothing else is.
+  claim result.size == found.needed(:front).size + found.needed(:back).size
+  claim every run in found.needed(:front) { result.has(needed_row(run, :front)) }
+  claim every run in found.needed(:back) { result.has(needed_row(run, :back)) }
 
-  cells
+  fronts = found.needed(:front).map(run => needed_row(run, :front))
+  fronts + found.needed(:back).map(run => needed_row(run, :back))
+}
+
+fn needed_row(run: Run, side: Side) -> Cells {
+  first = Page { sheet: run.first, side }
+  last = Page { sheet: run.last, side }
+  [side.name, span(first.label(), last.label())]
 }
 
 fn span(first: Str, last: Str) -> Text {
