@@ -209,6 +209,15 @@ test "a pickup has to be of a page that the volume has room for" with scenarios 
   })
 }
 
+test "an image can't have the name that's printed for no image" with scenarios {
+  with_tool(() => {
+    expect_refusal(
+      "leaves 1; shot a; {each("shot -", "retake -", "slip -", "foldout -", "pickup - 1v")}",
+      "line 3: an image can't be named -, which stands for no image",
+    )
+  })
+}
+
 test "a retake can't guess which image it replaces" with scenarios {
   with_tool(() => {
     expect_refusal(

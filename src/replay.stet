@@ -94,6 +94,11 @@ spec fn has_image(event: Event) -> Bool {
 }
 
 fn Replay.register(edit self, image: Image, is_redo: Bool = false) {
+  // Its page would seem to have no image, and yet not to need one.
+  if image == "-" {
+    fail Mistake { message: "an image can't be named -, which stands for no image" }
+  }
+
   shot = (if is_redo { @capture.redo(image) } else { @capture.shoot(image) }) catch NameTaken(_) {
     fail Mistake { message: "there's already an image named {image}" }
   }
