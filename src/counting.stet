@@ -134,7 +134,7 @@ pub proof fn positions_rise(walk: Walk, earlier: Int, later: Int) {
     if walk.end(earlier) <= walk.start(later) {
       known_positions_rise(walk, walk.end(earlier), walk.start(later))
     } else {
-      prove walk.start(earlier) == walk.start(later)
+      prove walk.start(earlier) == walk.start(later)  // They're in the same stretch.
     }
   }
 }

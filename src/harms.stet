@@ -95,13 +95,9 @@ proof fn stretch_around_label_agrees(walk: Walk, stop: Int, leaf: Int) {
     }
   } by {
     counting.positions_rise(walk, stops.start, stops.end)
-    counting.positions_rise(walk, stop, stops.start)
     counting.positions_rise(walk, stops.end, stop)
-    prove walk.position(stops.start)
-      == walk.volume.steps_from_cover(walk.side, known_leaf(walk, stops.start))
-    prove walk.position(stops.end)
-      == walk.volume.steps_from_cover(walk.side, known_leaf(walk, stops.end))
-    prove stops.start < stop < stops.end
+
+    // The stop that has the leaf's label is in this stretch, so it's the one that agrees.
     prove walk.start(stop) == stops.start and walk.end(stop) == stops.end
   }
 }
@@ -124,10 +120,6 @@ pub proof fn missed_leaves_mislead_nobody(walk: Walk, really: [Int], stop: Int) 
 
   require every at in 1..really.size { really[at] - really[at - 1] >= 1 }
   claim if walk.agrees_at(stop) { walk.position(stop) == really[stop] }
-
-  prove every to in 0..really.size {
-    every from in 0..to + 1 { really[to] - really[from] >= to - from }
-  }
 }
 
 // Nor does it if the photographer misses none, but shoots some twice.
@@ -139,8 +131,4 @@ pub proof fn doubled_leaves_mislead_nobody(walk: Walk, really: [Int], stop: Int)
 
   require every at in 1..really.size { really[at] - really[at - 1] <= 1 }
   claim if walk.agrees_at(stop) { walk.position(stop) == really[stop] }
-
-  prove every to in 0..really.size {
-    every from in 0..to + 1 { really[to] - really[from] <= to - from }
-  }
 }

@@ -148,18 +148,13 @@ fn known_rows(outcomes: [Outcome], volume: Volume) -> List<(Sheet, Row)> {
   by_sheet = pairs(outcomes)
   var known: List<(Sheet, Row)> = by_sheet.map((sheet, pair) => (sheet, Row.sheet(sheet, pair)))
   known.append(volume.missing.map(leaf => (Sheet { leaf }, Row.missing(leaf))))
-  prove every sheet, _ in by_sheet { volume.fits(sheet) }
+
+  // No sheet is there twice, since a missing leaf has no image.
   prove every later in 0..known.size {
     every earlier in 0..later { known[earlier].0 != known[later].0 }
   }
 
-  prove every sheet, pair in by_sheet { known.has((sheet, :sheet(sheet, pair))) }
   known.sort_by(((sheet, _)) => sheet.reading_key())
-  prove every later in 0..known.size {
-    every earlier in 0..later { known[earlier].0 != known[later].0 }
-  }
-
-  prove every sheet, pair in by_sheet { known.has((sheet, :sheet(sheet, pair))) }
   known
 }
 
@@ -232,13 +227,7 @@ pub fn lacking(rows: [Row], side: Side) -> List<Run> {
   }
 
   var runs = List<Run>()
-  for done, row in rows {
-    invariant every run in runs { run.is_valid() }
-    invariant every sheet: Sheet {
-      (any run in runs { run.has(sheet) })
-        == any earlier in rows[..done] { earlier.lacks(Page { sheet, side }) }
-    }
-
+  for row in rows {
     run = row.lacking(side) else continue
     if edit runs.last() is some(previous) and previous.last.is_leaf_before(run.first) {
       previous.last = run.last

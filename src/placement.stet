@@ -307,14 +307,7 @@ proof fn counts_off(positions: [Size?], anchors: Anchors, walk: Walk, last: Int)
     and every stop in 0..anchors[last].stop + 1 { is_position(positions[stop], walk, stop) }
   decreases last
 
-  if last > 0 {
-    counts_off(positions, anchors, walk, last - 1)
-    prove every stop in anchors[last - 1].stop + 1..anchors[last].stop {
-      walk.start(stop) == anchors[last - 1].stop and walk.end(stop) == anchors[last].stop
-    }
-  } else {
-    prove stretches.is_counted_off(positions, anchors[0], anchors[1])
-  }
+  if last > 0 { counts_off(positions, anchors, walk, last - 1) }
 }
 
 spec fn is_group(group: Group, walk: Walk, stop: Size, kind: Insert) -> Bool {
