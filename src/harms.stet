@@ -9,9 +9,10 @@ pub spec fn may_pair(count: Count, sheet: Sheet, front: Subject, back: Subject) 
   match (front, back) {
     (:named(_), _) | (_, :named(_)) => true
     (:leaf(:front, _), :leaf(:back, _)) => not counts_differ_around(count, sheet.leaf)
-    (:insert(:front, front_stop, kind, _), :insert(:back, back_stop, _, _)) => count.walk(:front)
-        .group_size(front_stop, kind)
-      == count.walk(:back).group_size(back_stop, kind)
+    (:insert(:front, front_stop, kind, _), :insert(:back, back_stop, _, _)) => {
+      fronts = count.walk(:front).group_size(front_stop, kind)
+      fronts == count.walk(:back).group_size(back_stop, kind)
+    }
     else => false
   }
 }
@@ -69,17 +70,11 @@ pub proof fn unmarked_passes_differ_throughout(count: Count, leaf: Int) {
   require count.layout.fronts.last_stop != count.layout.backs.last_stop
   claim if count.volume.is_present(leaf) { counts_differ_around(count, leaf) }
 
+  fronts = Stops { start: 0, end: count.layout.fronts.last_stop + 1 }
+  backs = Stops { start: 0, end: count.layout.backs.last_stop + 1 }
   prove if count.volume.is_present(leaf) {
-    is_stretch_around(
-      count.walk(:front),
-      Stops { start: 0, end: count.layout.fronts.last_stop + 1 },
-      leaf,
-    )
-      and is_stretch_around(
-        count.walk(:back),
-        Stops { start: 0, end: count.layout.backs.last_stop + 1 },
-        leaf,
-      )
+    is_stretch_around(count.walk(:front), fronts, leaf)
+      and is_stretch_around(count.walk(:back), backs, leaf)
   }
 }
 

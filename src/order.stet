@@ -59,7 +59,7 @@ pub spec fn is_in_order(rows: [Row]) -> Bool {
   }
 }
 
-pub spec fn is_chosen_for(outcomes: [Outcome], shot: Int, page: Page) -> Bool {
+spec fn is_chosen_for(outcomes: [Outcome], shot: Int, page: Page) -> Bool {
   0 <= shot < outcomes.size and outcomes[shot].page == page and outcomes[shot].replaced_by is none
 }
 
@@ -80,6 +80,7 @@ spec fn is_pair_of(pair: Pair, sheet: Sheet, outcomes: [Outcome]) -> Bool {
     and (if pair.back is some(shot) { is_chosen_for(outcomes, shot, Page { sheet, side: :back }) })
 }
 
+// Whether all that a row shows is so. That it leaves nothing out is claimed of the whole order.
 pub spec fn Row.is_true(self, outcomes: [Outcome], volume: Volume) -> Bool {
   match self {
     :sheet(sheet, pair) => is_pair_of(pair, sheet, outcomes) and volume.fits(sheet)

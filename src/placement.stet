@@ -12,18 +12,8 @@ pub type Placement {
   fronts: PlacedPass,
   backs: PlacedPass,
 }
-  claim @fronts.follows(Walk { pass: @layout.fronts, side: :front, volume: @volume })
-  claim @backs.follows(Walk { pass: @layout.backs, side: :back, volume: @volume })
-  claim has_group_sizes(@fronts.group_sizes, Walk {
-    pass: @layout.fronts,
-    side: :front,
-    volume: @volume,
-  })
-  claim has_group_sizes(@backs.group_sizes, Walk {
-    pass: @layout.backs,
-    side: :back,
-    volume: @volume,
-  })
+  claim @fronts.is_placed(Walk { pass: @layout.fronts, side: :front, volume: @volume })
+  claim @backs.is_placed(Walk { pass: @layout.backs, side: :back, volume: @volume })
 
 pub spec fn Placement.rule(self) -> Count { Count { layout: @layout, volume: @volume } }
 
@@ -34,6 +24,11 @@ type PlacedPass {
   group_sizes: Map<Group, Size>,
 }
 
+spec fn PlacedPass.is_placed(self, walk: Walk) -> Bool {
+  @follows(walk) and has_group_sizes(@group_sizes, walk)
+}
+
+// Whether each stop has the position that counting gives it.
 spec fn PlacedPass.follows(self, walk: Walk) -> Bool {
   @side == walk.side
     and walk.is_sound()
@@ -212,8 +207,7 @@ fn place(pass: Pass, side: Side, volume: Volume) -> PlacedPass {
   proved require pass.is_consistent()
   spec walk = Walk { pass, side, volume }
   claim succeeds == walk.is_sound()
-  claim if succeeds { result.follows(walk) }
-  claim if succeeds { has_group_sizes(result.group_sizes, walk) }
+  claim if succeeds { result.is_placed(walk) }
 
   anchors = anchors_of(pass, side, volume)
   var placed = PlacedPass {
@@ -297,6 +291,7 @@ spec fn are_anchors(anchors: Anchors, walk: Walk) -> Bool {
     }
 }
 
+// Counting off each stretch, up to this anchor, gives each stop its position.
 proof fn counts_off(positions: [Size?], anchors: Anchors, walk: Walk, last: Int) {
   require are_anchors(anchors, walk) and 0 <= last < anchors.size
   require every i in 1..anchors.size {
@@ -317,6 +312,7 @@ spec fn is_group(group: Group, walk: Walk, stop: Size, kind: Insert) -> Bool {
     and walk.volume.steps_to(group.leaf) == walk.group_steps(stop, kind)
 }
 
+// Whether the map has the size of each group that counting places, and no others.
 spec fn has_group_sizes(sizes: Map<Group, Size>, walk: Walk) -> Bool {
   were_counted(sizes, walk) and every (stop, kind), count in walk.pass.inserts {
     every group: Group {

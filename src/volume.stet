@@ -132,6 +132,7 @@ proof fn spreads_out(leaves: [Size]) {
   }
 }
 
+// `lost` is how many missing leaves there are up to this one.
 proof fn steps_skip_missing(volume: Volume, leaf: Int, lost: Int) {
   require 0 <= leaf and 0 <= lost <= volume.missing.size
   require every i in 0..volume.missing.size { (volume.missing[i] <= leaf) == (i < lost) }
