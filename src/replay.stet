@@ -30,6 +30,10 @@ pub fn Replay.apply(edit self, event: Event) {
     }
   }
 
+  claim if succeeds {
+    @session.side == if event is :turn { Side.back } else { old @session.side }
+  }
+
   claim if succeeds and event is :shot(_) {
     @session.subjects.last() == :leaf(@session.side, @session.layout.pass(@session.side).last_stop)
   }
