@@ -139,6 +139,12 @@ fn Model.label(self, shows: Shows) -> Text? {
   }
 }
 
+fn Model.describe(self, shows: Shows) -> Text {
+  :item(walk, index) = shows else panic("a pickup always has a label")
+  kind = @walks[walk].items[index].kind
+  "{["front", "back"][walk]} of a {if kind == :fold { "panel" } else { kind.name }}"
+}
+
 // The rows of "Counts that disagree" for one pass: its stretches, and then its slips and panels.
 fn Model.disagreements(self, walk: Size) -> List<Text> {
   Walk { letter, route, items } = copy @walks[walk]
@@ -203,7 +209,7 @@ fn check_against_model(is_lost: [Bool], fronts: [Step], backs: [Step]) {
     } else if label is some(page) {
       chosen[page] = "i{shot}"
     } else {
-      unlabeled.push("i{shot}")
+      unlabeled.push("i{shot} {model.describe(model.shots[shot])}")
     }
   }
 
@@ -214,7 +220,7 @@ fn check_against_model(is_lost: [Bool], fronts: [Step], backs: [Step]) {
   report = report_on(model.log)
   expect chosen_in(report) == chosen
   expect section_of(report, "Replaced shots") == replaced
-  expect section_of(report, "Shots with no label").map(row => row[0]) == unlabeled
+  expect rows_of(report, "Shots with no label") == unlabeled
   expect needed_in(report).sorted() == pages.filter(page => not chosen.has(page)).sorted()
   expect rows_of(report, "Counts that disagree") == model.disagreements(0) + model.disagreements(1)
 
