@@ -174,7 +174,24 @@ test "slips and panels that only one pass saw need their other sides" with scena
     expect rows(log, needed)
       == "front 0.slip1r; front 1.fold1r; front 1.fold2r; back 1.slip1v; back 1.slip2v"
     expect rows(log, disagreeing)
-      == "fronts of the foldout on leaf 1 1 2; backs of the slips after leaf 1 1 2"
+      == "fronts of the slips after the front cover 0 1; fronts of the foldout on leaf 1 1 2; "
+        + "backs of the slips after leaf 1 1 2"
+  })
+}
+
+test "seeing no slip or panel where the other pass saw one is a disagreement" with scenarios {
+  with_tool(() => {
+    expect rows("leaves 2; shot a; slip b; shot c; turn; slip d; shot e; shot f", disagreeing)
+      == "fronts of the slips after leaf 2 0 1; backs of the slips after leaf 1 0 1"
+    expect rows("leaves 1; shot a; foldout b; turn; shot c", disagreeing)
+      == "backs of the foldout on leaf 1 0 1"
+  })
+}
+
+test "a pass isn't said to have seen no slip or panel where it lost count" with scenarios {
+  with_tool(() => {
+    expect rows("leaves 2; shot a; foldout b; slip c; shot d; turn; shot e", disagreeing)
+      == "backs between the back cover and the front cover 1 2"
   })
 }
 
