@@ -124,6 +124,20 @@ fn Walk.all_of(self, kind: Kind, leaf: Int) -> List<Int> {
   found
 }
 
+// Each place where a panel or a slip would have been named for a leaf, had the pass shot one.
+fn Walk.places(self) -> List<(Kind, Int)> {
+  var found = List<(Kind, Int)>()
+  for at in 0..=@items.size {
+    for kind in [Kind.fold, Kind.slip] {
+      var supposed = copy self
+      supposed.items.insert(at, Item { kind })
+      if supposed.leaf_of(at) is some(leaf) { _ = found.push_unique((kind, leaf)) }
+    }
+  }
+
+  found
+}
+
 fn Model.label(self, shows: Shows) -> Text? {
   match shows {
     :label(label) => label
@@ -160,13 +174,13 @@ fn Model.disagreements(self, walk: Size) -> List<Text> {
     }
   }
 
-  for index, item in items {
-    leaf = @walks[walk].leaf_of(index) else continue
-    own = @walks[walk].all_of(item.kind, leaf).size
-    other = @walks[1 - walk].all_of(item.kind, leaf).size
-    if item.kind == :leaf or own >= other { continue }
-    group = if item.kind == :fold { "foldout on" } else { "slips after" }
-    _ = rows.push_unique("{side} of the {group} {landmark(leaf, route)} {own} {other}")
+  for (kind, leaf) in @walks[walk].places() {
+    own = @walks[walk].all_of(kind, leaf).size
+    other = @walks[1 - walk].all_of(kind, leaf).size
+    group = if kind == :fold { "foldout on" } else { "slips after" }
+    if own < other {
+      rows.push("{side} of the {group} {landmark(leaf, route)} {own} {other}")
+    }
   }
 
   rows

@@ -146,6 +146,10 @@ pub proof fn unequal_groups_never_pair(front: Size, fronts: Size, back: Size, ba
 }
 
 pub fn Placement.disagreements(self, side: Side) -> List<Disagreement> {
+  claim every stop in 0..@layout.pass(side).last_stop + 1 {
+    every kind: Insert { reports_shortfall(result, @rule(), side, stop, kind) }
+  }
+
   var found = List<Disagreement>()
   for stretch in stretches.between(@pass(side).anchors) {
     if stretch.agrees() { continue }
@@ -164,6 +168,23 @@ pub fn Placement.disagreements(self, side: Side) -> List<Disagreement> {
   }
 
   found
+}
+
+// If counting places the slips or panels after this stop, and the other pass saw more there, the
+// list says so.
+spec fn reports_shortfall(
+  found: [Disagreement],
+  rule: Count,
+  side: Side,
+  stop: Size,
+  kind: Insert,
+) -> Bool {
+  walk = rule.walk(side)
+  if walk.places(stop, kind) and walk.is_outnumbered(stop, kind, rule.walk(side.other())) {
+    any each in found {
+      each.place is :group(group) and is_group(group, walk, stop, kind)
+    }
+  }
 }
 
 fn Placement.count(self, side: Side, group: Group) -> Size {
