@@ -28,8 +28,8 @@ SPEC.md is a short brief, so these were decided without the lab.
 - A slip is named for the last leaf before it that isn't missing, or for leaf 0 if there's none.
 - A slip or a panel that neither pass could place is only listed under "Shots with no label". It
   stays there after a pickup, since nothing says that the two show the same sheet.
-- If one pass saw slips or panels where the other saw none, their other sides are listed as needed,
-  but "Counts that disagree" has no row for them.
+- A pass that saw fewer slips or panels than the other, or none, has a row in "Counts that disagree".
+  Where it lost count of the leaves, only that stretch has a row.
 - Consecutive leaves with no images, or that need the same side, are printed as a range.
 - The old module takes a pickup for the next leaf, and never hears of marks or missing leaves.
 - A line with a control character outside its comment is refused, and so is a number from 2^56 up.

@@ -160,11 +160,14 @@ pub fn Placement.disagreements(self, side: Side) -> List<Disagreement> {
     found.push(Disagreement { side, place, counted: stretch.stops(), expected: stretch.leaves() })
   }
 
-  for group, counted in @pass(side).group_sizes {
-    expected = @count(side.other(), group)
-    if counted < expected {
-      found.push(Disagreement { side, place: :group(group), counted, expected })
+  // This visits every stop, since the pass may have seen no slip or panel where the other saw some.
+  for stop in 0..@pass(side).positions.size - 1 {
+    invariant every done in 0..stop {
+      every kind: Insert { reports_shortfall(found, @rule(), side, done, kind) }
     }
+
+    if @shortfall(side, stop, :panel) is some(panels) { found.push(panels) }
+    if @shortfall(side, stop, :slip) is some(slips) { found.push(slips) }
   }
 
   found
@@ -187,6 +190,23 @@ spec fn reports_shortfall(
   }
 }
 
+// Returns none unless the other pass saw more slips or panels than this one did after the stop.
+fn Placement.shortfall(self, side: Side, stop: Size, kind: Insert) -> Disagreement? {
+  proved require stop <= @layout.pass(side).last_stop
+  spec walk = @rule().walk(side)
+  claim (result is not none)
+    == (walk.places(stop, kind) and walk.is_outnumbered(stop, kind, @rule().walk(side.other())))
+  claim if result is some(found) {
+    found.place is :group(group) and is_group(group, walk, stop, kind)
+  }
+
+  group = try @pass(side).group_after(stop, kind, @volume)
+  counted = @count(side, group)
+  expected = @count(side.other(), group)
+  if counted >= expected { return none }
+  Disagreement { side, place: :group(group), counted, expected }
+}
+
 fn Placement.count(self, side: Side, group: Group) -> Size {
   @pass(side).group_sizes.get(group) else 0
 }
@@ -201,10 +221,12 @@ fn Placement.pass(self, side: Side) -> read PlacedPass {
 // Finds the group that the inserts shot after this stop belong to.
 fn PlacedPass.group_after(self, stop: Size, kind: Insert, volume: Volume) -> Group? {
   claim every pass: Pass {
-    if @follows(Walk { pass, side: @side, volume }) and pass.inserts.has((stop, kind)) {
+    if @follows(Walk { pass, side: @side, volume }) and stop <= pass.last_stop {
       if result is some(group) {
         is_group(group, Walk { pass, side: @side, volume }, stop, kind)
-          and (volume.is_present(group.leaf) or (group.leaf == 0 and kind == :slip))
+          and if pass.inserts.has((stop, kind)) {
+            volume.is_present(group.leaf) or (group.leaf == 0 and kind == :slip)
+          }
       } else {
         not Walk { pass, side: @side, volume }.places(stop, kind)
       }
