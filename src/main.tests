@@ -36,6 +36,14 @@ test "the old module follows a retake of the latest shot, and a skip" with scena
   })
 }
 
+test "a second retake isn't late just because it names the first shot" with scenarios {
+  with_tool(() => {
+    log = "leaves 2; shot a; retake b of a; retake c of a; shot d; turn; shot e; shot f"
+    expect rows(log, "Old reading order") == "1 c f; 2 d e"
+    expect rows(log, renamed) == "none"
+  })
+}
+
 test "the old module can give two images one label" with scenarios {
   with_tool(() => {
     log = "shot a; shot b; turn; shot c; leaves 3; shot d; shot e"
