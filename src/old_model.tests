@@ -1,7 +1,8 @@
 // A plain version of the old module's labeling, written from legacy/capture.h and NOTES.md. It
 // reads the log's words itself, so it also checks what Replay passes on to the C.
 
-pub data OldShot { image: Text, leaf: Int, letter: Text, is_replaced: Bool = false }
+// `shows` is the same for a shot and all of its retakes, and for the pickups of one page.
+pub data OldShot { image: Text, shows: Text, leaf: Int, letter: Text, is_replaced: Bool = false }
 
 pub fn OldShot.label(self) -> Text { "{@leaf}{@letter}" }
 
@@ -13,7 +14,7 @@ pub fn old_shots(log: [Text]) -> List<OldShot> {
       ["turn"] => count_down_from = fronts
       ["leaves", count] => if count_down_from is not none { count_down_from = count.to_int() }
       ["mark" | "missing", ..] => {}
-      ["retake", image, ..] if words.size == 2 or words[3] == shots.last()?.image => {
+      ["retake", image, ..] if shown_by(words, shots) == shots.last()?.shows => {
         latest = shots.size - 1
         shots.push(OldShot { ..shots[latest], image })
         shots[latest].is_replaced = true
@@ -27,12 +28,24 @@ pub fn old_shots(log: [Text]) -> List<OldShot> {
           (fronts, "r")
         }
 
-        if words is [_, image, ..] { shots.push(OldShot { image, leaf, letter }) }
+        if words is [_, image, ..] {
+          shots.push(OldShot { image, shows: shown_by(words, shots), leaf, letter })
+        }
       }
     }
   }
 
   shots
+}
+
+fn shown_by(words: [Str], shots: [OldShot]) -> Text {
+  match words {
+    ["retake", _] => shots[shots.size - 1].shows
+    ["retake", _, "of", earlier] =>
+      shots.first_where(shot => shot.image == earlier)?.shows else panic("it was shot earlier")
+    ["pickup", _, label] => "page {label}"
+    else => words[1]
+  }
 }
 
 // The rows of the old reading order, with single spaces.

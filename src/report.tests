@@ -119,3 +119,32 @@ test "every shot is labeled if no leaf was missed" (volume: List<RealLeaf>) {
   expect section_of(report, "Shots with no label") == []
   expect section_of(report, "Counts that disagree") == []
 }
+
+// A side that's shot, and then retaken before any other is. Each retake names any of the side's
+// shots so far, or none.
+data Sitting { retakes: List<u8?>, is_marked: Bool }
+
+fn sit(edit log: List<Text>, page: Str, sitting: Sitting?) {
+  some(Sitting { retakes, is_marked }) = sitting else {
+    log.push("skip")
+    return
+  }
+
+  log.push("shot {page}.0")
+  if is_marked { log.push("mark {page}.0 {leaf_in(page)}") }
+  for latest, pick in retakes {
+    earlier = if pick is some(n) { "of {page}.{Int(n) % (latest + 1)}" } else { "" }
+    log.push("retake {page}.{latest + 1} {earlier}")
+  }
+}
+
+test "no name differs without a slip, a foldout, a late retake or a missed leaf" (
+  volume: List<(Sitting?, Sitting?)>,
+) {
+  var log: List<Text> = ["leaves {volume.size}"]
+  for i, (front, _) in volume { sit(edit log, "{i + 1}r", front) }
+  log.push("turn")
+  for i, (_, back) in reverse volume { sit(edit log, "{i + 1}v", back) }
+
+  expect section_of(report_on(log), "Images with different names") == []
+}
