@@ -31,5 +31,6 @@ SPEC.md is a short brief, so these were decided without the lab.
 - A pass that saw fewer slips or panels than the other, or none, has a row in "Counts that disagree".
   Where it lost count of the leaves, only that stretch has a row.
 - Consecutive leaves with no images, or that need the same side, are printed as a range.
+- A retake is late unless it shows the same thing as the latest shot, whichever image it names.
 - The old module takes a pickup for the next leaf, and never hears of marks or missing leaves.
 - A line with a control character outside its comment is refused, and so is a number from 2^56 up.

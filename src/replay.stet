@@ -65,7 +65,8 @@ pub fn Replay.apply(edit self, event: Event) {
     }
     :retake(image, replaces) => {
       earlier = if replaces is some(name) { @find(name) } else { @session.shot_on_stand() }
-      @register(image, is_redo: earlier == @session.subjects.size - 1)
+      is_late = @session.subjects[earlier] != @session.subjects.last()
+      @register(image, is_redo: not is_late)
       @session.retake(earlier)
     }
     :slip(image) => {
