@@ -262,6 +262,15 @@ test "a mistake is reported with its line" with scenarios {
   })
 }
 
+test "a comment can't swallow the lines after a bare carriage return" with scenarios {
+  with_tool(() => {
+    expect_refusal(
+      "leaves 1; shot a # blurred\rretake b\rturn\rshot c\r",
+      "line 2: the line has a line break other than LF or CR LF",
+    )
+  })
+}
+
 test "the log may be a file, which has to exist" with scenarios {
   with_tool(() => {
     expect run_command("log") == run_log("leaves 1; shot a")
