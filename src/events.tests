@@ -16,6 +16,21 @@ test "comments and spaces are ignored" {
   expect parse("  shot\ta#1  # the title page") == :shot("a#1")
 }
 
+test "nothing that an editor shows as two lines is taken for one" {
+  first = each("skip", "shot", "shot a", "shot a #", "shot a # torn", "# MS 41 ")
+  line_break = each("\u{b}", "\u{c}", "\r", "\u{85}", "\u{2028}", "\u{2029}")
+  second = each("shot b", "b", "# torn")
+  expect parse("{first}{line_break}{second}") fails Mistake { .. }
+}
+
+test "a stray CR or a form feed at either end of a line hides nothing, and is ignored" {
+  expect parse("{each("", "\r", "\u{c}")}shot a # torn{each("", "\r", "\u{c}")}") == :shot("a")
+}
+
+test "a comment may have tabs and right-to-left text" {
+  expect parse("shot a #\t\u{202b}ספר\u{202c}") == :shot("a")
+}
+
 test "a count has to be a whole number" {
   count = each("", "-1", "+1", "1.5", "1 2", "72057594037927936", "99999999999999999999")
   expect parse("leaves {count}") fails Mistake { message: "expected `leaves COUNT`" }
