@@ -33,4 +33,6 @@ SPEC.md is a short brief, so these were decided without the lab.
 - Consecutive leaves with no images, or that need the same side, are printed as a range.
 - A retake is late unless it shows the same thing as the latest shot, whichever image it names.
 - The old module takes a pickup for the next leaf, and never hears of marks or missing leaves.
-- A line with a control character outside its comment is refused, and so is a number from 2^56 up.
+- The log is UTF-8, and its lines end with LF or CR LF. Any other line break within a line is
+  refused, even in a comment.
+- A word with a control character outside a comment is refused, and so is a number from 2^56 up.

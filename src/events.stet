@@ -35,6 +35,12 @@ table Command | usage: Str {
 // Returns none for a blank line or a comment.
 pub fn parse(line: [u8]) -> Event? {
   text = line.utf8() else fail Mistake { message: "the line isn't UTF-8" }
+
+  // What follows one would look like a line of its own, and yet be lost in a comment.
+  if text.trim().char_list().any(c => is_line_break(c)) {
+    fail Mistake { message: "the line has a line break other than LF or CR LF" }
+  }
+
   all_words = text.words().list()
   words = all_words[..all_words.find_where(word => word.starts_with("#")) else all_words.size]
   if words.any(word => word.char_list().any(c => c.is_unsafe_to_print())) {
@@ -47,6 +53,8 @@ pub fn parse(line: [u8]) -> Event? {
     else fail Mistake { message: "expected `{command.usage}`" }
   event
 }
+
+fn is_line_break(c: Char) -> Bool { c is '\n'..='\r' | '\u{85}' | '\u{2028}' | '\u{2029}' }
 
 fn parse_operands(command: Command, operands: [Str]) -> Event? {
   match (command, operands) {
