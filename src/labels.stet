@@ -33,6 +33,13 @@ pub fn outcomes(subjects: [Subject], placement: Placement) -> List<Outcome> {
     }
   }
 
+  // Having no label doesn't make two shots alike, so such a shot only gives way to a retake.
+  claim every shot in 0..result.size {
+    if result[shot].page is none and result[shot].replaced_by is some(later) {
+      subjects[later] == subjects[shot]
+    }
+  }
+
   pages = subjects.map(subject => placement.page_of(subject))
   latest =
     latest_shots(List.filled_by(subjects.size, shot => target_of(subjects[shot], pages[shot])))
