@@ -9,6 +9,19 @@ SPEC.md is a short brief, so these were decided without the lab.
   volume, and needs no photograph. A skipped one is there, and does.
 - **What if the fronts and backs agree with each other, but not with the count of leaves?** Neither
   is labeled, since each pass may have missed a different leaf. Correcting the count labels both.
+- **Should a mark in one pass be enough to pair the two, if their totals differ?** Here it is. Say
+  that the fronts miss leaf 2 of 5, the count is given as 4, and all 5 backs are shot, with leaf 3
+  marked. The report only doubts the backs after leaf 3, and shows the front of 3 with the back of 2.
+  The log would be the same if the count were right and a back had been shot twice. Asking for a
+  mark on both sides would catch it, at the cost of more marks.
+- **Should a `foldout` or a `slip` straight after a `pickup` be refused?** Here it belongs to the
+  pass. So `pickup p 2r` and then `foldout q`, after the last back, labels q `1.fold1v`. That shows
+  as a count that disagrees, unless the fronts lost count there.
+- **Should a slip or a panel that neither pass could place be listed as needed?** Here it's only
+  under "Shots with no label", since it has no name to ask for it by. It stays there after a pickup.
+  So a report can need no photographs while a slip isn't in the reading order.
+- **May two shots in a pass be marked as the same leaf?** Here the log is refused, even if the leaf
+  really was shot twice. The other way is to take the second for a retake.
 
 ## Rules that must always hold
 1. A page side has at most one chosen image, which is the latest shot of it.
@@ -22,12 +35,10 @@ SPEC.md is a short brief, so these were decided without the lab.
   a mark, a pickup or a missing leaf that doesn't fit the final count.
 - After a `skip` or the `turn`, a retake has to name the image that it replaces.
 - A `foldout` is refused before a pass's first leaf, or after a slip.
-- A later mark on the same side of a leaf replaces an earlier one.
+- A later mark on the same shot, or on a retake of it, replaces an earlier one.
 - A marked shot keeps its label, as do its panels, even between stretches that disagree.
 - An unfinished pass is a stretch that disagrees. Marking its last shot labels the part that's done.
 - A slip is named for the last leaf before it that isn't missing, or for leaf 0 if there's none.
-- A slip or a panel that neither pass could place is only listed under "Shots with no label". It
-  stays there after a pickup, since nothing says that the two show the same sheet.
 - A pass that saw fewer slips or panels than the other, or none, has a row in "Counts that disagree".
   Where it lost count of the leaves, only that stretch has a row.
 - Consecutive leaves with no images, or that need the same side, are printed as a range.
