@@ -90,7 +90,6 @@ proof fn stretch_around_label_agrees(walk: Walk, stop: Int, leaf: Int) {
     }
   } by {
     counting.positions_rise(walk, stops.start, stops.end)
-    counting.positions_rise(walk, stops.end, stop)
 
     // The stop that has the leaf's label is in this stretch, so it's the one that agrees.
     prove walk.start(stop) == stops.start and walk.end(stop) == stops.end
