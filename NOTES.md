@@ -11,8 +11,8 @@ SPEC.md is a short brief, so these were decided without the lab.
   is labeled, since each pass may have missed a different leaf. Correcting the count labels both.
 - **Should a mark in one pass be enough to pair the two, if their totals differ?** Here it is. Say
   that the fronts miss leaf 2 of 5, the count is given as 4, and all 5 backs are shot, with leaf 3
-  marked. The report only doubts the backs after leaf 3, and shows the front of 3 with the back of 2.
-  The log would be the same if the count were right and a back had been shot twice. Asking for a
+  marked. The report only doubts the backs after leaf 3, and shows the front of 3 with the back of
+  2. The log would be the same if the count were right and a back had been shot twice. Asking for a
   mark on both sides would catch it, at the cost of more marks.
 - **Should a `foldout` or a `slip` straight after a `pickup` be refused?** Here it belongs to the
   pass. So `pickup p 2r` and then `foldout q`, after the last back, labels q `1.fold1v`. That shows
@@ -39,8 +39,8 @@ SPEC.md is a short brief, so these were decided without the lab.
 - A marked shot keeps its label, as do its panels, even between stretches that disagree.
 - An unfinished pass is a stretch that disagrees. Marking its last shot labels the part that's done.
 - A slip is named for the last leaf before it that isn't missing, or for leaf 0 if there's none.
-- A pass that saw fewer slips or panels than the other, or none, has a row in "Counts that disagree".
-  Where it lost count of the leaves, only that stretch has a row.
+- A pass that saw fewer slips or panels than the other, or none, has a row in "Counts that
+  disagree". Where it lost count of the leaves, only that stretch has a row.
 - Consecutive leaves with no images, or that need the same side, are printed as a range.
 - A retake is late unless it shows the same thing as the latest shot, whichever image it names.
 - The old module takes a pickup for the next leaf, and never hears of marks or missing leaves.
