@@ -11,9 +11,9 @@ SPEC.md is a short brief, so these were decided without the lab.
   is labeled, since each pass may have missed a different leaf. Correcting the count labels both.
 - **Should a mark in one pass be enough to pair the two, if their totals differ?** Here it is. Say
   that the fronts miss leaf 2 of 5, the count is given as 4, and all 5 backs are shot, with leaf 3
-  marked. The report only doubts the backs after leaf 3, and shows the front of 3 with the back of
-  2. The log would be the same if the count were right and a back had been shot twice. Asking for a
-  mark on both sides would catch it, at the cost of more marks.
+  marked. The report only doubts the backs after leaf 3, and shows leaf 3's front with leaf 2's
+  back. The log would be the same if the count were right and a back had been shot twice. Asking for
+  a mark on both sides would catch it, at the cost of more marks.
 - **Should a `foldout` or a `slip` straight after a `pickup` be refused?** Here it belongs to the
   pass. So `pickup p 2r` and then `foldout q`, after the last back, labels q `1.fold1v`. That shows
   as a count that disagrees, unless the fronts lost count there.
