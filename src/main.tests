@@ -214,6 +214,72 @@ test "pickups supply the pages that were needed, and move no others" with scenar
   })
 }
 
+const lost_foldout = "leaves 3; shot a; foldout p; shot b; turn; shot c; shot d; foldout q"
+
+test "a foldout with no place is still needed once every leaf has its images" with scenarios {
+  with_tool(() => {
+    fronts = "pickup e 1r; pickup f 2r; pickup g 3r"
+    backs = "pickup h 1v; pickup i 2v; pickup j 3v"
+    expect run_log("{lost_foldout}; {fronts}; {backs}").stdout.ends_with("""
+      Pages that need another photograph:
+        side   pages
+        front  1 panel between the front cover and the back cover
+        back   1 panel between the back cover and the front cover
+
+      """)
+  })
+}
+
+test "once a pickup names a panel, its other side is asked for by name" with scenarios {
+  with_tool(() => {
+    expect rows("{lost_foldout}; pickup e 1.fold1r", needed)
+      == "front 1r to 3r; back 1v; back 1.fold1v; back 2v to 3v"
+  })
+}
+
+test "a slip that the other pass placed is only asked for by name" with scenarios {
+  with_tool(() => {
+    expect rows("leaves 3; shot a; slip s; shot b; turn; shot c; shot d; slip t; shot e", needed)
+      == "front 1r; front 1.slip1r; front 2r to 3r"
+  })
+}
+
+test "a stretch's slips and panels leave out retakes, and the panels at its ends" with scenarios {
+  with_tool(() => {
+    fronts = "shot a; slip s; shot b; mark b 2; foldout m; slip t; retake t2; slip u; shot c; "
+      + "foldout p; shot d; mark d 5; shot e"
+    backs = "shot f; shot g; mark g 5; shot h; slip v; shot i; mark i 2; foldout n; slip w; shot j"
+    expect rows("leaves 6; {fronts}; turn; {backs}", needed)
+      == "front 3r to 4r; front 1 panel between leaf 2 and leaf 5; "
+        + "front 2 slips between leaf 2 and leaf 5; "
+        + "back 3v to 4v; back 1 slip between leaf 5 and leaf 2"
+  })
+}
+
+test "a stretch with no leaf between its ends asks for slips, but not panels" with scenarios {
+  with_tool(() => {
+    fronts = "shot a; mark a 1; foldout p; shot b; foldout q; slip s; shot c"
+    expect rows("leaves 2; {fronts}; mark c 2", needed)
+      == "front 1 slip between leaf 1 and leaf 2; back 1v; back 1.fold1v; back 2v"
+
+    // No pickup could supply a panel of a missing leaf.
+    expect rows("leaves 3; missing 2; {fronts}; mark c 3", needed)
+      == "front 1 slip between leaf 1 and leaf 3; back 1v; back 1.fold1v; back 3v"
+  })
+}
+
+test "slips and panels with no place are listed as the pass met their stretches" with scenarios {
+  with_tool(() => {
+    log =
+      "leaves 5; turn; slip a; shot b; foldout c; shot d; mark d 3; shot e; foldout f; foldout g"
+    expect rows(log, needed)
+      == "front 1r to 5r; back 1v to 2v; back 4v to 5v; "
+        + "back 1 panel between the back cover and leaf 3; "
+        + "back 1 slip between the back cover and leaf 3; "
+        + "back 2 panels between leaf 3 and the front cover"
+  })
+}
+
 test "the latest shot of a page is chosen, be it a pickup or not" with scenarios {
   with_tool(() => {
     expect rows("leaves 1; shot a; pickup b 1r", "Replaced shots") == "a 1r b"
