@@ -43,13 +43,18 @@ pub fn leaf_in(label: Str) -> Int {
   label[..label.size - 1].to_int() else panic("a run is of leaves")
 }
 
+pub const needed_title = "Pages that need another photograph"
+
+// The pages that are asked for by name.
 pub fn needed_in(printed: Str) -> List<Text> {
   var needed = List<Text>()
-  for row in section_of(printed, "Pages that need another photograph") {
-    if row is [_, first, "to", last] {
-      for leaf in leaf_in(first)..=leaf_in(last) { needed.push("{leaf}{first.last_bytes(1)}") }
-    } else {
-      needed.push(row[1])
+  for row in section_of(printed, needed_title) {
+    match row {
+      [_, label] => needed.push(label)
+      [_, first, "to", last] => for leaf in leaf_in(first)..=leaf_in(last) {
+        needed.push("{leaf}{first.last_bytes(1)}")
+      }
+      else => expect row is [_, _, _, "between", ..]
     }
   }
 

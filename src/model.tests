@@ -1,6 +1,6 @@
 // A slow, plain version of the new labeling, written from README.md. Unlike a real photographer,
 // its sessions may have any number of shots, slips and panels anywhere.
-import ./helpers { chosen_in, needed_in, report_on, rows_of, section_of }
+import ./helpers { chosen_in, needed_in, needed_title, report_on, rows_of, section_of }
 import ./old_model
 
 type Few = Int where 0 <= it <= 2
@@ -186,6 +186,37 @@ fn Model.disagreements(self, walk: Size) -> List<Text> {
   rows
 }
 
+// The rows that ask for this pass's slips and panels by number, given the reading order's sheets.
+fn Walk.unnamed_rows(self, side: Str, sheets: Set<Text>) -> List<Text> {
+  var rows = List<Text>(), from = 0, since = List<Kind>()
+  for item in @items + [Item { kind: :leaf, mark: @route.size - 1 }] {
+    to = item.mark else {
+      // A panel that comes before any other leaf is the marked leaf's own.
+      if item.kind != :fold or since.has(:leaf) { since.push(item.kind) }
+      continue
+    }
+
+    inside = @route[from + 1..to]
+    if since.count(kind => kind == :leaf) != inside.size {
+      place = "between {landmark(@route[from], @route)} and {landmark(@route[to], @route)}"
+      panels = since.count(kind => kind == :fold) - sheets_on(inside, :fold, sheets)
+      slips = since.count(kind => kind == :slip)
+        - sheets_on(inside + [min(@route[from], @route[to])], :slip, sheets)
+      if panels > 0 and inside.size > 0 { rows.push("{side} {panels.with_noun("panel")} {place}") }
+      if slips > 0 { rows.push("{side} {slips.with_noun("slip")} {place}") }
+    }
+
+    from = to
+    since.clear()
+  }
+
+  rows
+}
+
+fn sheets_on(leaves: [Int], kind: Kind, sheets: Set<Text>) -> Int {
+  sheets.count(sheet => leaves.any(leaf => sheet.starts_with("{leaf}.{kind.name}")))
+}
+
 fn landmark(leaf: Int, route: [Int]) -> Text {
   if leaf == route.min() { return "the front cover" }
   if leaf == route.max() { "the back cover" } else { "leaf {leaf}" }
@@ -237,6 +268,15 @@ fn check_against_model(is_lost: [Bool], fronts: [Step], backs: [Step]) {
   expect rows_of(report, "Shots with no label") == unlabeled
   expect needed_in(report).sorted() == pages.filter(page => not chosen.has(page)).sorted()
   expect rows_of(report, "Counts that disagree") == model.disagreements(0) + model.disagreements(1)
+
+  var needed = List<Text>()
+  named = rows_of(report, needed_title).filter(row => not row.contains("between"))
+  for walk, side in ["front", "back"] {
+    needed += named.filter(row => row.starts_with(side))
+    needed += model.walks[walk].unnamed_rows(side, sheets)
+  }
+
+  expect rows_of(report, needed_title) == needed
 
   old_shots = old_model.old_shots(model.log)
   var renamed = List<Text>()
@@ -298,4 +338,28 @@ data Inserts { panels: Few, slips: Few }
 
 fn Inserts.steps(self) -> List<Step> {
   [Step.shot] + List.filled(@panels, Step.panel) + List.filled(@slips, Step.slip)
+}
+
+// Here both passes seldom keep count, and their stretches are full of slips, panels and pickups.
+test "the report matches a plain model where slips and panels have no place" (
+  is_lost: [Bool; 6],
+  fronts: Stops,
+  backs: Stops,
+) {
+  check_against_model(is_lost, steps_at(fronts), steps_at(backs))
+}
+
+type Stops = List<Stop> where it.size <= 5
+
+data Stop { marked: Few?, inserts: Inserts, pickup: (u8, Kind, Few)? }
+
+fn steps_at(stops: [Stop]) -> List<Step> {
+  var steps: List<Step> = [:slip]
+  for stop in stops {
+    steps.push(if stop.marked is some(leaves_passed) { :marked(leaves_passed) } else { :shot })
+    steps.extend(stop.inserts.steps()[1..])
+    if stop.pickup is some((pick, kind, number)) { steps.push(:pickup(pick, kind, number)) }
+  }
+
+  steps
 }

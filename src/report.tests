@@ -1,6 +1,6 @@
 // A generated volume is shot by a photographer who makes mistakes, and the report is checked
 // against what each image really shows.
-import ./helpers { chosen_in, leaf_in, needed_in, report_on, section_of }
+import ./helpers { chosen_in, leaf_in, needed_in, needed_title, report_on, section_of }
 
 type Few = Int where 0 <= it <= 2
 
@@ -103,9 +103,60 @@ test "no image gets another page's label, whichever leaves were missed" (volume:
     }
   }
 
-  // Taking the photographs that it asks for finishes the job.
+  // Once the pages that it names are taken, it names no more.
   finished = report_on(log + needed.map(label => "pickup {label}++ {label}"))
   expect needed_in(finished) == []
+}
+
+// Finds what a row such as "front 2 slips between leaf 2 and the back cover" asks for, among the
+// volume's sheets that the reading order lacks.
+fn sheets_for(row: [Text], volume: [RealLeaf], chosen: Map<Text, Text>) -> List<Text> {
+  ends = row[4..].filter_map(word => match word {
+    "front" => 0
+    "back" => volume.size + 1
+    else => word.to_int()
+  })
+
+  low = min(ends[0], ends[1])
+  var sheets = List<Text>()
+  for number in max(low, 1)..max(ends[0], ends[1]) {
+    leaf = volume[number - 1]
+    if leaf.is_lost { continue }
+    if row[2].starts_with("slip") {
+      for n in 1..=leaf.slips { sheets.push("{number}.slip{n}") }
+    } else if number > low {
+      for n in 1..=leaf.panels { sheets.push("{number}.fold{n}") }
+    }
+  }
+
+  sheets.retain(sheet => not chosen.has("{sheet}r") and not chosen.has("{sheet}v"))
+  count = row[1].to_int() else panic("the row begins with a number")
+  expect count <= sheets.size  // Nobody is sent to look for what isn't there.
+  sheets[..count]
+}
+
+test "no slip or panel is left out once nothing is needed" (volume: List<RealLeaf>) {
+  var log = session_on(volume)
+  loop {
+    report = report_on(log)
+    [row, ..] = section_of(report, needed_title) else break
+    var labels = needed_in(report)
+    if labels.is_empty() {
+      letter = if row[0] == "front" { "r" } else { "v" }
+      labels = sheets_for(row, volume, chosen_in(report)).map(sheet => "{sheet}{letter}")
+    }
+
+    // A page that was asked for twice would repeat a name, and get the log refused.
+    log += labels.map(label => "pickup {label}++ {label}")
+  }
+
+  // A pass sees every slip, but misses a leaf's panels along with the leaf.
+  labels = chosen_in(report_on(log)).keys()
+  present = volume.filter(leaf => not leaf.is_lost)
+  expect labels.count(label => label.contains("slip")) == 2 * present.sum(leaf => leaf.slips)
+  panels = labels.count(label => label.contains("fold"))
+  expect panels >= 2 * present.filter(leaf => leaf.front != :missed).sum(leaf => leaf.panels)
+  expect panels >= 2 * present.filter(leaf => leaf.back != :missed).sum(leaf => leaf.panels)
 }
 
 test "every shot is labeled if no leaf was missed" (volume: List<RealLeaf>) {
