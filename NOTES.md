@@ -17,9 +17,6 @@ SPEC.md is a short brief, so these were decided without the lab.
 - **Should a `foldout` or a `slip` straight after a `pickup` be refused?** Here it belongs to the
   pass. So `pickup p 2r` and then `foldout q`, after the last back, labels q `1.fold1v`. That shows
   as a count that disagrees, unless the fronts lost count there.
-- **Should a slip or a panel that neither pass could place be listed as needed?** Here it's only
-  under "Shots with no label", since it has no name to ask for it by. It stays there after a pickup.
-  So a report can need no photographs while a slip isn't in the reading order.
 - **May two shots in a pass be marked as the same leaf?** Here the log is refused, even if the leaf
   really was shot twice. The other way is to take the second for a retake.
 
@@ -29,6 +26,8 @@ SPEC.md is a short brief, so these were decided without the lab.
 3. A retake never shifts another shot's label.
 4. Fronts and backs aren't paired across a stretch where their counts disagree.
 5. Each side of each leaf in the volume either has an image or is listed as needing one.
+6. The slips and panels that a pass couldn't place are asked for, until the reading order has as
+   many in their stretch. Panels aren't, if the stretch has no leaf between its ends.
 
 ## Other rules
 - A log that contradicts itself gets no report. That covers marks out of order, a second `turn`, and
@@ -41,6 +40,10 @@ SPEC.md is a short brief, so these were decided without the lab.
 - A slip is named for the last leaf before it that isn't missing, or for leaf 0 if there's none.
 - A pass that saw fewer slips or panels than the other, or none, has a row in "Counts that
   disagree". Where it lost count of the leaves, only that stretch has a row.
+- Slips and panels that are asked for by number follow their side's named pages, in the order that
+  the pass met their stretches. A stretch's panels come before its slips.
+- A stretch with only missing leaves between its ends has no leaf there, so it asks for no panels.
+- A slip or a panel with no label stays under "Shots with no label" after a pickup.
 - Consecutive leaves with no images, or that need the same side, are printed as a range.
 - A retake is late unless it shows the same thing as the latest shot, whichever image it names.
 - The old module takes a pickup for the next leaf, and never hears of marks or missing leaves.

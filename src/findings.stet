@@ -3,7 +3,7 @@ import ./harms
 import ./labels { Outcome }
 import ./order { Row, Run }
 import ./pages { Page, Sheet, Side }
-import ./placement { Placement }
+import ./placement { Placement, Unnamed }
 import ./session { Session }
 
 pub type Findings {
@@ -120,6 +120,17 @@ pub fn Findings.needed(self, side: Side) -> List<Run> {
   }
 
   order.lacking(@rows, side)
+}
+
+// The slips and panels that this side's pass couldn't place, less as many as the reading order has
+// in the same stretch.
+pub fn Findings.needed_unnamed(self, side: Side) -> List<Unnamed> {
+  @placement.unnamed(side).filter_map(shot => @still_needed(shot))
+}
+
+fn Findings.still_needed(self, shot: Unnamed) -> Unnamed? {
+  placed = order.inserts_between(@rows, shot.kind, min(shot.from, shot.to), max(shot.from, shot.to))
+  if shot.count > placed { Unnamed { ..shot, count: shot.count - placed } } else { none }
 }
 
 // Whether the reading order shows an image for this page.

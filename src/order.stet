@@ -1,7 +1,7 @@
 // Puts the chosen images in reading order, with each front beside its back.
 import ./capture { Shot }
 import ./labels { Outcome }
-import ./pages { Page, Sheet, Side }
+import ./pages { Insert, Page, Sheet, Side }
 import ./volume { Volume }
 
 pub data Pair { front: Shot? = none, back: Shot? = none }
@@ -250,6 +250,26 @@ fn Row.lacking(self, side: Side) -> Run? {
     :missing(_) => none
     :unshot(first, last) => Run { first: Sheet { leaf: first }, last: Sheet { leaf: last } }
   }
+}
+
+// How many slips or panels the order has between two leaves, apart from those leaves' own panels.
+pub fn inserts_between(rows: [Row], kind: Insert, low: Size, high: Size) -> Size {
+  // A log can have as many stretches as rows, so each only looks at its own.
+  first_leaf = low + Int(kind == :panel)
+  start = rows.partition_point(row => row.first_leaf() < first_leaf)
+  end = rows.partition_point(row => row.first_leaf() < high)
+  rows[start..end].count(row => row.insert_kind() == kind)
+}
+
+fn Row.first_leaf(self) -> Size {
+  match self {
+    :sheet(sheet, _) => sheet.leaf
+    :missing(leaf) | :unshot(leaf, _) => leaf
+  }
+}
+
+fn Row.insert_kind(self) -> Insert? {
+  if self is :sheet(sheet, _) and sheet.part is :insert(kind, _) { kind } else { none }
 }
 
 fn pairs(outcomes: [Outcome]) -> Map<Sheet, Pair> {

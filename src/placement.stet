@@ -3,12 +3,12 @@ import ./counting { Count, Walk }
 import ./events { Mistake }
 import ./pages { Insert, Page, Sheet, Side }
 import ./session { Layout, Pass, Subject }
-import ./stretches { Anchor, Anchors }
+import ./stretches { Anchor, Anchors, Stretch }
 import ./volume { Volume }
 
 pub type Placement {
   pub readonly volume: Volume,
-  pub readonly layout: ProofOnly<Layout>,  // What it was made from.
+  pub readonly layout: Layout,  // What it was made from.
   fronts: PlacedPass,
   backs: PlacedPass,
 }
@@ -54,6 +54,9 @@ pub data Disagreement { side: Side, place: Place, counted: Size, expected: Size 
 // A stretch lies between two leaves, which are in shooting order and may be covers.
 pub type Place = between(Size, Size) | group(Group)
 
+// Some slips or panels in a stretch whose count disagrees, where they have no names to go by.
+pub data Unnamed { from: Size, to: Size, kind: Insert, count: Size }
+
 pub fn Placement.new(layout: Layout) -> Placement {
   proved require layout.fronts.is_consistent() and layout.backs.is_consistent()
   claim if succeeds {
@@ -83,7 +86,7 @@ pub fn Placement.new(layout: Layout) -> Placement {
   volume = Volume(last_leaf, layout.missing)
   fronts = place(layout.fronts, :front, volume)
   backs = place(layout.backs, :back, volume)
-  Placement { volume, layout: proof_only(layout), fronts, backs }
+  Placement { volume, layout, fronts, backs }
 }
 
 // Returns none if the subject is in a stretch whose count disagrees.
@@ -205,6 +208,36 @@ fn Placement.shortfall(self, side: Side, stop: Size, kind: Insert) -> Disagreeme
   expected = @count(side.other(), group)
   if counted >= expected { return none }
   Disagreement { side, place: :group(group), counted, expected }
+}
+
+// How many panels and slips this pass shot in each stretch that disagrees, in shooting order.
+pub fn Placement.unnamed(self, side: Side) -> List<Unnamed> {
+  var found = List<Unnamed>()
+  for stretch in stretches.between(@pass(side).anchors) {
+    if stretch.agrees() { continue }
+
+    // With no leaf between the ends, there's none that a pickup could name a panel of.
+    if stretch.leaves() > 0 { found.push(@unnamed_in(side, stretch, :panel)) }
+    found.push(@unnamed_in(side, stretch, :slip))
+  }
+
+  found
+}
+
+fn Placement.unnamed_in(self, side: Side, stretch: Stretch, kind: Insert) -> Unnamed {
+  // The panels after the first stop are a marked leaf's own, and so have their place.
+  first = stretch.from.stop + Int(kind == :panel)
+  var count: Size = 0
+  for stop in first..stretch.to.stop {
+    count += @layout.pass(side).inserts.get((stop, kind)) else 0
+  }
+
+  Unnamed {
+    from: @volume.leaf_at(side, stretch.from.position),
+    to: @volume.leaf_at(side, stretch.to.position),
+    kind,
+    count,
+  }
 }
 
 fn Placement.count(self, side: Side, group: Group) -> Size {

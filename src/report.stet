@@ -5,7 +5,7 @@ import ./findings { Findings }
 import ./labels { Outcome }
 import ./order { Row, Run }
 import ./pages { Page, Side }
-import ./placement { Disagreement, Placement }
+import ./placement { Disagreement, Placement, Unnamed }
 import ./session { Session, Subject }
 import ./volume { Volume }
 
@@ -127,8 +127,6 @@ fn replaced(outcomes: [Outcome], entries: [Entry]) -> List<Cells> {
   cells
 }
 
-// A slip or a panel that neither pass could place has no name to ask for it by, so this is the only
-// section that says it exists.
 fn unplaced(outcomes: [Outcome], entries: [Entry], subjects: [Subject]) -> List<Cells> {
   // Each shot that's neither chosen nor replaced is listed, and no other shot is.
   claim result.size
@@ -165,7 +163,7 @@ fn disagreements(placement: Placement) -> List<Cells> {
 
 fn where_is(found: Disagreement, volume: Volume) -> Text {
   place = match found.place {
-    :between(from, to) => "between {landmark(from, volume)} and {landmark(to, volume)}"
+    :between(from, to) => between(from, to, volume)
     :group(group) => match group.kind {
       :panel => "of the foldout on leaf {group.leaf}"
       :slip => "of the slips after {landmark(group.leaf, volume)}"
@@ -173,6 +171,10 @@ fn where_is(found: Disagreement, volume: Volume) -> Text {
   }
 
   "{found.side.plural} {place}"
+}
+
+fn between(from: Size, to: Size, volume: Volume) -> Text {
+  "between {landmark(from, volume)} and {landmark(to, volume)}"
 }
 
 fn landmark(leaf: Size, volume: Volume) -> Text {
@@ -186,19 +188,40 @@ fn landmark(leaf: Size, volume: Volume) -> Text {
 }
 
 fn needed(found: Findings) -> List<Cells> {
-  // Each run that's needed is listed, and nothing else is.
-  claim result.size == found.needed(:front).size + found.needed(:back).size
-  claim every run in found.needed(:front) { result.has(needed_row(run, :front)) }
-  claim every run in found.needed(:back) { result.has(needed_row(run, :back)) }
+  // All that's needed is listed, and nothing else is.
+  claim result.size
+    == found.needed(:front).size
+      + found.needed_unnamed(:front).size
+      + found.needed(:back).size
+      + found.needed_unnamed(:back).size
+  claim every side: Side {
+    every run in found.needed(side) { result.has(needed_row(run, side)) }
+  }
 
-  fronts = found.needed(:front).map(run => needed_row(run, :front))
-  fronts + found.needed(:back).map(run => needed_row(run, :back))
+  claim every side: Side {
+    every unnamed in found.needed_unnamed(side) {
+      result.has(unnamed_row(unnamed, side, found.placement.volume))
+    }
+  }
+
+  needed_on(:front, found) + needed_on(:back, found)
+}
+
+fn needed_on(side: Side, found: Findings) -> List<Cells> {
+  named = found.needed(side).map(run => needed_row(run, side))
+  named
+    + found.needed_unnamed(side).map(unnamed => unnamed_row(unnamed, side, found.placement.volume))
 }
 
 fn needed_row(run: Run, side: Side) -> Cells {
   first = Page { sheet: run.first, side }
   last = Page { sheet: run.last, side }
   [side.name, span(first.label(), last.label())]
+}
+
+fn unnamed_row(unnamed: Unnamed, side: Side, volume: Volume) -> Cells {
+  noun = if unnamed.count == 1 { unnamed.kind.name } else { "{unnamed.kind.name}s" }
+  [side.name, "{unnamed.count} {noun} {between(unnamed.from, unnamed.to, volume)}"]
 }
 
 fn span(first: Str, last: Str) -> Text {
