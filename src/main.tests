@@ -309,6 +309,32 @@ test "an image can't have the name that's printed for no image" with scenarios {
   })
 }
 
+const after_pickup = "after a pickup, log this image as a `pickup` of its own or, if it belongs to "
+  + "the pass, above the pickup"
+
+test "a foldout or a slip can't guess which leaf it's at after a pickup" with scenarios {
+  with_tool(() => {
+    insert = each("foldout q", "slip q")
+    expect_refusal(
+      "leaves 2; shot a; shot b; turn; shot c; shot d; pickup p 2r; {insert}",
+      "line 8: {after_pickup}",
+    )
+    expect_refusal(
+      "leaves 2; shot a; pickup p 1r; retake r; {insert}; shot b",
+      "line 5: {after_pickup}",
+    )
+    expect_refusal("leaves 2; pickup p 1r; {insert}", "line 3: {after_pickup}")
+  })
+}
+
+test "a shot, a skip or the turn takes up the pass again after a pickup" with scenarios {
+  with_tool(() => {
+    fronts = "shot a; pickup p 1r; {each("shot b", "skip")}; foldout q; pickup r 2r"
+    expect rows("leaves 2; {fronts}; turn; slip s; shot c; foldout t; shot d", "New reading order")
+      == "1 p d; 2 r c; 2.fold1 q t; 2.slip1 - s"
+  })
+}
+
 test "a retake can't guess which image it replaces" with scenarios {
   with_tool(() => {
     expect_refusal(
