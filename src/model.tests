@@ -1,5 +1,6 @@
 // A slow, plain version of the new labeling, written from README.md. Unlike a real photographer,
 // its sessions may have any number of shots, slips and panels anywhere.
+import ./events { Mistake }
 import ./helpers { chosen_in, needed_in, needed_title, report_on, rows_of, section_of }
 import ./old_model
 
@@ -39,8 +40,14 @@ fn Model.count(edit self, walk: Size, command: Str, item: Item) {
   @walks[walk].items.push(item)
 }
 
-// Leaves out a step that the log would be refused for. main.tests has those.
+// Leaves out a step that the log would be refused for. main.tests has those that aren't tried here.
 fn Model.take_step(edit self, walk: Size, step: Step) {
+  if step is :slip | :panel and @has_left_the_pass() {
+    line = if step == :slip { "slip extra" } else { "foldout extra" }
+    expect refusal_of(@log + [line]).ends_with("above the pickup")
+    return
+  }
+
   Walk { letter, route, items } = copy @walks[walk]
   match step {
     :shot => @count(walk, "shot", Item { kind: :leaf })
@@ -73,6 +80,16 @@ fn Model.take_step(edit self, walk: Size, step: Step) {
     }
     :recount(count) => @log.push("leaves {count % 8}")
   }
+}
+
+fn Model.has_left_the_pass(self) -> Bool {
+  latest = @log.last_where(line => line.words().first() is "shot" | "skip" | "turn" | "pickup")
+  latest is some(line) and line.starts_with("pickup")
+}
+
+fn refusal_of(log: [Text]) -> Text {
+  _ = report_on(log) catch Mistake(mistake) { return mistake.message }
+  "accepted"
 }
 
 fn Model.has_shot_on_stand(self) -> Bool {
