@@ -14,9 +14,6 @@ SPEC.md is a short brief, so these were decided without the lab.
   marked. The report only doubts the backs after leaf 3, and shows leaf 3's front with leaf 2's
   back. The log would be the same if the count were right and a back had been shot twice. Asking for
   a mark on both sides would catch it, at the cost of more marks.
-- **Should a `foldout` or a `slip` straight after a `pickup` be refused?** Here it belongs to the
-  pass. So `pickup p 2r` and then `foldout q`, after the last back, labels q `1.fold1v`. That shows
-  as a count that disagrees, unless the fronts lost count there.
 - **May two shots in a pass be marked as the same leaf?** Here the log is refused, even if the leaf
   really was shot twice. The other way is to take the second for a retake.
 

@@ -38,6 +38,16 @@ pub fn Replay.apply(edit self, event: Event) {
     @session.subjects.last() == :leaf(@session.side, @session.layout.pass(@session.side).last_stop)
   }
 
+  // No slip or panel is accepted between a pickup and the next `shot`, `skip` or `turn`.
+  claim if event is :slip(_) | :foldout(_) and old @session.has_left_pass { fails }
+  claim if succeeds {
+    @session.has_left_pass == match event {
+      :pickup(..) => true
+      :shot(_) | :skip | :turn => false
+      else => old @session.has_left_pass
+    }
+  }
+
   // A retake changes nothing that labels are counted from.
   claim if event is :retake(..) {
     identical(@session.layout, old @session.layout) and @session.side == old @session.side

@@ -29,6 +29,9 @@ pub type Session {
   pub readonly subjects: List<Subject> = [],  // One for each shot.
   pub readonly side: Side = :front,
   on_stand: Shot? = none,  // The latest shot, until the volume is moved on.
+
+  // Whether there's been a pickup since the latest `shot`, `skip` or `turn`.
+  pub readonly has_left_pass: Bool = false,
 }
   claim @layout.fronts.is_consistent() and @layout.backs.is_consistent()
   claim every subject in @subjects { @layout.has_counted(subject) }
@@ -75,9 +78,13 @@ pub fn Session.mark(edit self, shot: Shot, leaf: Size) {
 
 pub fn Session.shoot_leaf(edit self) { @record(:leaf(@side, @advance())) }
 
-pub fn Session.shoot_slip(edit self) { @shoot_insert(:slip) }
+pub fn Session.shoot_slip(edit self) {
+  @check_in_pass()
+  @shoot_insert(:slip)
+}
 
 pub fn Session.shoot_panel(edit self) {
+  @check_in_pass()
   pass = @layout.pass(@side)
   if pass.last_stop == 0 or pass.inserts.has((pass.last_stop, :slip)) {
     fail Mistake { message: "a foldout has to follow its leaf, with no slip between them" }
@@ -86,7 +93,10 @@ pub fn Session.shoot_panel(edit self) {
   @shoot_insert(:panel)
 }
 
-pub fn Session.pick_up(edit self, page: Page) { @record(:named(page)) }
+pub fn Session.pick_up(edit self, page: Page) {
+  @has_left_pass = true
+  @record(:named(page))
+}
 
 pub fn Session.skip(edit self) { _ = @advance() }
 
@@ -97,6 +107,7 @@ pub fn Session.turn(edit self) {
 
   @side = :back
   @on_stand = none
+  @has_left_pass = false
 }
 
 pub fn Session.retake(edit self, earlier: Shot) {
@@ -118,12 +129,24 @@ pub fn Session.shot_on_stand(self) -> Shot {
 // Moves to the next leaf, and returns its stop.
 fn Session.advance(edit self) -> Size {
   @on_stand = none
+  @has_left_pass = false
   edit pass = @layout.pass(@side)
   pass.last_stop += 1
   pass.last_stop
 }
 
+// After a pickup, a slip or a panel could be at the pickup's leaf or at the pass's latest.
+fn Session.check_in_pass(self) {
+  if @has_left_pass {
+    fail Mistake {
+      message: "after a pickup, log this image as a `pickup` of its own or, if it belongs to "
+        + "the pass, above the pickup",
+    }
+  }
+}
+
 fn Session.shoot_insert(edit self, kind: Insert) {
+  proved require not @has_left_pass
   proved require kind == :slip or @layout.pass(@side).last_stop > 0
 
   edit pass = @layout.pass(@side)
