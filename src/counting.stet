@@ -32,6 +32,12 @@ pub spec fn Walk.known_position(self, stop: Int) -> Int {
   @volume.steps_to(@volume.last_leaf + 1)
 }
 
+// The leaf number at a mark or a cover.
+pub spec fn Walk.known_leaf(self, stop: Int) -> Int {
+  if 0 < stop <= @pass.last_stop and @pass.marks.get(stop) is some(leaf) { return leaf }
+  if (stop <= 0) == (@side == :front) { 0 } else { @volume.last_leaf + 1 }
+}
+
 // The ends of a stop's stretch. A stop that's known is both ends of its own.
 pub spec fn Walk.start(self, stop: Int) -> Int {
   claim result <= stop and @is_known(result) and (stop < 0 or result >= 0)
@@ -83,6 +89,25 @@ pub spec fn Walk.is_outnumbered(self, stop: Size, kind: Insert, other: Walk) -> 
       and other.group_steps(other_stop, kind) == @group_steps(stop, kind)
       and count > @group_size(stop, kind)
   }
+}
+
+// Whether a stretch that disagrees starts at this stop, and has room for this kind of sheet.
+pub spec fn Walk.loses_count(self, start: Int, kind: Insert) -> Bool {
+  end = @end(start + 1)
+  leaves = @known_position(end) - @known_position(start) - 1
+  0 <= start <= @pass.last_stop
+    and @is_known(start)
+    and end - start - 1 != leaves
+    and (kind == :slip or leaves > 0)
+}
+
+// How many slips or panels were shot between two stops, apart from those stops' own panels.
+pub spec fn Walk.shot_between(self, start: Int, end: Int, kind: Insert) -> Int {
+  decreases end - start
+
+  last = Size.of(end - 1) else return 0
+  if last < start or (last == start and kind == :panel) { return 0 }
+  @shot_between(start, last, kind) + @group_size(last, kind)
 }
 
 // Both passes over a volume.

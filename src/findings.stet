@@ -1,8 +1,10 @@
-// All that the new labeling finds in a session. The claims here are rules 1, 4 and 5 of NOTES.md.
+// All that the new labeling finds in a session. The claims here are rules 1, 4, 5 and 6 of
+// NOTES.md.
+import ./counting { Walk }
 import ./harms
 import ./labels { Outcome }
 import ./order { Row, Run }
-import ./pages { Page, Sheet, Side }
+import ./pages { Insert, Page, Sheet, Side }
 import ./placement { Placement, Unnamed }
 import ./session { Session }
 
@@ -125,7 +127,37 @@ pub fn Findings.needed(self, side: Side) -> List<Run> {
 // The slips and panels that this side's pass couldn't place, less as many as the reading order has
 // in the same stretch.
 pub fn Findings.needed_unnamed(self, side: Side) -> List<Unnamed> {
+  spec walk = @placement.rule().walk(side)
+
+  // Each stretch that disagrees asks for exactly as many as it's short of, and no other asks.
+  claim every start: Int {
+    every kind: Insert {
+      if walk.loses_count(start, kind) and @short_of(walk, start, kind) > 0 {
+        any each in result {
+          each.kind == kind
+            and each.is_after(start, walk)
+            and each.count == @short_of(walk, start, kind)
+        }
+      }
+    }
+  }
+
+  claim every each in result {
+    each.count > 0 and any start: Int {
+      each.is_after(start, walk) and each.count == @short_of(walk, start, each.kind)
+    }
+  }
+
   @placement.unnamed(side).filter_map(shot => @still_needed(shot))
+}
+
+// How many more the pass shot than the reading order has, in the stretch that starts at this stop.
+spec fn Findings.short_of(self, walk: Walk, start: Int, kind: Insert) -> Int {
+  end = walk.end(start + 1)
+  from = walk.known_leaf(start)
+  to = walk.known_leaf(end)
+  walk.shot_between(start, end, kind)
+    - order.count_between(@rows, kind, min(from, to), max(from, to))
 }
 
 fn Findings.still_needed(self, shot: Unnamed) -> Unnamed? {

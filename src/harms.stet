@@ -26,8 +26,8 @@ spec fn counts_differ_around(count: Count, leaf: Int) -> Bool {
     any back: Stops {
       is_stretch_around(fronts, front, leaf)
         and is_stretch_around(backs, back, leaf)
-        and known_leaf(fronts, front.start) == known_leaf(backs, back.end)
-        and known_leaf(fronts, front.end) == known_leaf(backs, back.start)
+        and fronts.known_leaf(front.start) == backs.known_leaf(back.end)
+        and fronts.known_leaf(front.end) == backs.known_leaf(back.start)
         and front.end - front.start != back.end - back.start
     }
   }
@@ -36,18 +36,12 @@ spec fn counts_differ_around(count: Count, leaf: Int) -> Bool {
 spec data Stops { start: Int, end: Int }
 
 spec fn is_stretch_around(walk: Walk, stops: Stops, leaf: Int) -> Bool {
-  from = known_leaf(walk, stops.start)
-  to = known_leaf(walk, stops.end)
+  from = walk.known_leaf(stops.start)
+  to = walk.known_leaf(stops.end)
   0 <= stops.start <= walk.pass.last_stop
     and walk.is_known(stops.start)
     and stops.end == walk.end(stops.start + 1)
     and min(from, to) < leaf < max(from, to)
-}
-
-// The leaf number at a mark or a cover.
-spec fn known_leaf(walk: Walk, stop: Int) -> Int {
-  if 0 < stop <= walk.pass.last_stop and walk.pass.marks.get(stop) is some(leaf) { return leaf }
-  if (stop <= 0) == (walk.side == :front) { 0 } else { walk.volume.last_leaf + 1 }
 }
 
 // Fronts and backs aren't paired across a stretch where their counts disagree.
@@ -85,8 +79,8 @@ proof fn stretch_around_label_agrees(walk: Walk, stop: Int, leaf: Int) {
   claim every stops: Stops {
     if is_stretch_around(walk, stops, leaf) {
       stops.end - stops.start
-        == walk.volume.steps_from_cover(walk.side, known_leaf(walk, stops.end))
-          - walk.volume.steps_from_cover(walk.side, known_leaf(walk, stops.start))
+        == walk.volume.steps_from_cover(walk.side, walk.known_leaf(stops.end))
+          - walk.volume.steps_from_cover(walk.side, walk.known_leaf(stops.start))
     }
   } by {
     counting.positions_rise(walk, stops.start, stops.end)

@@ -25,7 +25,7 @@ type PlacedPass {
 }
 
 spec fn PlacedPass.is_placed(self, walk: Walk) -> Bool {
-  @follows(walk) and has_group_sizes(@group_sizes, walk)
+  @follows(walk) and are_anchors(@anchors, walk) and has_group_sizes(@group_sizes, walk)
 }
 
 // Whether each stop has the position that counting gives it.
@@ -212,8 +212,14 @@ fn Placement.shortfall(self, side: Side, stop: Size, kind: Insert) -> Disagreeme
 
 // How many panels and slips this pass shot in each stretch that disagrees, in shooting order.
 pub fn Placement.unnamed(self, side: Side) -> List<Unnamed> {
+  spec walk = @rule().walk(side)
+  claim are_unnamed(result, walk, walk.pass.last_stop + 1)
+
   var found = List<Unnamed>()
-  for stretch in stretches.between(@pass(side).anchors) {
+  for done, stretch in stretches.between(@pass(side).anchors) {
+    invariant are_unnamed(found, walk, @pass(side).anchors[done].stop)
+
+    prove walk.end(stretch.from.stop + 1) == stretch.to.stop
     if stretch.agrees() { continue }
 
     // With no leaf between the ends, there's none that a pickup could name a panel of.
@@ -224,11 +230,44 @@ pub fn Placement.unnamed(self, side: Side) -> List<Unnamed> {
   found
 }
 
+// Whether the list has those of each stretch that starts before this stop, and no others.
+spec fn are_unnamed(found: [Unnamed], walk: Walk, stop: Int) -> Bool {
+  (every each in found {
+    any start: Int { each.is_all_after(start, walk) }
+  })
+    and every start in 0..stop {
+      every kind: Insert {
+        if walk.loses_count(start, kind) {
+          any each in found { each.kind == kind and each.is_all_after(start, walk) }
+        }
+      }
+    }
+}
+
+pub spec fn Unnamed.is_after(self, start: Int, walk: Walk) -> Bool {
+  walk.loses_count(start, @kind)
+    and @from == walk.known_leaf(start)
+    and @to == walk.known_leaf(walk.end(start + 1))
+}
+
+spec fn Unnamed.is_all_after(self, start: Int, walk: Walk) -> Bool {
+  @is_after(start, walk) and @count == walk.shot_between(start, walk.end(start + 1), @kind)
+}
+
 fn Placement.unnamed_in(self, side: Side, stretch: Stretch, kind: Insert) -> Unnamed {
+  spec walk = @rule().walk(side)
+  proved require @pass(side).anchors.has(stretch.from) and @pass(side).anchors.has(stretch.to)
+  claim result.kind == kind
+    and result.from == walk.known_leaf(stretch.from.stop)
+    and result.to == walk.known_leaf(stretch.to.stop)
+  claim result.count == walk.shot_between(stretch.from.stop, stretch.to.stop, kind)
+
   // The panels after the first stop are a marked leaf's own, and so have their place.
   first = stretch.from.stop + Int(kind == :panel)
   var count: Size = 0
   for stop in first..stretch.to.stop {
+    invariant count == walk.shot_between(stretch.from.stop, stop, kind)
+
     count += @layout.pass(side).inserts.get((stop, kind)) else 0
   }
 
