@@ -1,6 +1,6 @@
 // What must never come of the rule in counting.stet, whatever the log says.
 import ./counting { Count, Walk }
-import ./pages { Page, Sheet }
+import ./pages { Insert, Page, Sheet }
 import ./session { Subject }
 
 // Whether two shots may be shown as the sides of this sheet. A pickup names its page, and isn't
@@ -96,6 +96,18 @@ pub proof fn labels_are_distinct(count: Count, one: Subject, other: Subject, pag
   require count.is_sound() and count.layout.has_counted(one) and count.layout.has_counted(other)
   require one is not :named(_) and other is not :named(_)
   claim if count.is_label(one, page) and count.is_label(other, page) { one == other }
+}
+
+// No slip or panel is overlooked. If counting can't place one, it's in a stretch that disagrees,
+// and is among those that the stretch is said to have.
+pub proof fn unplaced_inserts_are_counted(walk: Walk, stop: Size, kind: Insert) {
+  require walk.is_sound() and stop <= walk.pass.last_stop and not walk.places(stop, kind)
+
+  spec start = walk.start(stop)
+  spec end = walk.end(start + 1)
+  claim walk.loses_count(start, kind)
+    or (kind == :panel and walk.known_position(end) == walk.known_position(start) + 1)
+  claim walk.shot_between(start, end, kind) >= walk.group_size(stop, kind)
 }
 
 // Counting gives no shot another leaf's place, as long as the marks are right and the photographer
