@@ -1,21 +1,9 @@
 # Notes
 
 ## Open questions
-SPEC.md is a short brief, so these were decided without the lab.
-- **Are "both reading orders" the old module's and the new one's?** They're taken to be. The other
-  reading is fronts and backs, and each order shows those side by side.
-- **What does a session log look like?** No sample was given, so README.md defines one.
-- **Is a missing leaf the same as a skipped one?** Here it isn't. A missing leaf is lost from the
-  volume, and needs no photograph. A skipped one is there, and does.
-- **What if the fronts and backs agree with each other, but not with the count of leaves?** Neither
-  is labeled, since each pass may have missed a different leaf. Correcting the count labels both.
-- **Should a mark in one pass be enough to pair the two, if their totals differ?** Here it is. Say
-  that the fronts miss leaf 2 of 5, the count is given as 4, and all 5 backs are shot, with leaf 3
-  marked. The report only doubts the backs after leaf 3, and shows leaf 3's front with leaf 2's
-  back. The log would be the same if the count were right and a back had been shot twice. Asking for
-  a mark on both sides would catch it, at the cost of more marks.
-- **May two shots in a pass be marked as the same leaf?** Here the log is refused, even if the leaf
-  really was shot twice. The other way is to take the second for a retake.
+- **Should a `foldout` or a `slip` be refused after a late retake too?** Here it belongs to the
+  pass, as README.md says. So after the last back, a retake of leaf 2's front and then `foldout q`
+  labels q `1.fold1v`, though leaf 2 was on the stand.
 
 ## Rules that must always hold
 1. A page side has at most one chosen image, which is the latest shot of it.
@@ -27,6 +15,16 @@ SPEC.md is a short brief, so these were decided without the lab.
    many in their stretch. Panels aren't, if the stretch has no leaf between its ends.
 
 ## Other rules
+- "Both reading orders" in SPEC.md are the old module's and the new one's. Each shows fronts and
+  backs side by side.
+- A session log has the format that README.md defines.
+- A missing leaf is lost from the volume, and needs no photograph. A skipped one is there, and does.
+- If the fronts and backs agree with each other, but not with the count of leaves, neither is
+  labeled, since each pass may have missed a different leaf. Correcting the count labels both.
+- A mark in one pass is enough for pairing, even if the passes' totals differ. The log can't tell a
+  wrong count from a mistake in one pass, and a second set of marks would burden the common case.
+- Two shots in a pass that are marked as the same leaf get the log refused, even if the leaf really
+  was shot twice. A mistyped mark would otherwise replace a good image.
 - A log that contradicts itself gets no report. That covers marks out of order, a second `turn`, and
   a mark, a pickup or a missing leaf that doesn't fit the final count.
 - After a `skip` or the `turn`, a retake has to name the image that it replaces.
