@@ -148,7 +148,7 @@ pub fn Findings.needed_unnamed(self, side: Side) -> List<Unnamed> {
     }
   }
 
-  @placement.unnamed(side).filter_map(shot => @still_needed(shot))
+  @placement.unnamed(side).filter_map(seen => @still_needed(seen))
 }
 
 // How many more the pass shot than the reading order has, in the stretch that starts at this stop.
@@ -160,9 +160,9 @@ spec fn Findings.short_of(self, walk: Walk, start: Int, kind: Insert) -> Int {
     - order.count_between(@rows, kind, min(from, to), max(from, to))
 }
 
-fn Findings.still_needed(self, shot: Unnamed) -> Unnamed? {
-  placed = order.inserts_between(@rows, shot.kind, min(shot.from, shot.to), max(shot.from, shot.to))
-  if shot.count > placed { Unnamed { ..shot, count: shot.count - placed } } else { none }
+fn Findings.still_needed(self, seen: Unnamed) -> Unnamed? {
+  placed = order.inserts_between(@rows, seen.kind, min(seen.from, seen.to), max(seen.from, seen.to))
+  if seen.count > placed { Unnamed { ..seen, count: seen.count - placed } } else { none }
 }
 
 // Whether the reading order shows an image for this page.

@@ -244,12 +244,14 @@ spec fn are_unnamed(found: [Unnamed], walk: Walk, stop: Int) -> Bool {
     }
 }
 
+// Whether these are in a stretch that disagrees and starts at this stop.
 pub spec fn Unnamed.is_after(self, start: Int, walk: Walk) -> Bool {
   walk.loses_count(start, @kind)
     and @from == walk.known_leaf(start)
     and @to == walk.known_leaf(walk.end(start + 1))
 }
 
+// Whether they're also all of their kind that the pass shot there.
 spec fn Unnamed.is_all_after(self, start: Int, walk: Walk) -> Bool {
   @is_after(start, walk) and @count == walk.shot_between(start, walk.end(start + 1), @kind)
 }
