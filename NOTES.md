@@ -1,18 +1,24 @@
 # Notes
 
 ## Open questions
-- **Should a `foldout` or a `slip` be refused after a late retake too?** Here it belongs to the
-  pass, as README.md says. So after the last back, a retake of leaf 2's front and then `foldout q`
-  labels q `1.fold1v`, though leaf 2 was on the stand.
+- **Should a rejected pickup still name a slip or a panel?** Here it does, since a rejected image
+  keeps its label, and a pickup can't be amended. So after `pickup p 3.slip1r` and
+  `reject p wrong page`, both sides of `3.slip1` are asked for, even if there's no such slip. Only
+  editing the pickup's line takes it back.
 
 ## Rules that must always hold
-1. A page side has at most one chosen image, which is the latest shot of it.
-2. No shot drops off the record, even if it's replaced or can't be labeled.
+1. A page side has at most one chosen image, which is its latest shot that isn't rejected.
+2. No shot drops off the record. Each is in exactly one of the new reading order, "Replaced shots",
+   "Shots set aside" and "Shots with no label".
 3. A retake never shifts another shot's label.
 4. Fronts and backs aren't paired across a stretch where their counts disagree.
-5. Each side of each leaf in the volume either has an image or is listed as needing one.
+5. Each side of each leaf in the volume either has a chosen image or is listed as needing one.
 6. The slips and panels that a pass couldn't place are asked for, until the reading order has as
    many in their stretch. Panels aren't, if the stretch has no leaf between its ends.
+7. A rejected or extra image is never chosen, and a rejection changes no label.
+8. Amendments and late skips give the same new labels, disagreements and needed pages as logging it
+   right at first.
+9. A rejection, an amendment or a late skip never changes the old reading order.
 
 ## Other rules
 - "Both reading orders" in SPEC.md are the old module's and the new one's. Each shows fronts and
@@ -29,6 +35,12 @@
   a mark, a pickup or a missing leaf that doesn't fit the final count.
 - After a `skip` or the `turn`, a retake has to name the image that it replaces.
 - A `foldout` is refused before a pass's first leaf, or after a slip.
+- A `foldout` or a `slip` after a late retake belongs to the pass, and not to the retaken leaf.
+- An extra has no part in the corrected log. So it doesn't take up the pass again after a pickup,
+  come between a `foldout` and its leaf, or get refused for where it stands.
+- Only one mistake is reported, and it's the first. A line that's wrong in itself doesn't hide the
+  corrections below it from a line above that needs them. If the lines above it fit as they stand,
+  the rest of the log isn't read.
 - A later mark on the same shot, or on a retake of it, replaces an earlier one.
 - A marked shot keeps its label, as do its panels, even between stretches that disagree.
 - An unfinished pass is a stretch that disagrees. Marking its last shot labels the part that's done.
@@ -41,6 +53,7 @@
 - A slip or a panel with no label stays under "Shots with no label" after a pickup.
 - Consecutive leaves with no images, or that need the same side, are printed as a range.
 - A retake is late unless it shows the same thing as the latest shot, whichever image it names.
+  Amendments don't change that.
 - The old module takes a pickup for the next leaf, and never hears of marks or missing leaves.
 - The log is UTF-8, and its lines end with LF or CR LF. Any other line break within a line is
   refused, even in a comment.
