@@ -16,8 +16,14 @@ pub type Event =
   | skip
   | turn
 
-// Why a line of the log can't be accepted.
+// What the first take of something in a pass is logged as.
+pub type Kind = shot | slip | foldout
+
+// Why the log can't be accepted.
 pub data Mistake { message: Text }
+
+// A mistake that one line is to blame for.
+pub data Refusal { line_number: Size, mistake: Mistake }
 
 table Command | usage: Str {
   leaves      | "leaves COUNT"

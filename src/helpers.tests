@@ -1,5 +1,4 @@
 // Makes reports, and reads them back.
-import ./events
 import ./replay { Replay }
 import ./report
 
@@ -19,11 +18,8 @@ pub fn rows_of(printed: Str, title: Str) -> List<Text> {
 
 pub fn report_on(log: [Text]) -> Text {
   var replay = Replay()
-  for line in log {
-    replay.apply(events.parse(line) else panic("no line is blank"))
-  }
-
-  report.text(replay.entries(), replay.session)
+  for line in log { replay.read(line) }
+  report.text(replay.entries(), replay.session())
 }
 
 // Each chosen image, by its page's label.

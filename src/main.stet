@@ -4,7 +4,7 @@
 import cli
 import io
 import system
-import ./events { Mistake }
+import ./events { Mistake, Refusal }
 import ./replay { Replay }
 import ./report
 
@@ -14,22 +14,20 @@ data Options { log: cli.File? }
 Options is cli.Cli { log as "LOG" }
 
 fn report_on(log: cli.File?) -> Text {
-  var replay = Replay.new(), line_number = 0
-  io.reader_or_stdin(log?.path()).each_line(line => {
-    line_number += 1
-    if events.parse(line) is some(event) { replay.apply(event) }
-  }) catch Mistake(mistake) {
-    fail Mistake { message: "line {line_number}: {mistake.message}" }
-  }
-
-  report.text(replay.entries(), replay.session)
+  var replay = Replay.new()
+  io.reader_or_stdin(log?.path()).each_line(line => replay.read(line))
+  session = replay.session()
+  report.text(replay.entries(), session)
 }
+
+fn refuse(message: Str) -> u8 { io.report(1, "leaves: {system.unquoted_line(message)}") }
 
 fn main() -> u8 {
   options = cli.read<Options>("leaves") catch e { return cli.report(e) }
   text = report_on(options.log) catch e {
     return match e {
-      Mistake(mistake) => io.report(1, "leaves: {system.unquoted_line(mistake.message)}")
+      Refusal(refusal) => refuse("line {refusal.line_number}: {refusal.mistake.message}")
+      Mistake(mistake) => refuse(mistake.message)
       io.Error(reason) => io.report(2, "leaves: {reason}")
     }
   }

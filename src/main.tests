@@ -354,6 +354,17 @@ test "a mistake is reported with its line" with scenarios {
   })
 }
 
+test "of two mistakes, the first is reported" with scenarios {
+  with_tool(() => {
+    wrong_in_itself = each("shot", "shot a", "retake b of c")
+    expect_refusal(
+      "slip a; mark a 1; {wrong_in_itself}",
+      "line 2: only a `shot` or a retake of one can be marked",
+    )
+    expect run_log("slip a; {wrong_in_itself}; mark a 1").stderr.starts_with("leaves: line 2: ")
+  })
+}
+
 test "a comment can't swallow the lines after a bare carriage return" with scenarios {
   with_tool(() => {
     expect_refusal(

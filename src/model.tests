@@ -1,6 +1,6 @@
 // A slow, plain version of the new labeling, written from README.md. Unlike a real photographer,
 // its sessions may have any number of shots, slips and panels anywhere.
-import ./events { Mistake }
+import ./events { Refusal }
 import ./helpers { chosen_in, needed_in, needed_title, report_on, rows_of, section_of }
 import ./old_model
 
@@ -88,7 +88,7 @@ fn Model.has_left_the_pass(self) -> Bool {
 }
 
 fn refusal_of(log: [Text]) -> Text {
-  _ = report_on(log) catch Mistake(mistake) { return mistake.message }
+  _ = report_on(log) catch Refusal(refusal) { return refusal.mistake.message }
   "accepted"
 }
 

@@ -1,114 +1,113 @@
-// Plays a session log to the C module and to the new labeling, side by side. The C module's
-// register numbers the shots and knows their names, and the session only refers to them by number.
+// Plays a session log to the C module as it's read, and keeps a transcript for the new labeling.
+// The C module's register numbers the shots and knows their names, and the transcript only refers
+// to them by number.
 import ./capture { Capture, Entry, NameTaken, Shot }
-import ./events { Event, Image, Mistake }
-import ./pages { Side }
+import ./events { Event, Image, Mistake, Refusal }
 import ./session { Session }
+import ./steps { Step }
+import ./transcript { Transcript }
 
-pub type Replay { capture: Capture, pub readonly session: Session }
+pub type Replay {
+  capture: Capture,
+  transcript: Transcript = Transcript(),
+  line_number: Size = 0,
+  on_stand: Shot? = none,  // The latest shot, until the volume is moved on.
+}
+  claim if @on_stand is some(shot) { shot == @transcript.first_takes.size - 1 }
 
-pub fn Replay.new() -> Replay { Replay { capture: Capture.open(), session: Session() } }
+pub fn Replay.new() -> Replay { Replay { capture: Capture.open() } }
 
 pub fn Replay.entries(self) -> List<Entry> { @capture.entries() }
+
+pub fn Replay.read(edit self, line: [u8]) {
+  @line_number += 1
+  {
+    if events.parse(line) is some(event) { @apply(event) }
+  } catch Mistake(mistake) {
+    _ = @session()  // A line above may have the first mistake.
+    fail Refusal { line_number: @line_number, mistake }
+  }
+}
+
+pub fn Replay.session(self) -> Session { @transcript.session() }
 
 // The old module can only count a shot as the next leaf, or redo the latest one. So it takes a
 // slip, a foldout, a pickup or a late retake for a leaf, just as it does at the camera stand. It
 // has no way to hear of a mark or a missing leaf.
-pub fn Replay.apply(edit self, event: Event) {
-  // Each image goes on record, and nothing that's on record changes.
-  claim (old @session.subjects).is_prefix_of(@session.subjects)
+fn Replay.apply(edit self, event: Event) {
+  // Each line goes into the transcript as it's written, and no earlier one changes.
+  claim (old @transcript.lines).is_prefix_of(@transcript.lines)
   claim if succeeds {
-    @session.subjects.size == old @session.subjects.size + Int(has_image(event))
+    @transcript.lines.size == old @transcript.lines.size + 1
+      and @transcript.lines.last() is some(line)
+      and is_step_for(line.step, event)
   }
 
-  // Only a `shot` or a `skip` counts as a leaf, and only in the pass that's under way.
-  claim if succeeds {
-    every side: Side {
-      @session.layout.pass(side).last_stop
-        == (old @session).layout.pass(side).last_stop
-          + Int(side == old @session.side and event is :shot(_) | :skip)
-    }
-  }
-
-  claim if succeeds {
-    @session.side == if event is :turn { Side.back } else { old @session.side }
-  }
-
-  claim if succeeds and event is :shot(_) {
-    @session.subjects.last() == :leaf(@session.side, @session.layout.pass(@session.side).last_stop)
-  }
-
-  // No slip or panel is accepted between a pickup and the next `shot`, `skip` or `turn`.
-  claim if event is :slip(_) | :foldout(_) and old @session.has_left_pass { fails }
-  claim if succeeds {
-    @session.has_left_pass == match event {
-      :pickup(..) => true
-      :shot(_) | :skip | :turn => false
-      else => old @session.has_left_pass
-    }
-  }
-
-  // A retake changes nothing that labels are counted from.
-  claim if event is :retake(..) {
-    identical(@session.layout, old @session.layout) and @session.side == old @session.side
-  }
-
-  // It shows the same thing as the shot that the register has under that name, or else the latest.
+  // A retake is of the shot that the register has under that name, or else of the latest.
   claim if succeeds and event is :retake(_, some(name)) {
     any Capture.find(_, asked) returned some(earlier) {
-      asked == name and @session.subjects.last() == (old @session.subjects).get(earlier)
+      asked == name and @transcript.lines.last()?.step == :retake(earlier)
     }
   }
 
   claim if succeeds and event is :retake(_, none) {
-    @session.subjects.last() == (old @session.subjects).last()
+    @transcript.lines.last()?.step is some(:retake(earlier))
+      and earlier == old @transcript.first_takes.size - 1
   }
 
   match event {
     :leaves(count) => {
       @capture.set_count(count)
-      @session.set_leaves(count)
+      @note(:leaves(count))
     }
-    :shot(image) => {
-      @register(image)
-      @session.shoot_leaf()
-    }
+    :shot(image) => @register(image, :photograph(:shot))
     :retake(image, replaces) => {
-      earlier = if replaces is some(name) { @find(name) } else { @session.shot_on_stand() }
-      is_late = @session.subjects[earlier] != @session.subjects.last()
-      @register(image, is_redo: not is_late)
-      @session.retake(earlier)
+      earlier = if replaces is some(name) { @find(name) } else { @shot_on_stand() }
+      is_late = not @transcript.shows_same(earlier, @transcript.first_takes.size - 1)
+      @register(image, :retake(earlier), is_redo: not is_late)
     }
-    :slip(image) => {
-      @register(image)
-      @session.shoot_slip()
-    }
-    :foldout(image) => {
-      @register(image)
-      @session.shoot_panel()
-    }
-    :pickup(image, page) => {
-      @register(image)
-      @session.pick_up(page)
-    }
-    :mark(image, leaf) => @session.mark(@find(image), leaf)
-    :missing(leaf) => @session.add_missing(leaf)
+    :slip(image) => @register(image, :photograph(:slip))
+    :foldout(image) => @register(image, :photograph(:foldout))
+    :pickup(image, page) => @register(image, :pickup(page))
+    :mark(image, leaf) => @note(:mark(@find(image), leaf))
+    :missing(leaf) => @note(:missing(leaf))
     :skip => {
       @capture.skip()
-      @session.skip()
+      @on_stand = none
+      @note(:skip)
     }
     :turn => {
       @capture.turn()
-      @session.turn()
+      @on_stand = none
+      @note(:turn)
     }
   }
 }
 
-spec fn has_image(event: Event) -> Bool {
-  event is :shot(_) | :retake(..) | :slip(_) | :foldout(_) | :pickup(..)
+spec fn is_step_for(step: Step, event: Event) -> Bool {
+  match event {
+    :leaves(count) => step == :leaves(count)
+    :shot(_) => step is :photograph(:shot)
+    :retake(..) => step is :retake(_)
+    :slip(_) => step is :photograph(:slip)
+    :foldout(_) => step is :photograph(:foldout)
+    :pickup(_, page) => step == :pickup(page)
+    :mark(_, leaf) => step is :mark(_, its_leaf) and its_leaf == leaf
+    :missing(leaf) => step == :missing(leaf)
+    :skip => step is :skip
+    :turn => step is :turn
+  }
 }
 
-fn Replay.register(edit self, image: Image, is_redo: Bool = false) {
+fn Replay.note(edit self, step: Step) {
+  proved require not step.has_image()
+
+  @transcript.add(@line_number, step)
+}
+
+fn Replay.register(edit self, image: Image, step: Step, is_redo: Bool = false) {
+  proved require step.has_image()
+
   // Its page would seem to have no image, and yet not to need one.
   if image == "-" {
     fail Mistake { message: "an image can't be named -, which stands for no image" }
@@ -118,33 +117,17 @@ fn Replay.register(edit self, image: Image, is_redo: Bool = false) {
     fail Mistake { message: "there's already an image named {image}" }
   }
 
-  if shot != @session.subjects.size { panic("the register and the session are out of step") }
+  if shot != @transcript.first_takes.size { panic("the register and the log are out of step") }
+  @transcript.add(@line_number, step)
+  @on_stand = shot
 }
 
 fn Replay.find(self, image: Image) -> Shot {
   @capture.find(image) else fail Mistake { message: "there's no earlier image named {image}" }
 }
 
-// Plays one more line to two sessions that are counted alike, as two are if they only differ by
-// retakes. They stay alike, and a new shot shows the same thing in both. A mark is left out, since
-// it's the C register that finds its shot.
-pub fn later_shots_ignore_retakes(
-  edit one: Replay,
-  edit other: Replay,
-  event: Event,
-) -> ProofOnly<Bool> {
-  proved require is_counted_alike(one.session, other.session)
-    and event is not :retake(..) | :mark(..)
-  claim if succeeds { result }
-
-  one.apply(event)
-  other.apply(event)
-  proof_only(
-    is_counted_alike(one.session, other.session)
-      and (not has_image(event) or one.session.subjects.last() == other.session.subjects.last())
-  )
-}
-
-spec fn is_counted_alike(one: Session, other: Session) -> Bool {
-  identical(one.layout, other.layout) and one.side == other.side
+// The shot that a retake replaces if it names none. After a skip or the turn, the latest shot is of
+// some other page, and replacing it would lose that page's image.
+fn Replay.shot_on_stand(self) -> Shot {
+  @on_stand else fail Mistake { message: "say which image this replaces, with `of EARLIER`" }
 }

@@ -28,14 +28,12 @@ pub type Session {
   pub readonly layout: Layout = Layout {},
   pub readonly subjects: List<Subject> = [],  // One for each shot.
   pub readonly side: Side = :front,
-  on_stand: Shot? = none,  // The latest shot, until the volume is moved on.
 
   // Whether there's been a pickup since the latest `shot`, `skip` or `turn`.
   pub readonly has_left_pass: Bool = false,
 }
   claim @layout.fronts.is_consistent() and @layout.backs.is_consistent()
   claim every subject in @subjects { @layout.has_counted(subject) }
-  claim if @on_stand is some(shot) { shot == @subjects.size - 1 }
 
 // Marks and panels are at leaves that the pass has reached. A slip may also be inside its cover.
 pub spec fn Pass.is_consistent(self) -> Bool {
@@ -106,7 +104,6 @@ pub fn Session.turn(edit self) {
   }
 
   @side = :back
-  @on_stand = none
   @has_left_pass = false
 }
 
@@ -120,15 +117,8 @@ pub fn Session.retake(edit self, earlier: Shot) {
   @record(@subjects[earlier])
 }
 
-// The shot that a retake replaces if it names none. After a skip or the turn, the latest shot is of
-// some other page, and replacing it would lose that page's image.
-pub fn Session.shot_on_stand(self) -> Shot {
-  @on_stand else fail Mistake { message: "say which image this replaces, with `of EARLIER`" }
-}
-
 // Moves to the next leaf, and returns its stop.
 fn Session.advance(edit self) -> Size {
-  @on_stand = none
   @has_left_pass = false
   edit pass = @layout.pass(@side)
   pass.last_stop += 1
@@ -159,6 +149,5 @@ fn Session.shoot_insert(edit self, kind: Insert) {
 fn Session.record(edit self, subject: Subject) {
   proved require @layout.has_counted(subject)
 
-  @on_stand = @subjects.size
   @subjects.push(subject)
 }
