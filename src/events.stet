@@ -15,6 +15,7 @@ pub type Event =
   | missing(LeafNumber)
   | skip
   | turn
+  | reject(Image, reason: Text)
 
 // What the first take of something in a pass is logged as.
 pub type Kind = shot | slip | foldout
@@ -36,6 +37,7 @@ table Command | usage: Str {
   missing     | "missing LEAF"
   skip        | "skip"
   turn        | "turn"
+  reject      | "reject IMAGE REASON"
 }
 
 // Returns none for a blank line or a comment.
@@ -75,6 +77,7 @@ fn parse_operands(command: Command, operands: [Str]) -> Event? {
     (:missing, [leaf]) => :missing(try parse_number(leaf))
     (:skip, []) => :skip
     (:turn, []) => :turn
+    (:reject, [image, _, ..]) => :reject(image, operands[1..].join(" "))
     else => none
   }
 }

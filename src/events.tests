@@ -11,6 +11,14 @@ test "each command is read" {
   expect parse("turn") == :turn
 }
 
+test "a reason is one or more words, with single spaces between them" {
+  expect parse("reject a dark") == :reject("a", "dark")
+  expect parse("reject a  thumb \tin   view # lower corner") == :reject("a", "thumb in view")
+  expect parse(each("reject", "reject a", "reject a # dark")) fails Mistake {
+    message: "expected `reject IMAGE REASON`",
+  }
+}
+
 test "comments and spaces are ignored" {
   expect parse(each("", " \t", "# shot a")) is none
   expect parse("  shot\ta#1  # the title page") == :shot("a#1")

@@ -1,8 +1,8 @@
-// All that the new labeling finds in a session. The claims here are rules 1, 4, 5 and 6 of
+// All that the new labeling finds in a session. The claims here are rules 1 and 4 to 7 of
 // NOTES.md.
 import ./counting { Walk }
 import ./harms
-import ./labels { Outcome }
+import ./labels { Outcome, is_latest_usable }
 import ./order { Row, Run }
 import ./pages { Insert, Page, Sheet, Side }
 import ./placement { Placement, Unnamed }
@@ -17,6 +17,7 @@ pub type Findings {
   claim every row in @rows { row.is_true(@outcomes, @placement.volume) }
   claim order.has_every_choice(@rows, @outcomes)
     and order.has_leaves(@rows, @placement.volume.last_leaf)
+  claim order.has_every_insert(@rows, @outcomes)
   claim every leaf in @placement.volume.missing { @rows.has(:missing(leaf)) }
 
 pub fn Findings.new(session: Session) -> Findings {
@@ -46,10 +47,17 @@ pub fn Findings.new(session: Session) -> Findings {
     }
   }
 
-  // The latest shot of each page is in the reading order, and the order has no other shot.
+  // A shot is set aside exactly if it's rejected.
   claim if succeeds {
     every shot, outcome in result.outcomes {
-      if outcome.page is some(page) and is_latest(result.outcomes, shot) {
+      (outcome.fate is :set_aside) == session.rejections.has(shot)
+    }
+  }
+
+  // Each page's latest shot that isn't set aside is in the reading order, and no other shot is.
+  claim if succeeds {
+    every shot, outcome in result.outcomes {
+      if outcome.page is some(page) and is_latest_usable(result.outcomes, shot) {
         any row in result.rows { row.has(page.sheet) and row.image(page.side) == shot }
       }
     }
@@ -61,7 +69,7 @@ pub fn Findings.new(session: Session) -> Findings {
         if row is :sheet(sheet, pair) and pair.on(side) is some(shot) {
           shot < result.outcomes.size
             and result.outcomes[shot].page == Page { sheet, side }
-            and is_latest(result.outcomes, shot)
+            and is_latest_usable(result.outcomes, shot)
         }
       }
     }
@@ -83,7 +91,7 @@ pub fn Findings.new(session: Session) -> Findings {
 
   placement = Placement(session.layout)
   placement.check_pickups(session.subjects)
-  outcomes = labels.outcomes(session.subjects, placement)
+  outcomes = labels.outcomes(session, placement)
   rows = order.rows(outcomes, placement.volume)
   prove every row in rows {
     if row is :sheet(sheet, pair) and pair.front is some(front) and pair.back is some(back) {
@@ -103,22 +111,17 @@ pub fn Findings.new(session: Session) -> Findings {
   Findings { placement, outcomes, rows }
 }
 
-spec fn is_latest(outcomes: [Outcome], shot: Int) -> Bool {
-  0 <= shot < outcomes.size
-    and every later in shot + 1..outcomes.size { outcomes[later].page != outcomes[shot].page }
-}
-
 // The sheets that need another photograph of this side.
 pub fn Findings.needed(self, side: Side) -> List<Run> {
   claim every run in result { run.is_valid() }
 
-  // A side is needed exactly if it has no image, and is of a leaf that's there or has an image on
-  // its other side.
+  // A side is needed exactly if it has no image, and is of a leaf that's there or of a slip or a
+  // panel that some shot is labeled as.
   claim every sheet: Sheet {
     (any run in result { run.has(sheet) })
       == (not @has_image(Page { sheet, side })
         and ((sheet.part is :leaf and @placement.volume.is_present(sheet.leaf))
-          or @has_image(Page { sheet, side: side.other() })))
+          or order.is_labeled_insert(@outcomes, sheet)))
   }
 
   order.lacking(@rows, side)

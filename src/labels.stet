@@ -5,52 +5,74 @@ import ./placement { Placement }
 import ./session { Session, Subject }
 
 // What became of one shot.
-pub data Outcome { page: Page?, replaced_by: Shot? }
+pub data Outcome { page: Page?, fate: Fate }
 
-pub fn Outcome.is_chosen(self) -> Bool { @page is not none and @replaced_by is none }
+pub type Fate = kept | replaced(by: Shot) | set_aside
+
+pub fn Outcome.is_chosen(self) -> Bool { @page is not none and @fate is :kept }
 
 // Shots that couldn't be placed still replace one another, if they're known to show the same thing.
-type Target = placed(Page) | unplaced(Subject)
+type Target = placed(Page) | unplaced(Subject) | set_aside
 
 // Returns an outcome for each shot, in the register's order.
-pub fn outcomes(subjects: [Subject], placement: Placement) -> List<Outcome> {
-  claim result.size == subjects.size
-  claim every shot in 0..result.size { result[shot].page == placement.page_of(subjects[shot]) }
-
-  // Of the shots of a page, the latest is chosen and no other is.
+pub fn outcomes(session: Session, placement: Placement) -> List<Outcome> {
+  claim result.size == session.subjects.size
   claim every shot in 0..result.size {
-    result[shot].is_chosen()
-      == (result[shot].page is not none
-        and every later in shot + 1..result.size { result[later].page != result[shot].page })
+    result[shot].page == placement.page_of(session.subjects[shot])
   }
 
-  // A shot only gives way to a later one of the same page, which isn't replaced itself.
   claim every shot in 0..result.size {
-    if result[shot].replaced_by is some(later) {
+    (result[shot].fate is :set_aside) == session.rejections.has(shot)
+  }
+
+  // Of the shots of a page that aren't set aside, the latest is chosen and no other is.
+  claim every shot in 0..result.size {
+    result[shot].is_chosen() == (result[shot].page is not none and is_latest_usable(result, shot))
+  }
+
+  // A shot only gives way to a later one of the same page, which is kept.
+  claim every shot in 0..result.size {
+    if result[shot].fate is :replaced(later) {
       shot < later < result.size
         and result[later].page == result[shot].page
-        and result[later].replaced_by is none
+        and result[later].fate is :kept
     }
   }
 
   // Having no label doesn't make two shots alike, so such a shot only gives way to a retake.
   claim every shot in 0..result.size {
-    if result[shot].page is none and result[shot].replaced_by is some(later) {
-      subjects[later] == subjects[shot]
+    if result[shot].page is none and result[shot].fate is :replaced(later) {
+      session.subjects[later] == session.subjects[shot]
     }
   }
 
-  pages = subjects.map(subject => placement.page_of(subject))
-  latest =
-    latest_shots(List.filled_by(subjects.size, shot => target_of(subjects[shot], pages[shot])))
-  List.filled_by(subjects.size, shot => Outcome {
+  pages = session.subjects.map(subject => placement.page_of(subject))
+  targets = List.filled_by(pages.size, shot => target_of(session, shot, pages[shot]))
+  latest = latest_shots(targets)
+  List.filled_by(pages.size, shot => Outcome {
     page: pages[shot],
-    replaced_by: if latest[shot] == shot { none } else { latest[shot] },
+    fate: if targets[shot] is :set_aside {
+      :set_aside
+    } else if latest[shot] == shot {
+      :kept
+    } else {
+      :replaced(latest[shot])
+    },
   })
 }
 
-fn target_of(subject: Subject, page: Page?) -> Target {
-  if page is some(known) { :placed(known) } else { :unplaced(subject) }
+// Whether a shot isn't set aside, and every later one with the same label is.
+pub spec fn is_latest_usable(outcomes: [Outcome], shot: Int) -> Bool {
+  0 <= shot < outcomes.size
+    and outcomes[shot].fate is not :set_aside
+    and every later in shot + 1..outcomes.size {
+      outcomes[later].page != outcomes[shot].page or outcomes[later].fate is :set_aside
+    }
+}
+
+fn target_of(session: Session, shot: Shot, page: Page?) -> Target {
+  if session.rejections.has(shot) { return :set_aside }
+  if page is some(known) { :placed(known) } else { :unplaced(session.subjects[shot]) }
 }
 
 // For each shot, finds the latest one with the same target.
@@ -84,7 +106,18 @@ pub fn retake_shifts_nothing(before: Session, earlier: Shot) -> Bool {
 
   var after = copy before
   after.retake(earlier)
-  was = outcomes(before.subjects, Placement(before.layout)).map(outcome => outcome.page)
-  now = outcomes(after.subjects, Placement(after.layout)).map(outcome => outcome.page)
+  was = outcomes(before, Placement(before.layout)).map(outcome => outcome.page)
+  now = outcomes(after, Placement(after.layout)).map(outcome => outcome.page)
   now == was + [was[earlier]]
+}
+
+// The same for a rejection, which changes no label at all.
+pub fn rejection_shifts_nothing(before: Session, shot: Shot, reason: Str) -> Bool {
+  claim if succeeds { result }
+
+  var after = copy before
+  after.reject(shot, reason)
+  was = outcomes(before, Placement(before.layout)).map(outcome => outcome.page)
+  now = outcomes(after, Placement(after.layout)).map(outcome => outcome.page)
+  now == was
 }

@@ -2,10 +2,10 @@ import ./events
 
 // Lists each shot's label, followed by the number of the shot that replaced it, if any did.
 fn labels_of(session: Session) -> Text {
-  outcomes(session.subjects, Placement(session.layout))
+  outcomes(session, Placement(session.layout))
     .map(outcome => {
       label = outcome.page?.label() else "?"
-      if outcome.replaced_by is some(shot) { "{label}>{shot}" } else { label }
+      if outcome.fate is :replaced(shot) { "{label}>{shot}" } else { label }
     })
     .join(" ")
 }

@@ -60,20 +60,27 @@ pub spec fn is_in_order(rows: [Row]) -> Bool {
 }
 
 spec fn is_chosen_for(outcomes: [Outcome], shot: Int, page: Page) -> Bool {
-  0 <= shot < outcomes.size and outcomes[shot].page == page and outcomes[shot].replaced_by is none
+  0 <= shot < outcomes.size and outcomes[shot].page == page and outcomes[shot].fate is :kept
 }
 
 pub spec fn has_one_choice_per_page(outcomes: [Outcome]) -> Bool {
   every shot in 0..outcomes.size {
     every later in shot + 1..outcomes.size {
-      if outcomes[shot].is_chosen() { outcomes[later].page != outcomes[shot].page }
+      if outcomes[shot].is_chosen() and outcomes[later].is_chosen() {
+        outcomes[later].page != outcomes[shot].page
+      }
     }
   }
 }
 
-// Whether a pair has an image, and has only those that were chosen for this sheet.
+// Whether this is a slip or a panel that a shot is labeled as, even one that's set aside.
+pub spec fn is_labeled_insert(outcomes: [Outcome], sheet: Sheet) -> Bool {
+  sheet.part is :insert(..) and any outcome in outcomes { outcome.page?.sheet == sheet }
+}
+
+// Whether a pair has only the images that were chosen for this sheet. A leaf's has at least one.
 spec fn is_pair_of(pair: Pair, sheet: Sheet, outcomes: [Outcome]) -> Bool {
-  (pair.front is not none or pair.back is not none)
+  (pair.front is not none or pair.back is not none or is_labeled_insert(outcomes, sheet))
     and (if pair.front is some(shot) {
       is_chosen_for(outcomes, shot, Page { sheet, side: :front })
     })
@@ -91,8 +98,16 @@ pub spec fn Row.is_true(self, outcomes: [Outcome], volume: Volume) -> Bool {
 
 pub spec fn has_every_choice(rows: [Row], outcomes: [Outcome]) -> Bool {
   every shot, outcome in outcomes {
-    if outcome.replaced_by is none and outcome.page is some(page) {
+    if outcome.fate is :kept and outcome.page is some(page) {
       any row in rows { row.has(page.sheet) and row.image(page.side) == shot }
+    }
+  }
+}
+
+pub spec fn has_every_insert(rows: [Row], outcomes: [Outcome]) -> Bool {
+  every outcome in outcomes {
+    if outcome.page is some(page) and page.sheet.part is :insert(..) {
+      any row in rows { row.has(page.sheet) }
     }
   }
 }
@@ -111,17 +126,18 @@ pub fn rows(outcomes: [Outcome], volume: Volume) -> List<Row> {
     if outcome.page is some(page) { volume.fits(page.sheet) }
   }
 
-  // The rows are in reading order, so no sheet is in two. Each leaf and each chosen image is in
-  // one.
+  // The rows are in reading order, so no sheet is in two. Each leaf, each labeled slip or panel
+  // and each chosen image is in one.
   claim is_in_order(result)
   claim every row in result { row.is_true(outcomes, volume) }
   claim has_every_choice(result, outcomes) and has_leaves(result, volume.last_leaf)
+  claim has_every_insert(result, outcomes)
   claim every leaf in volume.missing { result.has(:missing(leaf)) }
 
   with_unshot(known_rows(outcomes, volume), volume.last_leaf)
 }
 
-// The rows for the sheets that have an image, and for the missing leaves.
+// The rows for the leaves that have an image, the slips and panels, and the missing leaves.
 fn known_rows(outcomes: [Outcome], volume: Volume) -> List<(Sheet, Row)> {
   proved require has_one_choice_per_page(outcomes)
   proved require every outcome in outcomes {
@@ -137,8 +153,14 @@ fn known_rows(outcomes: [Outcome], volume: Volume) -> List<(Sheet, Row)> {
   }
 
   claim every shot, outcome in outcomes {
-    if outcome.replaced_by is none and outcome.page is some(page) {
+    if outcome.fate is :kept and outcome.page is some(page) {
       any (sheet, row) in result { sheet == page.sheet and row.image(page.side) == shot }
+    }
+  }
+
+  claim every outcome in outcomes {
+    if outcome.page is some(page) and page.sheet.part is :insert(..) {
+      any (sheet, _) in result { sheet == page.sheet }
     }
   }
 
@@ -293,19 +315,27 @@ fn pairs(outcomes: [Outcome]) -> Map<Sheet, Pair> {
   proved require has_one_choice_per_page(outcomes)
   claim every sheet, pair in result { is_pair_of(pair, sheet, outcomes) }
   claim every shot, outcome in outcomes {
-    if outcome.replaced_by is none and outcome.page is some(page) {
+    if outcome.fate is :kept and outcome.page is some(page) {
       result.get(page.sheet) is some(pair) and pair.on(page.side) == shot
     }
   }
 
+  claim every outcome in outcomes {
+    if outcome.page is some(page) and page.sheet.part is :insert(..) { result.has(page.sheet) }
+  }
+
   var by_sheet = Map<Sheet, Pair>()
   for shot, outcome in outcomes {
-    if outcome.is_chosen() and outcome.page is some(page) {
+    page = outcome.page else continue
+    if outcome.is_chosen() {
       edit pair = by_sheet.get_or_insert(page.sheet, Pair {})
       match page.side {
         :front => pair.front = shot
         :back => pair.back = shot
       }
+    } else if page.sheet.part is :insert(..) and not by_sheet.has(page.sheet) {
+      // Only its row says that a slip or a panel exists, so it keeps one with no image left.
+      by_sheet[page.sheet] = Pair {}
     }
   }
 

@@ -33,7 +33,7 @@ pub fn Replay.session(self) -> Session { @transcript.session() }
 
 // The old module can only count a shot as the next leaf, or redo the latest one. So it takes a
 // slip, a foldout, a pickup or a late retake for a leaf, just as it does at the camera stand. It
-// has no way to hear of a mark or a missing leaf.
+// has no way to hear of a mark, a missing leaf or a correction.
 fn Replay.apply(edit self, event: Event) {
   // Each line goes into the transcript as it's written, and no earlier one changes.
   claim (old @transcript.lines).is_prefix_of(@transcript.lines)
@@ -81,6 +81,7 @@ fn Replay.apply(edit self, event: Event) {
       @on_stand = none
       @note(:turn)
     }
+    :reject(image, reason) => @note(:reject(@find(image), reason))
   }
 }
 
@@ -96,6 +97,7 @@ spec fn is_step_for(step: Step, event: Event) -> Bool {
     :missing(leaf) => step == :missing(leaf)
     :skip => step is :skip
     :turn => step is :turn
+    :reject(_, reason) => step is :reject(_, its_reason) and its_reason == reason
   }
 }
 

@@ -21,6 +21,7 @@ pub fn text(entries: [Entry], session: Session) -> Text {
     section("New reading order", ["leaf", "front", "back"], new_order(found.rows, entries)),
     section("Images with different names", ["image", "old", "new"], renamed(outcomes, entries)),
     section("Replaced shots", ["image", "page", "replaced by"], replaced(outcomes, entries)),
+    set_aside_section(set_aside(outcomes, entries, session)),
     section(
       "Shots with no label",
       ["image", "shows"],
@@ -32,7 +33,9 @@ pub fn text(entries: [Entry], session: Session) -> Text {
       disagreements(found.placement),
     ),
     section("Pages that need another photograph", ["side", "pages"], needed(found)),
-  ].join("\n")
+  ]
+    .filter_map(printed => printed)
+    .join("\n")
 }
 
 fn section(title: Str, headings: Cells, rows: [Cells]) -> Text {
@@ -40,6 +43,11 @@ fn section(title: Str, headings: Cells, rows: [Cells]) -> Text {
   var text = "{title}:\n"
   for line in unicode.format_table([headings] + rows, []).lines() { text.add("  {line}\n") }
   text
+}
+
+// Unlike the others, this section is left out if it has no rows.
+fn set_aside_section(rows: [Cells]) -> Text? {
+  if rows.is_empty() { none } else { section("Shots set aside", ["image", "page", "why"], rows) }
 }
 
 // The old module can give two images the same label, so a cell may have several.
@@ -109,9 +117,9 @@ fn renamed(outcomes: [Outcome], entries: [Entry]) -> List<Cells> {
 
 fn replaced(outcomes: [Outcome], entries: [Entry]) -> List<Cells> {
   // Each replaced shot is listed with the one that replaced it, and no other shot is.
-  claim result.size == outcomes.count(outcome => outcome.replaced_by is not none)
+  claim result.size == outcomes.count(outcome => outcome.fate is :replaced(_))
   claim every shot, outcome in outcomes {
-    if outcome.replaced_by is some(later) {
+    if outcome.fate is :replaced(later) {
       any row in result {
         row is [image, _, by] and shows(image, shot, entries) and shows(by, later, entries)
       }
@@ -120,26 +128,44 @@ fn replaced(outcomes: [Outcome], entries: [Entry]) -> List<Cells> {
 
   var cells = List<Cells>()
   for shot, outcome in outcomes {
-    latest = outcome.replaced_by else continue
+    :replaced(latest) = outcome.fate else continue
     cells.push([entries[shot].image, new_label(outcome), entries[latest].image])
   }
 
   cells
 }
 
-fn unplaced(outcomes: [Outcome], entries: [Entry], subjects: [Subject]) -> List<Cells> {
-  // Each shot that's neither chosen nor replaced is listed, and no other shot is.
-  claim result.size
-    == outcomes.count(outcome => not outcome.is_chosen() and outcome.replaced_by is none)
+fn set_aside(outcomes: [Outcome], entries: [Entry], session: Session) -> List<Cells> {
+  // Each shot that's set aside is listed, and no other shot is.
+  claim result.size == outcomes.count(outcome => outcome.fate is :set_aside)
   claim every shot, outcome in outcomes {
-    if not outcome.is_chosen() and outcome.replaced_by is none {
+    if outcome.fate is :set_aside {
+      any row in result { row is [image, _, _] and shows(image, shot, entries) }
+    }
+  }
+
+  var cells = List<Cells>()
+  for shot, outcome in outcomes {
+    if outcome.fate is :set_aside {
+      cells.push([entries[shot].image, new_label(outcome), "rejected: {session.rejections[shot]}"])
+    }
+  }
+
+  cells
+}
+
+fn unplaced(outcomes: [Outcome], entries: [Entry], subjects: [Subject]) -> List<Cells> {
+  // Each shot that isn't chosen, replaced or set aside is listed, and no other shot is.
+  claim result.size == outcomes.count(outcome => not outcome.is_chosen() and outcome.fate is :kept)
+  claim every shot, outcome in outcomes {
+    if not outcome.is_chosen() and outcome.fate is :kept {
       any row in result { row is [image, _] and shows(image, shot, entries) }
     }
   }
 
   var cells = List<Cells>()
   for shot, outcome in outcomes {
-    if outcome.page is none and outcome.replaced_by is none {
+    if outcome.page is none and outcome.fate is :kept {
       cells.push([entries[shot].image, describe(subjects[shot])])
     }
   }

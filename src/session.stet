@@ -26,7 +26,8 @@ pub data Pass {
 
 pub type Session {
   pub readonly layout: Layout = Layout {},
-  pub readonly subjects: List<Subject> = [],  // One for each shot.
+  pub readonly subjects: List<Subject> = [],         // One for each shot.
+  pub readonly rejections: Map<Shot, Text> = Map(),  // Why each rejected image is unusable.
   pub readonly side: Side = :front,
 
   // Whether there's been a pickup since the latest `shot`, `skip` or `turn`.
@@ -73,6 +74,8 @@ pub fn Session.mark(edit self, shot: Shot, leaf: Size) {
     else fail Mistake { message: "only a `shot` or a retake of one can be marked" }
   @layout.pass(side).marks[stop] = leaf
 }
+
+pub fn Session.reject(edit self, shot: Shot, reason: Str) { @rejections[shot] = reason }
 
 pub fn Session.shoot_leaf(edit self) { @record(:leaf(@side, @advance())) }
 

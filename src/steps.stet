@@ -13,6 +13,7 @@ pub type Step =
   | missing(LeafNumber)
   | skip
   | turn
+  | reject(Shot, reason: Text)
 
 pub spec fn Step.has_image(self) -> Bool { self is :photograph(_) | :retake(_) | :pickup(_) }
 
@@ -59,6 +60,18 @@ pub fn play(edit session: Session, step: Step) {
     session.subjects.last() == (old session.subjects).get(earlier)
   }
 
+  // Only a `reject` rejects an image, and it changes nothing that labels come from.
+  claim if step is :reject(shot, reason) {
+    session.rejections.get(shot) == reason
+      and identical(session.layout, old session.layout)
+      and session.subjects == old session.subjects
+  }
+
+  claim every shot: Shot {
+    (step is :reject(named, _) and named == shot)
+      or session.rejections.get(shot) == (old session).rejections.get(shot)
+  }
+
   match step {
     :leaves(count) => session.set_leaves(count)
     :photograph(:shot) => session.shoot_leaf()
@@ -70,6 +83,7 @@ pub fn play(edit session: Session, step: Step) {
     :missing(leaf) => session.add_missing(leaf)
     :skip => session.skip()
     :turn => session.turn()
+    :reject(shot, reason) => session.reject(shot, reason)
   }
 }
 
