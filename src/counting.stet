@@ -125,6 +125,7 @@ pub spec fn Count.has_label(self, subject: Subject) -> Bool {
     :insert(side, stop, kind, _) => @walk(side).places(stop, kind)
       and not @walk(side).is_outnumbered(stop, kind, @walk(side.other()))
     :named(_) => true
+    :extra => false
   }
 }
 
@@ -142,6 +143,7 @@ pub spec fn Count.is_label(self, subject: Subject, page: Page) -> Bool {
       and (@volume.is_present(page.sheet.leaf) or (page.sheet.leaf == 0 and kind == :slip))
       and @volume.steps_to(page.sheet.leaf) == @walk(side).group_steps(stop, kind)
     :named(named) => page == named
+    :extra => false
   }
 }
 

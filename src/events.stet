@@ -16,9 +16,10 @@ pub type Event =
   | skip
   | turn
   | reject(Image, reason: Text)
+  | amend(Image, Kind)
 
-// What the first take of something in a pass is logged as.
-pub type Kind = shot | slip | foldout
+// What the first take of something in a pass is logged as. Only an amendment makes an extra.
+pub type Kind = shot | slip | foldout | extra
 
 // Why the log can't be accepted.
 pub data Mistake { message: Text }
@@ -38,6 +39,7 @@ table Command | usage: Str {
   skip        | "skip"
   turn        | "turn"
   reject      | "reject IMAGE REASON"
+  amend       | "amend IMAGE shot|slip|foldout|extra"
 }
 
 // Returns none for a blank line or a comment.
@@ -78,6 +80,7 @@ fn parse_operands(command: Command, operands: [Str]) -> Event? {
     (:skip, []) => :skip
     (:turn, []) => :turn
     (:reject, [image, _, ..]) => :reject(image, operands[1..].join(" "))
+    (:amend, [image, kind]) => :amend(image, try Kind.from_name(kind))
     else => none
   }
 }

@@ -9,6 +9,7 @@ test "each command is read" {
   expect parse("missing 7") == :missing(7)
   expect parse("skip") == :skip
   expect parse("turn") == :turn
+  expect parse("amend a foldout") == :amend("a", :foldout)
 }
 
 test "a reason is one or more words, with single spaces between them" {

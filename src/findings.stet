@@ -47,10 +47,11 @@ pub fn Findings.new(session: Session) -> Findings {
     }
   }
 
-  // A shot is set aside exactly if it's rejected.
+  // A shot is set aside exactly if it's an extra or is rejected.
   claim if succeeds {
     every shot, outcome in result.outcomes {
-      (outcome.fate is :set_aside) == session.rejections.has(shot)
+      (outcome.fate is :set_aside)
+        == (session.subjects[shot] is :extra or session.rejections.has(shot))
     }
   }
 

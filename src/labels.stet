@@ -22,7 +22,8 @@ pub fn outcomes(session: Session, placement: Placement) -> List<Outcome> {
   }
 
   claim every shot in 0..result.size {
-    (result[shot].fate is :set_aside) == session.rejections.has(shot)
+    (result[shot].fate is :set_aside)
+      == (session.subjects[shot] is :extra or session.rejections.has(shot))
   }
 
   // Of the shots of a page that aren't set aside, the latest is chosen and no other is.
@@ -71,7 +72,7 @@ pub spec fn is_latest_usable(outcomes: [Outcome], shot: Int) -> Bool {
 }
 
 fn target_of(session: Session, shot: Shot, page: Page?) -> Target {
-  if session.rejections.has(shot) { return :set_aside }
+  if session.is_set_aside(shot) { return :set_aside }
   if page is some(known) { :placed(known) } else { :unplaced(session.subjects[shot]) }
 }
 

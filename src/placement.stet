@@ -89,7 +89,7 @@ pub fn Placement.new(layout: Layout) -> Placement {
   Placement { volume, layout, fronts, backs }
 }
 
-// Returns none if the subject is in a stretch whose count disagrees.
+// Returns none if the subject is an extra, or is in a stretch whose count disagrees.
 pub fn Placement.page_of(self, subject: Subject) -> Page? {
   // A subject has a label exactly if counting gives it one, and that's the one that it has.
   claim if @layout.has_counted(subject) {
@@ -111,6 +111,7 @@ pub fn Placement.page_of(self, subject: Subject) -> Page? {
       Page { sheet: Sheet { leaf: group.leaf, part: :insert(kind, number) }, side }
     }
     :named(page) => page
+    :extra => none
   }
 }
 

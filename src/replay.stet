@@ -11,7 +11,8 @@ pub type Replay {
   capture: Capture,
   transcript: Transcript = Transcript(),
   line_number: Size = 0,
-  on_stand: Shot? = none,  // The latest shot, until the volume is moved on.
+  on_stand: Shot? = none,    // The latest shot, until the volume is moved on.
+  refused: Refusal? = none,  // The first line that was wrong in itself.
 }
   claim if @on_stand is some(shot) { shot == @transcript.first_takes.size - 1 }
 
@@ -24,20 +25,34 @@ pub fn Replay.read(edit self, line: [u8]) {
   {
     if events.parse(line) is some(event) { @apply(event) }
   } catch Mistake(mistake) {
-    _ = @session()  // A line above may have the first mistake.
-    fail Refusal { line_number: @line_number, mistake }
+    if @refused is none {
+      refusal = Refusal { line_number: @line_number, mistake }
+      if @transcript.fits() { fail refusal }
+
+      // A line above doesn't fit. That's the first mistake, unless a line below corrects it.
+      @refused = refusal
+    }
   }
 }
 
-pub fn Replay.session(self) -> Session { @transcript.session() }
+// Fails with the log's first mistake, if it has any.
+pub fn Replay.session(self) -> Session {
+  session = @transcript.session() catch Refusal(misfit) {
+    if @refused is some(refusal) and refusal.line_number < misfit.line_number { fail refusal }
+    fail misfit
+  }
+
+  if @refused is some(refusal) { fail refusal }
+  session
+}
 
 // The old module can only count a shot as the next leaf, or redo the latest one. So it takes a
 // slip, a foldout, a pickup or a late retake for a leaf, just as it does at the camera stand. It
 // has no way to hear of a mark, a missing leaf or a correction.
 fn Replay.apply(edit self, event: Event) {
-  // Each line goes into the transcript as it's written, and no earlier one changes.
-  claim (old @transcript.lines).is_prefix_of(@transcript.lines)
-  claim if succeeds {
+  // Any line but an amendment goes into the transcript as it's written, and changes no other.
+  claim if event is not :amend(..) { (old @transcript.lines).is_prefix_of(@transcript.lines) }
+  claim if succeeds and event is not :amend(..) {
     @transcript.lines.size == old @transcript.lines.size + 1
       and @transcript.lines.last() is some(line)
       and is_step_for(line.step, event)
@@ -82,6 +97,7 @@ fn Replay.apply(edit self, event: Event) {
       @note(:turn)
     }
     :reject(image, reason) => @note(:reject(@find(image), reason))
+    :amend(image, kind) => @transcript.amend(@find(image), kind)
   }
 }
 
@@ -98,6 +114,7 @@ spec fn is_step_for(step: Step, event: Event) -> Bool {
     :skip => step is :skip
     :turn => step is :turn
     :reject(_, reason) => step is :reject(_, its_reason) and its_reason == reason
+    :amend(..) => false
   }
 }
 

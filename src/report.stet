@@ -147,11 +147,15 @@ fn set_aside(outcomes: [Outcome], entries: [Entry], session: Session) -> List<Ce
   var cells = List<Cells>()
   for shot, outcome in outcomes {
     if outcome.fate is :set_aside {
-      cells.push([entries[shot].image, new_label(outcome), "rejected: {session.rejections[shot]}"])
+      cells.push([entries[shot].image, new_label(outcome), why_set_aside(shot, session)])
     }
   }
 
   cells
+}
+
+fn why_set_aside(shot: Shot, session: Session) -> Text {
+  if session.subjects[shot] is :extra { "extra" } else { "rejected: {session.rejections[shot]}" }
 }
 
 fn unplaced(outcomes: [Outcome], entries: [Entry], subjects: [Subject]) -> List<Cells> {
@@ -178,6 +182,7 @@ fn describe(subject: Subject) -> Text {
     :leaf(side, _) => "{side.name} of a leaf"
     :insert(side, _, kind, _) => "{side.name} of a {kind.name}"
     :named(page) => page.label()
+    :extra => "an extra"
   }
 }
 

@@ -9,6 +9,7 @@ pub type Subject =
   | leaf(Side, stop: Size)
   | insert(Side, stop: Size, Insert, nth: Size)  // The nth of its kind since that stop, from 1.
   | named(Page)                                  // A pickup, which isn't part of either pass.
+  | extra                                        // Something that isn't counted at all.
 
 // All that decides which page a subject is.
 pub data Layout {
@@ -47,7 +48,7 @@ pub spec fn Layout.has_counted(self, subject: Subject) -> Bool {
     :leaf(side, stop) => 1 <= stop <= @pass(side).last_stop
     :insert(side, stop, kind, nth) =>
       @pass(side).inserts.get((stop, kind)) is some(count) and 1 <= nth <= count
-    :named(_) => true
+    :named(_) | :extra => true
   }
 }
 
@@ -64,18 +65,25 @@ pub fn Session.set_leaves(edit self, count: LeafNumber) { @layout.leaves = count
 
 pub fn Session.add_missing(edit self, leaf: Size) { _ = @layout.missing.add(leaf) }
 
-// A later mark on the same side of a leaf corrects an earlier one.
+// A later mark on the same side of a leaf corrects an earlier one. One on an extra is ignored.
 pub fn Session.mark(edit self, shot: Shot, leaf: Size) {
-  claim if succeeds {
+  claim if @subjects.get(shot) is some(:extra) {
+    succeeds and identical(self, old self)
+  } else if succeeds {
     @subjects[shot] is :leaf(side, stop) and @layout.pass(side).marks.get(stop) == leaf
   }
 
+  if @subjects[shot] is :extra { return }
   :leaf(side, stop) = @subjects[shot]
     else fail Mistake { message: "only a `shot` or a retake of one can be marked" }
   @layout.pass(side).marks[stop] = leaf
 }
 
 pub fn Session.reject(edit self, shot: Shot, reason: Str) { @rejections[shot] = reason }
+
+pub fn Session.is_set_aside(self, shot: Shot) -> Bool {
+  @subjects[shot] is :extra or @rejections.has(shot)
+}
 
 pub fn Session.shoot_leaf(edit self) { @record(:leaf(@side, @advance())) }
 
@@ -93,6 +101,8 @@ pub fn Session.shoot_panel(edit self) {
 
   @shoot_insert(:panel)
 }
+
+pub fn Session.shoot_extra(edit self) { @record(:extra) }
 
 pub fn Session.pick_up(edit self, page: Page) {
   @has_left_pass = true

@@ -60,6 +60,15 @@ pub fn play(edit session: Session, step: Step) {
     session.subjects.last() == (old session.subjects).get(earlier)
   }
 
+  // An extra is allowed anywhere, and isn't counted.
+  claim if step is :photograph(:extra) {
+    succeeds and identical(session.layout, old session.layout)
+  }
+
+  claim if succeeds and step.has_image() and step is not :retake(_) {
+    (session.subjects.last() is some(:extra)) == (step is :photograph(:extra))
+  }
+
   // Only a `reject` rejects an image, and it changes nothing that labels come from.
   claim if step is :reject(shot, reason) {
     session.rejections.get(shot) == reason
@@ -77,6 +86,7 @@ pub fn play(edit session: Session, step: Step) {
     :photograph(:shot) => session.shoot_leaf()
     :photograph(:slip) => session.shoot_slip()
     :photograph(:foldout) => session.shoot_panel()
+    :photograph(:extra) => session.shoot_extra()
     :retake(earlier) => session.retake(earlier)
     :pickup(page) => session.pick_up(page)
     :mark(shot, leaf) => session.mark(shot, leaf)

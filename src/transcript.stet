@@ -1,6 +1,7 @@
-// The lines of a log, which are kept until it ends and only then played to the new labeling.
+// The lines of a log, as later lines have corrected them. They're only played to the new labeling
+// once the log has ended, so it reads them as if they had been written that way from the start.
 import ./capture { Shot }
-import ./events { Mistake, Refusal }
+import ./events { Kind, Mistake, Refusal }
 import ./session { Session }
 import ./steps { Step }
 
@@ -23,6 +24,19 @@ pub fn Transcript.add(edit self, number: Size, step: Step) {
   @lines.push(Line { number, step })
 }
 
+pub fn Transcript.amend(edit self, shot: Shot, kind: Kind) {
+  @lines[@line_to_correct(shot)].step = :photograph(kind)
+}
+
+fn Transcript.line_to_correct(self, shot: Shot) -> Size {
+  at = @first_takes[shot]
+  if @lines[at].step is :pickup(_) {
+    fail Mistake { message: "a pickup isn't part of a pass, so it can't be amended" }
+  }
+
+  at
+}
+
 // Whether two shots are takes of one line, or pickups of one page.
 pub fn Transcript.shows_same(self, one: Shot, other: Shot) -> Bool {
   step = @lines[@first_takes[one]].step
@@ -40,4 +54,9 @@ pub fn Transcript.session(self) -> Session {
   }
 
   session
+}
+
+pub fn Transcript.fits(self) -> Bool {
+  _ = @session() catch Refusal(_) { return false }
+  true
 }
