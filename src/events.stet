@@ -17,9 +17,13 @@ pub type Event =
   | turn
   | reject(Image, reason: Text)
   | amend(Image, Kind)
+  | late_skip(Image, Neighbor)
 
 // What the first take of something in a pass is logged as. Only an amendment makes an extra.
 pub type Kind = shot | slip | foldout | extra
+
+// Which side of an image's line a late skip goes on.
+pub type Neighbor = before | after
 
 // Why the log can't be accepted.
 pub data Mistake { message: Text }
@@ -36,7 +40,7 @@ table Command | usage: Str {
   pickup      | "pickup IMAGE PAGE"
   mark        | "mark IMAGE LEAF"
   missing     | "missing LEAF"
-  skip        | "skip"
+  skip        | "skip [before|after IMAGE]"
   turn        | "turn"
   reject      | "reject IMAGE REASON"
   amend       | "amend IMAGE shot|slip|foldout|extra"
@@ -78,6 +82,7 @@ fn parse_operands(command: Command, operands: [Str]) -> Event? {
     (:mark, [image, leaf]) => :mark(image, try parse_number(leaf))
     (:missing, [leaf]) => :missing(try parse_number(leaf))
     (:skip, []) => :skip
+    (:skip, [neighbor, image]) => :late_skip(image, try Neighbor.from_name(neighbor))
     (:turn, []) => :turn
     (:reject, [image, _, ..]) => :reject(image, operands[1..].join(" "))
     (:amend, [image, kind]) => :amend(image, try Kind.from_name(kind))

@@ -8,6 +8,8 @@ test "each command is read" {
   expect parse("mark a 7") == :mark("a", 7)
   expect parse("missing 7") == :missing(7)
   expect parse("skip") == :skip
+  expect parse("skip before a") == :late_skip("a", :before)
+  expect parse("skip after a") == :late_skip("a", :after)
   expect parse("turn") == :turn
   expect parse("amend a foldout") == :amend("a", :foldout)
 }
@@ -58,6 +60,10 @@ test "a pickup needs a whole label" {
 test "a line that can't be read says why" {
   expect parse("shoot a") fails Mistake { message: "there's no command named shoot" }
   expect parse("retake b a") fails Mistake { message: "expected `retake IMAGE [of EARLIER]`" }
+  expect parse(each("skip before", "skip a", "skip over a", "skip after a b")) fails Mistake {
+    message: "expected `skip [before|after IMAGE]`",
+  }
+
   expect parse("shot a\0b") fails Mistake { message: "the line has a control character" }
   expect parse([0xff]) fails Mistake { message: "the line isn't UTF-8" }
 }

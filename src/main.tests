@@ -471,6 +471,32 @@ test "an extra may follow a pickup, but doesn't take up the pass again" with sce
   })
 }
 
+test "a late skip adds a leaf, and doesn't change what a retake replaces" with scenarios {
+  with_tool(() => {
+    log = "leaves 4; shot a; slip s; shot c; skip after c; retake c2; "
+      + "turn; shot d; shot e; shot f; slip t; shot g; skip before c2"
+    expect rows(log, "Old reading order") == "-1 - g; 0 - t; 1 a f; 2 s e; 3 c2 d"
+    expect rows(log, "New reading order") == "1 a g; 1.slip1 s t; 2 - f; 3 c2 e; 4 - d"
+    expect rows(log, "Replaced shots") == "c 3r c2"
+    expect rows(log, needed) == "front 2r; front 4r"
+  })
+}
+
+test "each late skip counts, even beside an extra" with scenarios {
+  with_tool(() => {
+    log = "leaves 4; shot a; shot x; shot b; amend x extra; skip after x; "
+      + "skip {each("before", "after")} x"
+    expect rows(log, "New reading order") == "1 a -; 2 to 3 - -; 4 b -"
+  })
+}
+
+test "a late skip gives a foldout its leaf, and takes up the pass after a pickup" with scenarios {
+  with_tool(() => {
+    log = "leaves 1; {each("", "pickup a 1r; reject a dark")}; foldout p; skip before p"
+    expect rows(log, "New reading order") == "1 - -; 1.fold1 p -"
+  })
+}
+
 test "a mistake doesn't hide a correction from the lines above it" with scenarios {
   with_tool(() => {
     log = "leaves 1; slip s; foldout p; shot; {each("", "shot s", "turn; turn")}"
@@ -479,11 +505,11 @@ test "a mistake doesn't hide a correction from the lines above it" with scenario
   })
 }
 
-test "a correction needs an earlier image, and an amendment one from a pass" with scenarios {
+test "a correction needs an earlier image, and only a rejection can name a pickup" with scenarios {
   with_tool(() => {
     log = "leaves 1; pickup p 1r; retake q"
     expect_refusal(
-      "{log}; {each("reject a dark", "amend a slip")}; shot a",
+      "{log}; {each("reject a dark", "amend a slip", "skip before a")}; shot a",
       "line 4: there's no earlier image named a",
     )
     expect_refusal(
@@ -491,8 +517,8 @@ test "a correction needs an earlier image, and an amendment one from a pass" wit
       "line 4: expected `amend IMAGE shot|slip|foldout|extra`",
     )
     expect_refusal(
-      "{log}; amend {each("p", "q")} {each("shot", "extra")}",
-      "line 4: a pickup isn't part of a pass, so it can't be amended",
+      "{log}; {each("amend p shot", "amend q extra", "skip before p", "skip after q")}",
+      "line 4: a pickup isn't part of a pass, so it can't be amended or have a late skip",
     )
   })
 }

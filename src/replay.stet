@@ -50,9 +50,13 @@ pub fn Replay.session(self) -> Session {
 // slip, a foldout, a pickup or a late retake for a leaf, just as it does at the camera stand. It
 // has no way to hear of a mark, a missing leaf or a correction.
 fn Replay.apply(edit self, event: Event) {
-  // Any line but an amendment goes into the transcript as it's written, and changes no other.
-  claim if event is not :amend(..) { (old @transcript.lines).is_prefix_of(@transcript.lines) }
-  claim if succeeds and event is not :amend(..) {
+  // Any line but an amendment or a late skip goes into the transcript as it's written, and changes
+  // no other.
+  claim if event is not :amend(..) | :late_skip(..) {
+    (old @transcript.lines).is_prefix_of(@transcript.lines)
+  }
+
+  claim if succeeds and event is not :amend(..) | :late_skip(..) {
     @transcript.lines.size == old @transcript.lines.size + 1
       and @transcript.lines.last() is some(line)
       and is_step_for(line.step, event)
@@ -98,6 +102,7 @@ fn Replay.apply(edit self, event: Event) {
     }
     :reject(image, reason) => @note(:reject(@find(image), reason))
     :amend(image, kind) => @transcript.amend(@find(image), kind)
+    :late_skip(image, neighbor) => @transcript.add_skip(@find(image), neighbor)
   }
 }
 
@@ -114,7 +119,7 @@ spec fn is_step_for(step: Step, event: Event) -> Bool {
     :skip => step is :skip
     :turn => step is :turn
     :reject(_, reason) => step is :reject(_, its_reason) and its_reason == reason
-    :amend(..) => false
+    :amend(..) | :late_skip(..) => false
   }
 }
 

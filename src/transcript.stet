@@ -1,11 +1,12 @@
 // The lines of a log, as later lines have corrected them. They're only played to the new labeling
 // once the log has ended, so it reads them as if they had been written that way from the start.
 import ./capture { Shot }
-import ./events { Kind, Mistake, Refusal }
+import ./events { Kind, Mistake, Neighbor, Refusal }
 import ./session { Session }
 import ./steps { Step }
 
-pub data Line { number: Size, step: Step }
+// Late skips are kept with the line that they name, so that adding one moves no other line.
+pub data Line { number: Size, step: Step, skips_before: Size = 0, skips_after: Size = 0 }
 
 pub type Transcript {
   pub readonly lines: List<Line> = [],
@@ -28,10 +29,20 @@ pub fn Transcript.amend(edit self, shot: Shot, kind: Kind) {
   @lines[@line_to_correct(shot)].step = :photograph(kind)
 }
 
+pub fn Transcript.add_skip(edit self, shot: Shot, neighbor: Neighbor) {
+  edit line = @lines[@line_to_correct(shot)]
+  match neighbor {
+    :before => line.skips_before += 1
+    :after => line.skips_after += 1
+  }
+}
+
 fn Transcript.line_to_correct(self, shot: Shot) -> Size {
   at = @first_takes[shot]
   if @lines[at].step is :pickup(_) {
-    fail Mistake { message: "a pickup isn't part of a pass, so it can't be amended" }
+    fail Mistake {
+      message: "a pickup isn't part of a pass, so it can't be amended or have a late skip",
+    }
   }
 
   at
@@ -48,9 +59,12 @@ pub fn Transcript.shows_same(self, one: Shot, other: Shot) -> Bool {
 pub fn Transcript.session(self) -> Session {
   var session = Session()
   for line in @lines {
+    for _ in 0..line.skips_before { session.skip() }
     steps.play(edit session, line.step) catch Mistake(mistake) {
       fail Refusal { line_number: line.number, mistake }
     }
+
+    for _ in 0..line.skips_after { session.skip() }
   }
 
   session
