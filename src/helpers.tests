@@ -16,6 +16,11 @@ pub fn rows_of(printed: Str, title: Str) -> List<Text> {
   section_of(printed, title).map(row => row.join(" "))
 }
 
+// This section is left out if it has no rows.
+pub fn set_aside_in(printed: Str) -> List<Text> {
+  if printed.contains("Shots set aside") { rows_of(printed, "Shots set aside") } else { [] }
+}
+
 pub fn report_on(log: [Text]) -> Text {
   var replay = Replay()
   for line in log { replay.read(line) }

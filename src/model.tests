@@ -1,7 +1,9 @@
 // A slow, plain version of the new labeling, written from README.md. Unlike a real photographer,
 // its sessions may have any number of shots, slips and panels anywhere.
 import ./events { Refusal }
-import ./helpers { chosen_in, needed_in, needed_title, report_on, rows_of, section_of }
+import ./helpers {
+  chosen_in, needed_in, needed_title, report_on, rows_of, section_of, set_aside_in,
+}
 import ./old_model
 
 type Few = Int where 0 <= it <= 2
@@ -18,6 +20,8 @@ type Step =
   | retake_latest
   | pickup(u8, of: Kind, number: Few)
   | recount(u8)
+  | reject(u8, reason: Few)
+  | extra
 
 // Something that a pass counted. Its mark is an index in the pass's route.
 data Item { kind: Kind, mark: Int? = none }
@@ -26,9 +30,14 @@ type Kind = leaf | slip | fold
 // A route lists the leaves that are there, between the two covers, in shooting order.
 data Walk { letter: Text, route: List<Int>, items: List<Item> = [] }
 
-type Shows = item(walk: Size, index: Size) | label(Text)
+type Shows = item(walk: Size, index: Size) | label(Text) | extra
 
-type Model { log: List<Text>, walks: List<Walk>, shots: List<Shows> = [] }
+type Model {
+  log: List<Text>,
+  walks: List<Walk>,
+  shots: List<Shows> = [],
+  reasons: Map<Int, Text> = Map(),
+}
 
 fn Model.photograph(edit self, command: Str, operands: Str, shows: Shows) {
   @log.push("{command} i{@shots.size} {operands}")
@@ -79,6 +88,15 @@ fn Model.take_step(edit self, walk: Size, step: Step) {
       @photograph("pickup", label, :label(label))
     }
     :recount(count) => @log.push("leaves {count % 8}")
+    :reject(pick, reason) => if @shots.size > 0 {
+      shot = @shots.size - 1 - Int(pick) % @shots.size
+      @reasons[shot] = ["dark", "out of focus", "extra"][reason]
+      @log.push("reject i{shot} {@reasons[shot]}")
+    }
+    :extra => {
+      @photograph("slip", "", :extra)
+      @log.push("amend i{@shots.size - 1} extra")
+    }
   }
 }
 
@@ -93,7 +111,9 @@ fn refusal_of(log: [Text]) -> Text {
 }
 
 fn Model.has_shot_on_stand(self) -> Bool {
-  latest = @log.last_where(line => line.words().first() is not "leaves" | "missing" | "mark")
+  latest = @log.last_where(
+    line => line.words().first() is not "leaves" | "missing" | "mark" | "reject" | "amend"
+  )
   latest is some(line) and line is not "skip" | "turn"
 }
 
@@ -158,6 +178,7 @@ fn Walk.places(self) -> List<(Kind, Int)> {
 fn Model.label(self, shows: Shows) -> Text? {
   match shows {
     :label(label) => label
+    :extra => none
     :item(walk, index) => {
       leaf = try @walks[walk].leaf_of(index)
       kind = @walks[walk].items[index].kind
@@ -168,6 +189,10 @@ fn Model.label(self, shows: Shows) -> Text? {
       "{leaf}.{kind.name}{(try group.find(index)) + 1}{letter}"
     }
   }
+}
+
+fn Model.why_set_aside(self, shot: Int) -> Text? {
+  if @shots[shot] == :extra { "extra" } else { "rejected: {try @reasons.get(shot)}" }
 }
 
 fn Model.describe(self, shows: Shows) -> Text {
@@ -258,13 +283,25 @@ fn check_against_model(is_lost: [Bool], fronts: [Step], backs: [Step]) {
 
   // Each shot belongs in exactly one of these.
   var chosen = Map<Text, Text>(), replaced = List<List<Text>>(), unlabeled = List<Text>()
+  var set_aside = List<Text>(), sheets = Set.of(present.map(leaf => "{leaf}"))
   labels = model.shots.map(shows => model.label(shows))
   for shot, label in labels {
-    latest = (if label is none {
-      model.shots.find_last_where(shows => shows == model.shots[shot])
-    } else {
-      labels.find_last_where(other => other == label)
-    }) else panic("a shot matches itself")
+    if label is some(page) { _ = sheets.add(page[..page.size - 1]) }
+    if model.why_set_aside(shot) is some(why) {
+      set_aside.push("i{shot} {label else "-"} {why}")
+      continue
+    }
+
+    var latest = shot
+    for later in shot..labels.size {
+      is_alike = if label is none {
+        model.shots[later] == model.shots[shot]
+      } else {
+        labels[later] == label
+      }
+
+      if is_alike and model.why_set_aside(later) is none { latest = later }
+    }
 
     if latest != shot {
       replaced.push(["i{shot}", label else "-", "i{latest}"])
@@ -275,13 +312,12 @@ fn check_against_model(is_lost: [Bool], fronts: [Step], backs: [Step]) {
     }
   }
 
-  var sheets = Set.of(present.map(leaf => "{leaf}"))
-  for label, _ in chosen { _ = sheets.add(label[..label.size - 1]) }
   pages = sheets.map(sheet => "{sheet}r") + sheets.map(sheet => "{sheet}v")
 
   report = report_on(model.log)
   expect chosen_in(report) == chosen
   expect section_of(report, "Replaced shots") == replaced
+  expect set_aside_in(report) == set_aside
   expect rows_of(report, "Shots with no label") == unlabeled
   expect needed_in(report).sorted() == pages.filter(page => not chosen.has(page)).sorted()
   expect rows_of(report, "Counts that disagree") == model.disagreements(0) + model.disagreements(1)
@@ -368,7 +404,7 @@ test "the report matches a plain model where slips and panels have no place" (
 
 type Stops = List<Stop> where it.size <= 5
 
-data Stop { marked: Few?, inserts: Inserts, pickup: (u8, Kind, Few)? }
+data Stop { marked: Few?, inserts: Inserts, pickup: (u8, Kind, Few)?, rejected: List<Few> }
 
 fn steps_at(stops: [Stop]) -> List<Step> {
   var steps: List<Step> = [:slip]
@@ -376,6 +412,7 @@ fn steps_at(stops: [Stop]) -> List<Step> {
     steps.push(if stop.marked is some(leaves_passed) { :marked(leaves_passed) } else { :shot })
     steps.extend(stop.inserts.steps()[1..])
     if stop.pickup is some((pick, kind, number)) { steps.push(:pickup(pick, kind, number)) }
+    for pick in stop.rejected { steps.push(:reject(u8(pick), 0)) }
   }
 
   steps
