@@ -62,6 +62,10 @@ fn Replay.apply(edit self, event: Event) {
       and is_step_for(line.step, event)
   }
 
+  claim if succeeds {
+    @transcript.first_takes.size == old @transcript.first_takes.size + Int(has_image(event))
+  }
+
   // A retake is of the shot that the register has under that name, or else of the latest.
   claim if succeeds and event is :retake(_, some(name)) {
     any Capture.find(_, asked) returned some(earlier) {
@@ -72,6 +76,16 @@ fn Replay.apply(edit self, event: Event) {
   claim if succeeds and event is :retake(_, none) {
     @transcript.lines.last()?.step is some(:retake(earlier))
       and earlier == old @transcript.first_takes.size - 1
+  }
+
+  // The old module never hears of a correction, and a plain retake replaces the same shot after it.
+  claim if event is :reject(..) | :amend(..) | :late_skip(..) {
+    Capture.shoot never called
+      and Capture.redo never called
+      and Capture.skip never called
+      and Capture.turn never called
+      and Capture.set_count never called
+      and @on_stand == old @on_stand
   }
 
   match event {
@@ -104,6 +118,10 @@ fn Replay.apply(edit self, event: Event) {
     :amend(image, kind) => @transcript.amend(@find(image), kind)
     :late_skip(image, neighbor) => @transcript.add_skip(@find(image), neighbor)
   }
+}
+
+spec fn has_image(event: Event) -> Bool {
+  event is :shot(_) | :retake(..) | :slip(_) | :foldout(_) | :pickup(..)
 }
 
 spec fn is_step_for(step: Step, event: Event) -> Bool {

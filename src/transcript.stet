@@ -12,10 +12,23 @@ pub type Transcript {
   pub readonly lines: List<Line> = [],
   pub readonly first_takes: List<Size> = [],  // For each shot, where its first take is in `lines`.
 }
+  claim @first_takes.size == shots_in(@lines)
+  claim every at in @first_takes {
+    at < @lines.size and @lines[at].step is :photograph(_) | :pickup(_)
+  }
+
+spec fn shots_in(lines: [Line]) -> Int { lines.count(line => line.step.has_image()) }
 
 pub fn Transcript.new() -> Transcript { Transcript {} }
 
 pub fn Transcript.add(edit self, number: Size, step: Step) {
+  claim @lines == old @lines + [Line { number, step }]
+  claim @first_takes == match step {
+    :photograph(_) | :pickup(_) => old @first_takes + [old @lines.size]
+    :retake(earlier) => old @first_takes + [(old @first_takes)[earlier]]
+    else => old @first_takes
+  }
+
   match step {
     :photograph(_) | :pickup(_) => @first_takes.push(@lines.size)
     :retake(earlier) => @first_takes.push(@first_takes[earlier])
@@ -26,15 +39,43 @@ pub fn Transcript.add(edit self, number: Size, step: Step) {
 }
 
 pub fn Transcript.amend(edit self, shot: Shot, kind: Kind) {
+  require shot < @first_takes.size
+
+  // The transcript is just what it would be if the first take had been logged as this kind.
+  spec at = (old @first_takes)[shot]
+  claim succeeds == ((old @lines)[at].step is not :pickup(_))
+  claim @changes_only(at, old self)
+  claim if succeeds {
+    @lines[at] == Line { ..(old @lines)[at], step: :photograph(kind) }
+  }
+
   @lines[@line_to_correct(shot)].step = :photograph(kind)
 }
 
 pub fn Transcript.add_skip(edit self, shot: Shot, neighbor: Neighbor) {
+  require shot < @first_takes.size
+
+  // It adds one skip on that side of the first take's line.
+  spec at = (old @first_takes)[shot]
+  spec was = (old @lines)[at]
+  claim succeeds == (was.step is not :pickup(_))
+  claim @changes_only(at, old self) and @lines[at].step == was.step
+  claim if succeeds {
+    @lines[at].skips_before == was.skips_before + Int(neighbor == :before)
+      and @lines[at].skips_after == was.skips_after + Int(neighbor == :after)
+  }
+
   edit line = @lines[@line_to_correct(shot)]
   match neighbor {
     :before => line.skips_before += 1
     :after => line.skips_after += 1
   }
+}
+
+spec fn Transcript.changes_only(self, at: Int, before: Transcript) -> Bool {
+  @first_takes == before.first_takes
+    and @lines.size == before.lines.size
+    and every other in 0..@lines.size { other == at or @lines[other] == before.lines[other] }
 }
 
 fn Transcript.line_to_correct(self, shot: Shot) -> Size {
@@ -57,17 +98,108 @@ pub fn Transcript.shows_same(self, one: Shot, other: Shot) -> Bool {
 
 // Fails at the first line that isn't allowed where it stands.
 pub fn Transcript.session(self) -> Session {
+  // Each image goes on record, and those that a line rejects are the ones that are rejected.
+  claim if succeeds { result.subjects.size == @first_takes.size }
+  claim if succeeds {
+    has_subjects(result, @lines) and has_rejections(result, @lines)
+  }
+
+  // The leaves that are counted are the corrected log's `shot` lines and skips, late or not.
+  claim if succeeds { stops_in(result) == @lines.sum(line => line.stops()) }
+
+  // The corrected log has no slip or panel between a pickup and the next `shot`, `skip` or `turn`.
+  claim if succeeds { never_guesses(@lines) }
+
   var session = Session()
-  for line in @lines {
-    for _ in 0..line.skips_before { session.skip() }
-    steps.play(edit session, line.step) catch Mistake(mistake) {
+  for done, line in @lines {
+    invariant session.subjects.size == shots_in(@lines[..done])
+    invariant has_subjects(session, @lines[..done])
+    invariant has_rejections(session, @lines[..done])
+    invariant stops_in(session) == @lines[..done].sum(each => each.stops())
+    invariant session.has_left_pass == has_left_pass(@lines[..done])
+    invariant never_guesses(@lines[..done])
+
+    line.play(edit session) catch Mistake(mistake) {
       fail Refusal { line_number: line.number, mistake }
     }
-
-    for _ in 0..line.skips_after { session.skip() }
   }
 
   session
+}
+
+fn Line.play(self, edit session: Session) {
+  claim if succeeds { stops_in(session) == stops_in(old session) + @stops() }
+  claim if succeeds {
+    session.has_left_pass == @leaves_pass(old session.has_left_pass)
+  }
+
+  claim if @needs_pass() and old session.has_left_pass { fails }
+
+  skip(edit session, @skips_before)
+  steps.play(edit session, @step)
+  skip(edit session, @skips_after)
+}
+
+fn skip(edit session: Session, count: Size) {
+  claim stops_in(session) == stops_in(old session) + count
+  claim session.has_left_pass == (count == 0 and old session.has_left_pass)
+
+  for done in 0..count {
+    invariant stops_in(session) == stops_in(old session) + done
+    invariant session.has_left_pass == (done == 0 and old session.has_left_pass)
+
+    session.skip()
+  }
+}
+
+// Whether a retake shows what the shot that it replaces does, and only an extra's line makes one.
+spec fn has_subjects(session: Session, lines: [Line]) -> Bool {
+  every at, line in lines {
+    if line.step.has_image() {
+      session.subjects.get(shots_in(lines[..at])) is some(subject) and match line.step {
+        :retake(earlier) => session.subjects.get(earlier) == subject
+        else => (subject is :extra) == (line.step is :photograph(:extra))
+      }
+    }
+  }
+}
+
+spec fn has_rejections(session: Session, lines: [Line]) -> Bool {
+  every shot: Shot {
+    session.rejections.has(shot)
+      == any line in lines { line.step is :reject(named, _) and named == shot }
+  }
+}
+
+spec fn stops_in(session: Session) -> Int {
+  session.layout.fronts.last_stop + session.layout.backs.last_stop
+}
+
+spec fn Line.stops(self) -> Int {
+  @skips_before + Int(@step is :photograph(:shot) | :skip) + @skips_after
+}
+
+// Whether there's been a pickup since the last `shot`, `skip` or `turn` of these lines.
+spec fn has_left_pass(lines: [Line]) -> Bool {
+  last = lines.last() else return false
+  last.leaves_pass(has_left_pass(lines[..lines.size - 1]))
+}
+
+// The same after this line, given whether it was so above it.
+spec fn Line.leaves_pass(self, had_left: Bool) -> Bool {
+  if @skips_after > 0 or @step is :photograph(:shot) | :skip | :turn { return false }
+  @step is :pickup(_) or (had_left and @skips_before == 0)
+}
+
+// Whether it's a slip or a panel, with no late skip above it to take up the pass again.
+spec fn Line.needs_pass(self) -> Bool {
+  @step is :photograph(:slip | :foldout) and @skips_before == 0
+}
+
+spec fn never_guesses(lines: [Line]) -> Bool {
+  every at, line in lines {
+    if line.needs_pass() { not has_left_pass(lines[..at]) }
+  }
 }
 
 pub fn Transcript.fits(self) -> Bool {
