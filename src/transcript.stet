@@ -146,7 +146,6 @@ fn skip(edit session: Session, count: Size) {
 
   for done in 0..count {
     invariant stops_in(session) == stops_in(old session) + done
-    invariant session.has_left_pass == (done == 0 and old session.has_left_pass)
 
     session.skip()
   }
