@@ -49,3 +49,22 @@ awk 'BEGIN {
   }
 }' > expected
 rows 'Pages that need another photograph' | grep between | cmp - expected
+
+# Here every line is put right at the end. Each leaf's front has a slip before it that was logged as
+# a `shot`, a retake that's rejected, and a missed leaf after it.
+awk 'BEGIN {
+  print "leaves 100000"
+  for (leaf = 1; leaf < 100000; leaf += 2) print "shot s" leaf "\nshot f" leaf "\nretake r" leaf
+  for (leaf = 1; leaf < 100000; leaf += 2) {
+    print "amend s" leaf " slip\nreject r" leaf " soft\nskip after r" leaf
+  }
+}' | "$PROGRAM" > out
+
+test "$(rows 'Shots set aside' | wc -l)" -eq 50000
+
+awk 'BEGIN {
+  for (leaf = 1; leaf < 100000; leaf += 2) {
+    print leaf - 1 ".slip1 s" leaf " -\n" leaf " f" leaf " -\n" leaf + 1 " - -"
+  }
+}' > expected
+rows 'New reading order' | cmp - expected
