@@ -19,8 +19,10 @@ expect_text() {
 }
 
 examples=$(dirname "$0")/../examples
-expect_exit 0 "$PROGRAM" "$examples/herbal.log"
-diff "$examples/herbal.out" out
+for volume in herbal psalter; do
+  expect_exit 0 "$PROGRAM" "$examples/$volume.log"
+  diff "$examples/$volume.out" out
+done
 
 printf 'leaves 1\r\nshot a\r\nturn\r\nshot b' > log
 expect_exit 0 "$PROGRAM" log
