@@ -1,13 +1,14 @@
 # Notes
 
 ## Open questions
-- **Should a rejected pickup still name a slip or a panel?** Here it does, since a rejected image
-  keeps its label, and a pickup can't be amended. So after `pickup p 3.slip1r` and
-  `reject p wrong page`, both sides of `3.slip1` are asked for, even if there's no such slip. Only
-  editing the pickup's line takes it back.
+- **Should a `keep` take back a rejection?** Here it doesn't, whichever line comes first, since by
+  rule 7 a rejected or extra image is never chosen. A `keep` of one is accepted and does nothing, as
+  a mark on an extra does, and the image stays under "Shots set aside". So a mistaken `reject` is
+  only put right by editing its line.
 
 ## Rules that must always hold
-1. A page side has at most one chosen image, which is its latest shot that isn't rejected.
+1. A page side has at most one chosen image. Of its shots that aren't rejected, that's the one that
+   was last photographed or named by a `keep`.
 2. No shot drops off the record. Each is in exactly one of the new reading order, "Replaced shots",
    "Shots set aside" and "Shots with no label".
 3. A retake never shifts another shot's label.
@@ -19,6 +20,8 @@
 8. Amendments and late skips give the same new labels, disagreements and needed pages as logging it
    right at first.
 9. A rejection, an amendment or a late skip never changes the old reading order.
+10. A `keep` changes no label, no count and nothing in the old reading order.
+11. In a log without `keep`, a page's chosen image is its latest shot that isn't rejected.
 
 ## Other rules
 - "Both reading orders" in SPEC.md are the old module's and the new one's. Each shows fronts and
@@ -38,6 +41,10 @@
 - A `foldout` or a `slip` after a late retake belongs to the pass, and not to the retaken leaf.
 - An extra has no part in the corrected log. So it doesn't take up the pass again after a pickup,
   come between a `foldout` and its leaf, or get refused for where it stands.
+- Rejecting a kept image undoes only that image's `keep`, so an earlier `keep` of the page can count
+  again. One also counts again if the photograph that replaced its image is rejected.
+- A rejected pickup still names its slip or panel, since a blurred photograph is usually of a real
+  sheet. A pickup with a mistyped page is put right by editing its line.
 - Only one mistake is reported, and it's the first. A line that's wrong in itself doesn't hide the
   corrections below it from a line above that needs them. If the lines above it fit as they stand,
   the rest of the log isn't read.
