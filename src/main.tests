@@ -404,6 +404,15 @@ test "a slip keeps its row with no image left, and leaves share one" with scenar
   })
 }
 
+test "a rejected pickup still names its slip or panel" with scenarios {
+  with_tool(() => {
+    sheet = each("1.slip1", "1.fold1")
+    log = "leaves 1; shot a; turn; shot b; pickup p {sheet}r; reject p blurred"
+    expect rows(log, "New reading order") == "1 a b; {sheet} - -"
+    expect rows(log, needed) == "front {sheet}r; back {sheet}v"
+  })
+}
+
 test "a rejected image keeps its mark, and is counted even with no label" with scenarios {
   with_tool(() => {
     log = "leaves 3; shot a; retake a2; slip s; shot b; mark b 3; "
