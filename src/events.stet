@@ -18,6 +18,7 @@ pub type Event =
   | reject(Image, reason: Text)
   | amend(Image, Kind)
   | late_skip(Image, Neighbor)
+  | keep(Image)
 
 // What the first take of something in a pass is logged as. Only an amendment makes an extra.
 pub type Kind = shot | slip | foldout | extra
@@ -44,6 +45,7 @@ table Command | usage: Str {
   turn        | "turn"
   reject      | "reject IMAGE REASON"
   amend       | "amend IMAGE shot|slip|foldout|extra"
+  keep        | "keep IMAGE"
 }
 
 // Returns none for a blank line or a comment.
@@ -86,6 +88,7 @@ fn parse_operands(command: Command, operands: [Str]) -> Event? {
     (:turn, []) => :turn
     (:reject, [image, _, ..]) => :reject(image, operands[1..].join(" "))
     (:amend, [image, kind]) => :amend(image, try Kind.from_name(kind))
+    (:keep, [image]) => :keep(image)
     else => none
   }
 }

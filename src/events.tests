@@ -12,6 +12,7 @@ test "each command is read" {
   expect parse("skip after a") == :late_skip("a", :after)
   expect parse("turn") == :turn
   expect parse("amend a foldout") == :amend("a", :foldout)
+  expect parse("keep a") == :keep("a")
 }
 
 test "a reason is one or more words, with single spaces between them" {

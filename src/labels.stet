@@ -7,6 +7,7 @@ import ./session { Session, Subject }
 // What became of one shot.
 pub data Outcome { page: Page?, fate: Fate }
 
+// A shot is `kept` if nothing replaced it, whether or not a `keep` line names it.
 pub type Fate = kept | replaced(by: Shot) | set_aside
 
 pub fn Outcome.is_chosen(self) -> Bool { @page is not none and @fate is :kept }
@@ -49,7 +50,7 @@ pub fn outcomes(session: Session, placement: Placement) -> List<Outcome> {
 
   pages = session.subjects.map(subject => placement.page_of(subject))
   targets = List.filled_by(pages.size, shot => target_of(session, shot, pages[shot]))
-  latest = latest_shots(targets)
+  latest = latest_picks(targets, session.picks)
   List.filled_by(pages.size, shot => Outcome {
     page: pages[shot],
     fate: if targets[shot] is :set_aside {
@@ -76,27 +77,13 @@ fn target_of(session: Session, shot: Shot, page: Page?) -> Target {
   if page is some(known) { :placed(known) } else { :unplaced(session.subjects[shot]) }
 }
 
-// For each shot, finds the latest one with the same target.
-fn latest_shots(targets: [Target]) -> List<Shot> {
+// For each shot, finds the one with the same target that was picked last.
+fn latest_picks(targets: [Target], picks: [Shot]) -> List<Shot> {
   claim result.size == targets.size
-  claim every shot in 0..targets.size { is_latest(targets, targets[shot], result[shot]) }
 
   var latest = Map<Target, Shot>()
-  for shot, target in targets {
-    invariant every done in 0..shot {
-      latest.get(targets[done]) is some(found) and is_latest(targets[..shot], targets[done], found)
-    }
-
-    latest[target] = shot
-  }
-
+  for shot in picks { latest[targets[shot]] = shot }
   targets.map(target => latest[target])
-}
-
-spec fn is_latest(targets: [Target], target: Target, shot: Int) -> Bool {
-  0 <= shot < targets.size
-    and targets[shot] == target
-    and every later in shot + 1..targets.size { targets[later] != target }
 }
 
 // Takes any session through a retake, and says whether the shots before it kept their labels and

@@ -48,7 +48,7 @@ pub fn Replay.session(self) -> Session {
 
 // The old module can only count a shot as the next leaf, or redo the latest one. So it takes a
 // slip, a foldout, a pickup or a late retake for a leaf, just as it does at the camera stand. It
-// has no way to hear of a mark, a missing leaf or a correction.
+// has no way to hear of a mark, a missing leaf, a correction or a `keep`.
 fn Replay.apply(edit self, event: Event) {
   // Any line but an amendment or a late skip goes into the transcript as it's written, and changes
   // no other.
@@ -117,6 +117,7 @@ fn Replay.apply(edit self, event: Event) {
     :reject(image, reason) => @note(:reject(@find(image), reason))
     :amend(image, kind) => @transcript.amend(@find(image), kind)
     :late_skip(image, neighbor) => @transcript.add_skip(@find(image), neighbor)
+    :keep(image) => @note(:keep(@find(image)))
   }
 }
 
@@ -137,6 +138,7 @@ spec fn is_step_for(step: Step, event: Event) -> Bool {
     :skip => step is :skip
     :turn => step is :turn
     :reject(_, reason) => step is :reject(_, its_reason) and its_reason == reason
+    :keep(_) => step is :keep(_)
     :amend(..) | :late_skip(..) => false
   }
 }

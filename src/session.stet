@@ -31,6 +31,9 @@ pub type Session {
   pub readonly rejections: Map<Shot, Text> = Map(),  // Why each rejected image is unusable.
   pub readonly side: Side = :front,
 
+  // Each shot as it's taken, and again at each `keep` of it. A page's last usable pick is chosen.
+  pub readonly picks: List<Shot> = [],
+
   // Whether there's been a pickup since the latest `shot`, `skip` or `turn`.
   pub readonly has_left_pass: Bool = false,
 }
@@ -80,6 +83,13 @@ pub fn Session.mark(edit self, shot: Shot, leaf: Size) {
 }
 
 pub fn Session.reject(edit self, shot: Shot, reason: Str) { @rejections[shot] = reason }
+
+// Which page it's of, and whether it's usable, aren't known until the log ends.
+pub fn Session.keep(edit self, shot: Shot) {
+  require shot < @subjects.size
+
+  @picks.push(shot)
+}
 
 pub fn Session.is_set_aside(self, shot: Shot) -> Bool {
   @subjects[shot] is :extra or @rejections.has(shot)
@@ -162,5 +172,6 @@ fn Session.shoot_insert(edit self, kind: Insert) {
 fn Session.record(edit self, subject: Subject) {
   proved require @layout.has_counted(subject)
 
+  @picks.push(@subjects.size)
   @subjects.push(subject)
 }

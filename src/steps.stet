@@ -14,6 +14,7 @@ pub type Step =
   | skip
   | turn
   | reject(Shot, reason: Text)
+  | keep(Shot)
 
 pub spec fn Step.has_image(self) -> Bool { self is :photograph(_) | :retake(_) | :pickup(_) }
 
@@ -94,6 +95,7 @@ pub fn play(edit session: Session, step: Step) {
     :skip => session.skip()
     :turn => session.turn()
     :reject(shot, reason) => session.reject(shot, reason)
+    :keep(shot) => session.keep(shot)
   }
 }
 
