@@ -19,6 +19,7 @@ type Entry =
   | reject(Back)
   | amend(Back, Kind)
   | late_skip(Back, is_before: Bool)
+  | keep(Back)
 
 // A batch is kept if the log is accepted with all of it, so one line can rescue another.
 type Batch = List<Entry> where it.size <= 4
@@ -69,6 +70,7 @@ fn Logged.add(edit self, entry: Entry) {
     :late_skip(back, is_before) => if @named(back) is some(named) and not named.is_pickup {
       @write("skip {if is_before { "before" } else { "after" }} {named.image}")
     }
+    :keep(back) => if @named(back) is some(named) { @write("keep {named.image}") }
   }
 }
 
@@ -82,7 +84,7 @@ fn Logged.has_shot_on_stand(self) -> Bool {
 }
 
 fn is_correction(line: Str) -> Bool {
-  line.words().list() is ["reject" | "amend", ..] | ["skip", _, _]
+  line.words().list() is ["reject" | "amend" | "keep", ..] | ["skip", _, _]
 }
 
 fn Logged.first_take(self, image: Str) -> Text {
@@ -141,6 +143,7 @@ fn Logged.check(self) -> Bool {
   count: Text = "leaves {pass.count(line => line == "skip" or line.starts_with("shot"))}"
 
   answer = answer_to(@lines + [count])
+  check_without_keeps(@lines + [count], answer)
   match answer_to(right + [count]) {
     :refused(line_number, message) => {
       expect answer == :refused(line_number.map(number => rewritten[number - 1].0), message)
@@ -164,6 +167,27 @@ const same_sections: List<Text> = [
   "New reading order",
   "Replaced shots",
   "Shots with no label",
+  "Counts that disagree",
+  needed_title,
+]
+
+// A `keep` changes no label and no count, and neither causes nor prevents a refusal.
+fn check_without_keeps(log: [Text], answer: Answer) {
+  if not log.any(line => line.starts_with("keep")) { return }
+  without = answer_to(log.map(line => if line.starts_with("keep") { "" } else { line }))
+  (:printed(report), :printed(plain)) = (answer, without) else {
+    expect answer == without
+    return
+  }
+
+  for title in sections_without_choices { expect rows_of(report, title) == rows_of(plain, title) }
+  expect set_aside_in(report) == set_aside_in(plain)
+  expect chosen_in(report).keys() == chosen_in(plain).keys()
+}
+
+const sections_without_choices: List<Text> = [
+  "Old reading order",
+  "Images with different names",
   "Counts that disagree",
   needed_title,
 ]

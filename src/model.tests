@@ -22,6 +22,7 @@ type Step =
   | recount(u8)
   | reject(u8, reason: Few)
   | extra
+  | keep(u8)
 
 // Something that a pass counted. Its mark is an index in the pass's route.
 data Item { kind: Kind, mark: Int? = none }
@@ -97,6 +98,9 @@ fn Model.take_step(edit self, walk: Size, step: Step) {
       @photograph("slip", "", :extra)
       @log.push("amend i{@shots.size - 1} extra")
     }
+    :keep(pick) => if @shots.size > 0 {
+      @log.push("keep i{@shots.size - 1 - Int(pick) % @shots.size}")
+    }
   }
 }
 
@@ -112,7 +116,7 @@ fn refusal_of(log: [Text]) -> Text {
 
 fn Model.has_shot_on_stand(self) -> Bool {
   latest = @log.last_where(
-    line => line.words().first() is not "leaves" | "missing" | "mark" | "reject" | "amend"
+    line => line.words().first() is not "leaves" | "missing" | "mark" | "reject" | "amend" | "keep"
   )
   latest is some(line) and line is not "skip" | "turn"
 }
@@ -193,6 +197,12 @@ fn Model.label(self, shows: Shows) -> Text? {
 
 fn Model.why_set_aside(self, shot: Int) -> Text? {
   if @shots[shot] == :extra { "extra" } else { "rejected: {try @reasons.get(shot)}" }
+}
+
+// The last line that keeps a shot, or else the one that photographs it.
+fn Model.line_of(self, shot: Int) -> Int {
+  kept = @log.find_last_where(line => line == "keep i{shot}")
+  kept else @log.find_where(line => line.contains(" i{shot} ")) else panic("it was photographed")
 }
 
 fn Model.describe(self, shows: Shows) -> Text {
@@ -285,6 +295,7 @@ fn check_against_model(is_lost: [Bool], fronts: [Step], backs: [Step]) {
   var chosen = Map<Text, Text>(), replaced = List<List<Text>>(), unlabeled = List<Text>()
   var set_aside = List<Text>(), sheets = Set.of(present.map(leaf => "{leaf}"))
   labels = model.shots.map(shows => model.label(shows))
+  lines = List.filled_by(labels.size, shot => model.line_of(shot))
   for shot, label in labels {
     if label is some(page) { _ = sheets.add(page[..page.size - 1]) }
     if model.why_set_aside(shot) is some(why) {
@@ -292,19 +303,21 @@ fn check_against_model(is_lost: [Bool], fronts: [Step], backs: [Step]) {
       continue
     }
 
-    var latest = shot
-    for later in shot..labels.size {
+    var best = shot
+    for other in 0..labels.size {
       is_alike = if label is none {
-        model.shots[later] == model.shots[shot]
+        model.shots[other] == model.shots[shot]
       } else {
-        labels[later] == label
+        labels[other] == label
       }
 
-      if is_alike and model.why_set_aside(later) is none { latest = later }
+      if is_alike and model.why_set_aside(other) is none and lines[other] > lines[best] {
+        best = other
+      }
     }
 
-    if latest != shot {
-      replaced.push(["i{shot}", label else "-", "i{latest}"])
+    if best != shot {
+      replaced.push(["i{shot}", label else "-", "i{best}"])
     } else if label is some(page) {
       chosen[page] = "i{shot}"
     } else {
@@ -371,6 +384,23 @@ fn keeps_the_count(step: Step) -> Bool {
     else => true
   }
 }
+
+// A `keep` seldom has rivals by chance, so here every image is of one page, or has no label.
+test "the report matches a plain model where one page has many takes" (
+  is_miscounted: Bool,
+  takes: List<Take>,
+) {
+  steps = takes.map(each => match each {
+    :retake => Step.retake(0)
+    :pickup => Step.pickup(0, :leaf, 0)
+    :keep(back) => Step.keep(back)
+    :reject(back) => Step.reject(back, 0)
+  })
+
+  check_against_model(List.filled(1 + Int(is_miscounted), false), [:shot] + steps, [])
+}
+
+type Take = retake | pickup | keep(u8) | reject(u8)
 
 // The passes seldom have slips or panels at the same place by chance, so here they often do.
 test "the report matches a plain model where each leaf has slips and panels" (leaves: FewLeaves) {

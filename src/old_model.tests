@@ -13,7 +13,7 @@ pub fn old_shots(log: [Text]) -> List<OldShot> {
     match words {
       ["turn"] => count_down_from = fronts
       ["leaves", count] => if count_down_from is not none { count_down_from = count.to_int() }
-      ["mark" | "missing" | "reject" | "amend", ..] | ["skip", _, _] => {}
+      ["mark" | "missing" | "reject" | "amend" | "keep", ..] | ["skip", _, _] => {}
       ["retake", image, ..] if shown_by(words, shots) == shots.last()?.shows => {
         latest = shots.size - 1
         shots.push(OldShot { ..shots[latest], image })
