@@ -2,7 +2,7 @@
 // NOTES.md.
 import ./counting { Walk }
 import ./harms
-import ./labels { Outcome, is_latest_usable }
+import ./labels { Outcome, is_last_usable_pick }
 import ./order { Row, Run }
 import ./pages { Insert, Page, Sheet, Side }
 import ./placement { Placement, Unnamed }
@@ -55,10 +55,10 @@ pub fn Findings.new(session: Session) -> Findings {
     }
   }
 
-  // Each page's latest shot that isn't set aside is in the reading order, and no other shot is.
+  // Each page's last pick that isn't set aside is in the reading order, and no other shot is.
   claim if succeeds {
     every shot, outcome in result.outcomes {
-      if outcome.page is some(page) and is_latest_usable(result.outcomes, shot) {
+      if outcome.page is some(page) and is_last_usable_pick(result.outcomes, session.picks, shot) {
         any row in result.rows { row.has(page.sheet) and row.image(page.side) == shot }
       }
     }
@@ -70,7 +70,7 @@ pub fn Findings.new(session: Session) -> Findings {
         if row is :sheet(sheet, pair) and pair.on(side) is some(shot) {
           shot < result.outcomes.size
             and result.outcomes[shot].page == Page { sheet, side }
-            and is_latest_usable(result.outcomes, shot)
+            and is_last_usable_pick(result.outcomes, session.picks, shot)
         }
       }
     }

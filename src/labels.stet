@@ -27,24 +27,36 @@ pub fn outcomes(session: Session, placement: Placement) -> List<Outcome> {
       == (session.subjects[shot] is :extra or session.rejections.has(shot))
   }
 
-  // Of the shots of a page that aren't set aside, the latest is chosen and no other is.
+  // Of the shots of a page that aren't set aside, the one picked last is chosen and no other is.
   claim every shot in 0..result.size {
-    result[shot].is_chosen() == (result[shot].page is not none and is_latest_usable(result, shot))
+    result[shot].is_chosen()
+      == (result[shot].page is not none and is_last_usable_pick(result, session.picks, shot))
   }
 
-  // A shot only gives way to a later one of the same page, which is kept.
+  // A shot only gives way to one of the same page that was picked later, and isn't replaced itself.
   claim every shot in 0..result.size {
     if result[shot].fate is :replaced(later) {
-      shot < later < result.size
+      later < result.size
+        and last_pick(session.picks, shot) < last_pick(session.picks, later)
         and result[later].page == result[shot].page
         and result[later].fate is :kept
     }
   }
 
-  // Having no label doesn't make two shots alike, so such a shot only gives way to a retake.
+  // Having no label doesn't make two shots alike, so such a shot only gives way to another take of
+  // the same thing. It does so if any usable one was picked later.
   claim every shot in 0..result.size {
     if result[shot].page is none and result[shot].fate is :replaced(later) {
       session.subjects[later] == session.subjects[shot]
+    }
+  }
+
+  claim every shot in 0..result.size {
+    every other in 0..result.size {
+      if result[shot].fate is :kept and session.subjects[other] == session.subjects[shot] {
+        result[other].fate is :set_aside
+          or last_pick(session.picks, other) <= last_pick(session.picks, shot)
+      }
     }
   }
 
@@ -63,13 +75,31 @@ pub fn outcomes(session: Session, placement: Placement) -> List<Outcome> {
   })
 }
 
-// Whether a shot isn't set aside, and every later one with the same label is.
-pub spec fn is_latest_usable(outcomes: [Outcome], shot: Int) -> Bool {
+// Whether a shot isn't set aside, and every one with the same label that was picked later is.
+pub spec fn is_last_usable_pick(outcomes: [Outcome], picks: [Shot], shot: Int) -> Bool {
   0 <= shot < outcomes.size
     and outcomes[shot].fate is not :set_aside
-    and every later in shot + 1..outcomes.size {
-      outcomes[later].page != outcomes[shot].page or outcomes[later].fate is :set_aside
+    and every other in 0..outcomes.size {
+      if last_pick(picks, shot) < last_pick(picks, other) {
+        outcomes[other].page != outcomes[shot].page or outcomes[other].fate is :set_aside
+      }
     }
+}
+
+// Where a shot was last kept, or else photographed.
+pub spec fn last_pick(picks: [Shot], shot: Int) -> Int {
+  claim -1 <= result < picks.size and (result == -1 or picks[result] == shot)
+  claim every later in result + 1..picks.size { picks[later] != shot }
+
+  last = picks.last() else return -1
+  if last == shot { picks.size - 1 } else { last_pick(picks[..picks.size - 1], shot) }
+}
+
+// So in a log without `keep`, a page's latest usable shot is chosen, and only a later shot replaces
+// another.
+pub proof fn picks_follow_shots_without_keep(session: Session) {
+  require session.has_no_keeps()
+  claim every shot in 0..session.subjects.size { last_pick(session.picks, shot) == shot }
 }
 
 fn target_of(session: Session, shot: Shot, page: Page?) -> Target {
@@ -79,11 +109,31 @@ fn target_of(session: Session, shot: Shot, page: Page?) -> Target {
 
 // For each shot, finds the one with the same target that was picked last.
 fn latest_picks(targets: [Target], picks: [Shot]) -> List<Shot> {
+  proved require every shot in picks { shot < targets.size }
+  proved require every shot in 0..targets.size { picks.has(shot) }
   claim result.size == targets.size
+  claim every shot in 0..targets.size { is_latest(targets, picks, targets[shot], result[shot]) }
 
   var latest = Map<Target, Shot>()
-  for shot in picks { latest[targets[shot]] = shot }
+  for done, shot in picks {
+    invariant every picked in picks[..done] {
+      latest.get(targets[picked]) is some(found)
+        and is_latest(targets, picks[..done], targets[picked], found)
+    }
+
+    latest[targets[shot]] = shot
+  }
+
   targets.map(target => latest[target])
+}
+
+spec fn is_latest(targets: [Target], picks: [Shot], target: Target, shot: Int) -> Bool {
+  0 <= shot < targets.size
+    and targets[shot] == target
+    and last_pick(picks, shot) >= 0
+    and every later in last_pick(picks, shot) + 1..picks.size {
+      targets.get(picks[later]) != target
+    }
 }
 
 // Takes any session through a retake, and says whether the shots before it kept their labels and
@@ -108,4 +158,55 @@ pub fn rejection_shifts_nothing(before: Session, shot: Shot, reason: Str) -> Boo
   was = outcomes(before, Placement(before.layout)).map(outcome => outcome.page)
   now = outcomes(after, Placement(after.layout)).map(outcome => outcome.page)
   now == was
+}
+
+// The same for a `keep`. Its image replaces its page's other usable takes, and no other page's
+// choice changes. If its image is set aside, nothing changes at all.
+pub fn keep_only_chooses_its_image(before: Session, kept: Shot) -> ProofOnly<Bool> {
+  require kept < before.subjects.size
+  claim if succeeds { result }
+
+  var after = copy before
+  after.keep(kept)
+  was = outcomes(before, Placement(before.layout))
+  now = outcomes(after, Placement(after.layout))
+  prove last_pick(after.picks, kept) == before.picks.size
+  prove every shot in 0..was.size {
+    shot == kept or last_pick(after.picks, shot) == last_pick(before.picks, shot)
+  }
+
+  prove every shot in 0..was.size {
+    now[shot].page == was[shot].page
+      and (now[shot].fate is :set_aside) == (was[shot].fate is :set_aside)
+  }
+
+  prove was[kept].fate is :set_aside or now[kept].fate is :kept
+  prove every shot in 0..was.size {
+    if shot != kept and are_rivals(before, was, shot, kept) { now[shot].fate == :replaced(kept) }
+  }
+
+  prove every shot in 0..was.size {
+    if not are_rivals(before, was, shot, kept) { now[shot].fate == was[shot].fate }
+  }
+
+  proof_only(
+    every shot in 0..was.size {
+      now[shot].page == was[shot].page
+        and if not are_rivals(before, was, shot, kept) {
+          now[shot].fate == was[shot].fate
+        } else if shot == kept {
+          now[shot].fate is :kept
+        } else {
+          now[shot].fate == :replaced(kept)
+        }
+    }
+  )
+}
+
+// Whether both are usable, and are of one page or else are takes of one thing with no label.
+spec fn are_rivals(session: Session, outcomes: [Outcome], one: Int, other: Int) -> Bool {
+  outcomes[one].fate is not :set_aside
+    and outcomes[other].fate is not :set_aside
+    and outcomes[one].page == outcomes[other].page
+    and (outcomes[one].page is not none or session.subjects[one] == session.subjects[other])
 }

@@ -78,8 +78,16 @@ fn Replay.apply(edit self, event: Event) {
       and earlier == old @transcript.first_takes.size - 1
   }
 
-  // The old module never hears of a correction, and a plain retake replaces the same shot after it.
-  claim if event is :reject(..) | :amend(..) | :late_skip(..) {
+  // A `keep` is of the shot that the register has under that name.
+  claim if succeeds and event is :keep(name) {
+    any Capture.find(_, asked) returned some(kept) {
+      asked == name and @transcript.lines.last()?.step == :keep(kept)
+    }
+  }
+
+  // The old module never hears of a correction or a `keep`, and a plain retake replaces the same
+  // shot after one.
+  claim if event is :reject(..) | :amend(..) | :late_skip(..) | :keep(_) {
     Capture.shoot never called
       and Capture.redo never called
       and Capture.skip never called

@@ -39,6 +39,13 @@ pub type Session {
 }
   claim @layout.fronts.is_consistent() and @layout.backs.is_consistent()
   claim every subject in @subjects { @layout.has_counted(subject) }
+  claim every shot in @picks { shot < @subjects.size }
+  claim every shot in 0..@subjects.size { @picks.has(shot) }
+
+// Whether each shot was only picked as it was taken, as in a log without `keep`.
+pub spec fn Session.has_no_keeps(self) -> Bool {
+  @picks.size == @subjects.size and every at, shot in @picks { shot == at }
+}
 
 // Marks and panels are at leaves that the pass has reached. A slip may also be inside its cover.
 pub spec fn Pass.is_consistent(self) -> Bool {

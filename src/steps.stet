@@ -82,6 +82,22 @@ pub fn play(edit session: Session, step: Step) {
       or session.rejections.get(shot) == (old session).rejections.get(shot)
   }
 
+  // A `keep` is allowed anywhere, and changes nothing but the picks. Each photograph is a pick too.
+  claim if step is :keep(shot) {
+    succeeds
+      and session.picks == old session.picks + [shot]
+      and identical(session.layout, old session.layout)
+      and session.subjects == old session.subjects
+  }
+
+  claim if succeeds and step is not :keep(_) {
+    if step.has_image() {
+      session.picks == old session.picks + [old session.subjects.size]
+    } else {
+      session.picks == old session.picks
+    }
+  }
+
   match step {
     :leaves(count) => session.set_leaves(count)
     :photograph(:shot) => session.shoot_leaf()

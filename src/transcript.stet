@@ -104,6 +104,10 @@ pub fn Transcript.session(self) -> Session {
     has_subjects(result, @lines) and has_rejections(result, @lines)
   }
 
+  // Images are picked in the order of the lines that photograph or keep them.
+  claim if succeeds { result.picks == picks_in(@lines) }
+  claim if succeeds and not has_keep(@lines) { result.has_no_keeps() }
+
   // The leaves that are counted are the corrected log's `shot` lines and skips, late or not.
   claim if succeeds { stops_in(result) == @lines.sum(line => line.stops()) }
 
@@ -115,6 +119,8 @@ pub fn Transcript.session(self) -> Session {
     invariant session.subjects.size == shots_in(@lines[..done])
     invariant has_subjects(session, @lines[..done])
     invariant has_rejections(session, @lines[..done])
+    invariant session.picks == picks_in(@lines[..done])
+    invariant has_keep(@lines[..done]) or session.has_no_keeps()
     invariant stops_in(session) == @lines[..done].sum(each => each.stops())
     invariant session.has_left_pass == has_left_pass(@lines[..done])
     invariant never_guesses(@lines[..done])
@@ -168,6 +174,17 @@ spec fn has_rejections(session: Session, lines: [Line]) -> Bool {
     session.rejections.has(shot)
       == any line in lines { line.step is :reject(named, _) and named == shot }
   }
+}
+
+spec fn picks_in(lines: [Line]) -> [Int] {
+  last = lines.last() else return []
+  above = lines[..lines.size - 1]
+  if last.step is :keep(shot) { return picks_in(above) + [shot] }
+  if last.step.has_image() { picks_in(above) + [shots_in(above)] } else { picks_in(above) }
+}
+
+spec fn has_keep(lines: [Line]) -> Bool {
+  any line in lines { line.step is :keep(_) }
 }
 
 spec fn stops_in(session: Session) -> Int {
