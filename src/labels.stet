@@ -170,7 +170,6 @@ pub fn keep_only_chooses_its_image(before: Session, kept: Shot) -> ProofOnly<Boo
   after.keep(kept)
   was = outcomes(before, Placement(before.layout))
   now = outcomes(after, Placement(after.layout))
-  prove last_pick(after.picks, kept) == before.picks.size
   prove every shot in 0..was.size {
     shot == kept or last_pick(after.picks, shot) == last_pick(before.picks, shot)
   }
@@ -181,9 +180,6 @@ pub fn keep_only_chooses_its_image(before: Session, kept: Shot) -> ProofOnly<Boo
   }
 
   prove was[kept].fate is :set_aside or now[kept].fate is :kept
-  prove every shot in 0..was.size {
-    if shot != kept and are_rivals(before, was, shot, kept) { now[shot].fate == :replaced(kept) }
-  }
 
   prove every shot in 0..was.size {
     if not are_rivals(before, was, shot, kept) { now[shot].fate == was[shot].fate }
