@@ -19,7 +19,7 @@ expect_text() {
 }
 
 examples=$(dirname "$0")/../examples
-for volume in herbal psalter; do
+for volume in charter herbal psalter; do
   expect_exit 0 "$PROGRAM" "$examples/$volume.log"
   diff "$examples/$volume.out" out
 done
