@@ -268,6 +268,25 @@ test "a stretch with no leaf between its ends asks for slips, but not panels" wi
   })
 }
 
+test "a panel between two marked neighbors is asked for" with scenarios {
+  with_tool(() => {
+    log = "leaves 2; shot a; shot a2; foldout p; shot b; mark a 1; mark b 2; turn; shot c; shot d"
+    expect rows(log, needed) == "front 1 panel between leaf 1 and leaf 2"
+    expect rows("{log}; pickup x 1.fold1r", needed) == "back 1.fold1v"
+  })
+}
+
+test "a panel with no place may turn out to be a marked leaf's" with scenarios {
+  with_tool(() => {
+    log = "leaves 2; shot f1; shot f2; foldout p; shot again; mark again 2; "
+      + "turn; shot b2; foldout q; shot b1; pickup x 1r; pickup y 2.fold1r"
+    expect rows(log, "New reading order") == "1 x b1; 2 again b2; 2.fold1 y q"
+    expect rows(log, disagreeing)
+      == "fronts between the front cover and leaf 2 2 1; fronts of the foldout on leaf 2 0 1"
+    expect rows(log, needed) == "none"
+  })
+}
+
 test "slips and panels with no place are listed as the pass met their stretches" with scenarios {
   with_tool(() => {
     log =
