@@ -1,6 +1,7 @@
 // A generated volume is shot by a photographer who makes mistakes, and the report is checked
 // against what each image really shows.
 import ./helpers { chosen_in, leaf_in, needed_in, needed_title, report_on, section_of }
+import ./pages { Side }
 
 type Few = Int where 0 <= it <= 2
 
@@ -117,15 +118,15 @@ fn sheets_for(row: [Text], volume: [RealLeaf], chosen: Map<Text, Text>) -> List<
     else => word.to_int()
   })
 
-  low = min(ends[0], ends[1])
+  high = max(ends[0], ends[1])
   var sheets = List<Text>()
-  for number in max(low, 1)..max(ends[0], ends[1]) {
+  for number in max(min(ends[0], ends[1]), 1)..=min(high, volume.size) {
     leaf = volume[number - 1]
     if leaf.is_lost { continue }
-    if row[2].starts_with("slip") {
-      for n in 1..=leaf.slips { sheets.push("{number}.slip{n}") }
-    } else if number > low {
+    if row[2].starts_with("panel") {
       for n in 1..=leaf.panels { sheets.push("{number}.fold{n}") }
+    } else if number < high {
+      for n in 1..=leaf.slips { sheets.push("{number}.slip{n}") }
     }
   }
 
@@ -135,11 +136,12 @@ fn sheets_for(row: [Text], volume: [RealLeaf], chosen: Map<Text, Text>) -> List<
   sheets[..count]
 }
 
-test "no slip or panel is left out once nothing is needed" (volume: List<RealLeaf>) {
-  var log = session_on(volume)
+// Takes the pickups that the report asks for until it needs nothing, and returns the chosen pages.
+fn pages_after_pickups(session: [Text], volume: [RealLeaf]) -> List<Text> {
+  var log = copy session
   loop {
     report = report_on(log)
-    [row, ..] = section_of(report, needed_title) else break
+    [row, ..] = section_of(report, needed_title) else return chosen_in(report).keys()
     var labels = needed_in(report)
     if labels.is_empty() {
       letter = if row[0] == "front" { "r" } else { "v" }
@@ -149,9 +151,11 @@ test "no slip or panel is left out once nothing is needed" (volume: List<RealLea
     // A page that was asked for twice would repeat a name, and get the log refused.
     log += labels.map(label => "pickup {label}++ {label}")
   }
+}
 
+test "no slip or panel is left out once nothing is needed" (volume: List<RealLeaf>) {
   // A pass sees every slip, but misses a leaf's panels along with the leaf.
-  labels = chosen_in(report_on(log)).keys()
+  labels = pages_after_pickups(session_on(volume), volume)
   present = volume.filter(leaf => not leaf.is_lost)
   expect labels.count(label => label.contains("slip")) == 2 * present.sum(leaf => leaf.slips)
   panels = labels.count(label => label.contains("fold"))
@@ -159,16 +163,75 @@ test "no slip or panel is left out once nothing is needed" (volume: List<RealLea
   expect panels >= 2 * present.filter(leaf => leaf.back != :missed).sum(leaf => leaf.panels)
 }
 
-test "every shot is labeled if no leaf was missed" (volume: List<RealLeaf>) {
-  careful = volume.map(leaf => RealLeaf {
+fn with_none_missed(volume: [RealLeaf]) -> List<RealLeaf> {
+  volume.map(leaf => RealLeaf {
     ..leaf,
     front: if leaf.front == :missed { :shot } else { leaf.front },
     back: if leaf.back == :missed { :shot } else { leaf.back },
   })
+}
 
-  report = report_on(session_on(careful))
+test "every shot is labeled if no leaf was missed" (volume: List<RealLeaf>) {
+  report = report_on(session_on(with_none_missed(volume)))
   expect section_of(report, "Shots with no label") == []
   expect section_of(report, "Counts that disagree") == []
+}
+
+type ShortVolume = List<RealLeaf> where it.size <= 5
+
+// One pass shoots a leaf twice, with any number of its panels between the two shots. If the leaf
+// is marked, that may be by either shot.
+data Doubling { side: Side, leaf: u8, panels_between: Few, is_second_marked: Bool }
+
+fn Doubling.session_on(self, volume: [RealLeaf]) -> List<Text> {
+  log = session_on(with_none_missed(volume))
+  shots = log.filter(line => line.starts_with("shot") and line.ends_with(@side.letter))
+  if shots.is_empty() { return log }
+  page = shots[Int(@leaf) % shots.size].trim_prefix("shot ")
+
+  var at = (log.find("shot {page}") else panic("it's in the log")) + 1, panels = 0
+  while log[at].words().first() is "mark" | "retake" | "foldout" {
+    if log[at].starts_with("foldout") { panels += 1 }
+    if panels > @panels_between { break }
+    at += 1
+  }
+
+  doubled = log[..at] + ["shot again"] + log[at..]
+  unmarked = doubled.filter(line => not line.starts_with("mark {page}"))
+  if not @is_second_marked or unmarked == doubled { return doubled }
+  unmarked + ["mark again {leaf_in(page)}"]
+}
+
+fn pages_of(volume: [RealLeaf]) -> List<Text> {
+  var sheets = List<Text>()
+  for i, leaf in volume {
+    if leaf.is_lost { continue }
+    sheets.push("{i + 1}")
+    for n in 1..=leaf.panels { sheets.push("{i + 1}.fold{n}") }
+    for n in 1..=leaf.slips { sheets.push("{i + 1}.slip{n}") }
+  }
+
+  sheets.flat_map(sheet => Side.all.map(side => "{sheet}{side.letter}"))
+}
+
+// Leaves some of one pass's slips and panels out of the log, along with their retakes.
+fn overlooking(log: [Text], side: Side, picks: [u8]) -> List<Text> {
+  inserts = log.filter(line => {
+    line.words().first() is "slip" | "foldout" and line.ends_with(side.letter)
+  })
+
+  if inserts.is_empty() { return log }
+  overlooked = picks.map(pick => inserts[Int(pick) % inserts.size].words().list()[1])
+  log.filter(line => not overlooked.any(page => line.contains(" {page}")))
+}
+
+test "what's asked for completes the volume, even if a leaf was shot twice" (
+  volume: ShortVolume,
+  doubling: Doubling,
+  overlooked: List<u8>,
+) {
+  log = overlooking(doubling.session_on(volume), doubling.side.other(), overlooked)
+  expect pages_after_pickups(log, volume) == pages_of(volume)
 }
 
 // A side that's shot, and then retaken before any other is. Each retake names any of the side's
