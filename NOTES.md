@@ -14,8 +14,8 @@
 3. A retake never shifts another shot's label.
 4. Fronts and backs aren't paired across a stretch where their counts disagree.
 5. Each side of each leaf in the volume either has a chosen image or is listed as needing one.
-6. The slips and panels that a pass couldn't place are asked for, until the reading order has as
-   many in their stretch. Panels aren't, if the stretch has no leaf between its ends.
+6. Slips and panels with no place are asked for until the reading order has as many in their
+   stretch. For panels, both counts include those of the marked leaves at its ends.
 7. A rejected or extra image is never chosen, and a rejection changes no label.
 8. Amendments and late skips give the same new labels, disagreements and needed pages as logging it
    right at first.
@@ -56,7 +56,6 @@
   disagree". Where it lost count of the leaves, only that stretch has a row.
 - Slips and panels that are asked for by number follow their side's named pages, in the order that
   the pass met their stretches. A stretch's panels come before its slips.
-- A stretch with only missing leaves between its ends has no leaf there, so it asks for no panels.
 - A slip or a panel with no label stays under "Shots with no label" after a pickup.
 - Consecutive leaves with no images, or that need the same side, are printed as a range.
 - A retake is late unless it shows the same thing as the latest shot, whichever image it names.

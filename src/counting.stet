@@ -91,23 +91,38 @@ pub spec fn Walk.is_outnumbered(self, stop: Size, kind: Insert, other: Walk) -> 
   }
 }
 
-// Whether a stretch that disagrees starts at this stop, and has room for this kind of sheet.
-pub spec fn Walk.loses_count(self, start: Int, kind: Insert) -> Bool {
+// Whether a stretch that disagrees starts at this stop.
+pub spec fn Walk.loses_count(self, start: Int) -> Bool {
   end = @end(start + 1)
-  leaves = @known_position(end) - @known_position(start) - 1
   0 <= start <= @pass.last_stop
     and @is_known(start)
-    and end - start - 1 != leaves
-    and (kind == :slip or leaves > 0)
+    and end - start != @known_position(end) - @known_position(start)
 }
 
-// How many slips or panels were shot between two stops, apart from those stops' own panels.
-pub spec fn Walk.shot_between(self, start: Int, end: Int, kind: Insert) -> Int {
-  decreases end - start
+// How many slips or panels were shot after the stops in `first..end`.
+pub spec fn shot_after(pass: Pass, first: Int, end: Int, kind: Insert) -> Int {
+  claim result >= 0 and every stop: Size {
+    if first <= stop < end { result >= (pass.inserts.get((stop, kind)) else 0) }
+  }
 
-  last = Size.of(end - 1) else return 0
-  if last < start or (last == start and kind == :panel) { return 0 }
-  @shot_between(start, last, kind) + @group_size(last, kind)
+  decreases end - first
+
+  if end <= first { return 0 }
+  shot_after(pass, first, end - 1, kind)
+    + if Size.of(end - 1) is some(last) { pass.inserts.get((last, kind)) else 0 } else { 0 }
+}
+
+// How many were shot between two stops, with both of those stops' own panels.
+pub spec fn Walk.shot_between(self, start: Int, end: Int, kind: Insert) -> Int {
+  shot_after(@pass, start, end + Int(kind == :panel), kind)
+}
+
+// How many the stretch that disagrees from this stop is known to have. Its panels only count if one
+// of them has no place.
+pub spec fn Walk.seen_in(self, start: Int, kind: Insert) -> Int {
+  end = @end(start + 1)
+  if kind == :panel and shot_after(@pass, start + 1, end, kind) == 0 { return 0 }
+  @shot_between(start, end, kind)
 }
 
 // Both passes over a volume.

@@ -136,7 +136,7 @@ pub fn Findings.needed_unnamed(self, side: Side) -> List<Unnamed> {
   // Each stretch that disagrees asks for exactly as many as it's short of, and no other asks.
   claim every start: Int {
     every kind: Insert {
-      if walk.loses_count(start, kind) and @short_of(walk, start, kind) > 0 {
+      if walk.loses_count(start) and @short_of(walk, start, kind) > 0 {
         any each in result {
           each.kind == kind
             and each.is_after(start, walk)
@@ -157,11 +157,9 @@ pub fn Findings.needed_unnamed(self, side: Side) -> List<Unnamed> {
 
 // How many more the pass shot than the reading order has, in the stretch that starts at this stop.
 spec fn Findings.short_of(self, walk: Walk, start: Int, kind: Insert) -> Int {
-  end = walk.end(start + 1)
   from = walk.known_leaf(start)
-  to = walk.known_leaf(end)
-  walk.shot_between(start, end, kind)
-    - order.count_between(@rows, kind, min(from, to), max(from, to))
+  to = walk.known_leaf(walk.end(start + 1))
+  walk.seen_in(start, kind) - order.count_between(@rows, kind, min(from, to), max(from, to))
 }
 
 fn Findings.still_needed(self, seen: Unnamed) -> Unnamed? {

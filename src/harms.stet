@@ -103,11 +103,8 @@ pub proof fn labels_are_distinct(count: Count, one: Subject, other: Subject, pag
 pub proof fn unplaced_inserts_are_counted(walk: Walk, stop: Size, kind: Insert) {
   require walk.is_sound() and stop <= walk.pass.last_stop and not walk.places(stop, kind)
 
-  spec start = walk.start(stop)
-  spec end = walk.end(start + 1)
-  claim walk.loses_count(start, kind)
-    or (kind == :panel and walk.known_position(end) == walk.known_position(start) + 1)
-  claim walk.shot_between(start, end, kind) >= walk.group_size(stop, kind)
+  claim walk.loses_count(walk.start(stop))
+  claim walk.seen_in(walk.start(stop), kind) >= walk.group_size(stop, kind)
 }
 
 // Counting gives no shot another leaf's place, as long as the marks are right and the photographer

@@ -244,7 +244,7 @@ test "a slip that the other pass placed is only asked for by name" with scenario
   })
 }
 
-test "a stretch's slips and panels leave out retakes, and the panels at its ends" with scenarios {
+test "a stretch doesn't ask for its retakes, or for the panels that are labeled" with scenarios {
   with_tool(() => {
     fronts = "shot a; slip s; shot b; mark b 2; foldout m; slip t; retake t2; slip u; shot c; "
       + "foldout p; shot d; mark d 5; shot e"
@@ -256,15 +256,15 @@ test "a stretch's slips and panels leave out retakes, and the panels at its ends
   })
 }
 
-test "a stretch with no leaf between its ends asks for slips, but not panels" with scenarios {
+test "a stretch with no leaf between its ends asks for slips and panels" with scenarios {
   with_tool(() => {
     fronts = "shot a; mark a 1; foldout p; shot b; foldout q; slip s; shot c"
     expect rows("leaves 2; {fronts}; mark c 2", needed)
-      == "front 1 slip between leaf 1 and leaf 2; back 1v; back 1.fold1v; back 2v"
-
-    // No pickup could supply a panel of a missing leaf.
+      == "front 1 panel between leaf 1 and leaf 2; front 1 slip between leaf 1 and leaf 2; "
+        + "back 1v; back 1.fold1v; back 2v"
     expect rows("leaves 3; missing 2; {fronts}; mark c 3", needed)
-      == "front 1 slip between leaf 1 and leaf 3; back 1v; back 1.fold1v; back 3v"
+      == "front 1 panel between leaf 1 and leaf 3; front 1 slip between leaf 1 and leaf 3; "
+        + "back 1v; back 1.fold1v; back 3v"
   })
 }
 

@@ -238,28 +238,52 @@ fn Model.disagreements(self, walk: Size) -> List<Text> {
   rows
 }
 
+// A stretch that disagrees, by the indexes of its ends in the route and in the items.
+data Lost { from: Int, to: Int, start: Int, end: Int }
+
+fn Walk.lost_stretches(self) -> List<Lost> {
+  var found = List<Lost>(), from = 0, start = 0, counted = 0
+  for end, item in @items + [Item { kind: :leaf, mark: @route.size - 1 }] {
+    if item.mark is some(to) {
+      if counted != to - from - 1 { found.push(Lost { from, to, start, end }) }
+      (from, start, counted) = (to, end, 0)
+    } else if item.kind == :leaf {
+      counted += 1
+    }
+  }
+
+  found
+}
+
+// The leaves that a stretch's slips or panels could be named for.
+fn Walk.leaves_in(self, lost: Lost, kind: Kind) -> List<Int> {
+  leaves = @route[lost.from..=lost.to].sorted()
+  if kind == :slip { leaves[..leaves.size - 1] } else { leaves }
+}
+
+// A stretch's slips or panels with no place and, if it has any, those that do have one there.
+fn Walk.seen_in(self, lost: Lost, kind: Kind) -> Int {
+  var unplaced = 0
+  for i in lost.start..lost.end {
+    if @items[i].kind == kind and @leaf_of(i) is none { unplaced += 1 }
+  }
+
+  if unplaced == 0 { 0 } else { unplaced + @placed_on(@leaves_in(lost, kind), kind) }
+}
+
+fn Walk.placed_on(self, leaves: [Int], kind: Kind) -> Int {
+  leaves.sum(leaf => @all_of(kind, leaf).size)
+}
+
 // The rows that ask for this pass's slips and panels by number, given the reading order's sheets.
 fn Walk.unnamed_rows(self, side: Str, sheets: Set<Text>) -> List<Text> {
-  var rows = List<Text>(), from = 0, since = List<Kind>()
-  for item in @items + [Item { kind: :leaf, mark: @route.size - 1 }] {
-    to = item.mark else {
-      // A panel that comes before any other leaf is the marked leaf's own.
-      if item.kind != :fold or since.has(:leaf) { since.push(item.kind) }
-      continue
+  var rows = List<Text>()
+  for lost in @lost_stretches() {
+    place = "between {landmark(@route[lost.from], @route)} and {landmark(@route[lost.to], @route)}"
+    for (kind, noun) in [(Kind.fold, "panel"), (Kind.slip, "slip")] {
+      lacking = @seen_in(lost, kind) - sheets_on(@leaves_in(lost, kind), kind, sheets)
+      if lacking > 0 { rows.push("{side} {lacking.with_noun(noun)} {place}") }
     }
-
-    inside = @route[from + 1..to]
-    if since.count(kind => kind == :leaf) != inside.size {
-      place = "between {landmark(@route[from], @route)} and {landmark(@route[to], @route)}"
-      panels = since.count(kind => kind == :fold) - sheets_on(inside, :fold, sheets)
-      slips = since.count(kind => kind == :slip)
-        - sheets_on(inside + [min(@route[from], @route[to])], :slip, sheets)
-      if panels > 0 and inside.size > 0 { rows.push("{side} {panels.with_noun("panel")} {place}") }
-      if slips > 0 { rows.push("{side} {slips.with_noun("slip")} {place}") }
-    }
-
-    from = to
-    since.clear()
   }
 
   rows

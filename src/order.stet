@@ -274,7 +274,7 @@ fn Row.lacking(self, side: Side) -> Run? {
   }
 }
 
-// How many slips or panels the order has between two leaves, apart from those leaves' own panels.
+// How many slips or panels the order has between two leaves, with both of those leaves' own panels.
 pub fn inserts_between(rows: [Row], kind: Insert, low: Size, high: Size) -> Size {
   proved require is_in_order(rows) and every row in rows {
     if row is :unshot(first, last) { first <= last }
@@ -283,9 +283,8 @@ pub fn inserts_between(rows: [Row], kind: Insert, low: Size, high: Size) -> Size
   claim result == count_between(rows, kind, low, high)
 
   // A log can have as many stretches as rows, so each only looks at its own.
-  first_leaf = low + Int(kind == :panel)
-  start = rows.partition_point(row => row.first_leaf() < first_leaf)
-  end = rows.partition_point(row => row.first_leaf() < high)
+  start = rows.partition_point(row => row.first_leaf() < low)
+  end = rows.partition_point(row => row.first_leaf() < high + Int(kind == :panel))
   rows[start..end].count(row => row.insert_kind() == kind)
 }
 
@@ -297,7 +296,7 @@ spec fn Row.is_between(self, kind: Insert, low: Int, high: Int) -> Bool {
   self is :sheet(sheet, _)
     and sheet.part is :insert(its_kind, _)
     and its_kind == kind
-    and (low < sheet.leaf < high or (kind == :slip and low == sheet.leaf < high))
+    and low <= sheet.leaf < high + Int(kind == :panel)
 }
 
 fn Row.first_leaf(self) -> Size {

@@ -1,6 +1,7 @@
 // The new labeling: decides which page each subject is, from the layout alone.
 import ./counting { Count, Walk }
 import ./events { Mistake }
+import ./inserts
 import ./pages { Insert, Page, Sheet, Side }
 import ./session { Layout, Pass, Subject }
 import ./stretches { Anchor, Anchors, Stretch }
@@ -222,9 +223,7 @@ pub fn Placement.unnamed(self, side: Side) -> List<Unnamed> {
 
     prove walk.end(stretch.from.stop + 1) == stretch.to.stop
     if stretch.agrees() { continue }
-
-    // With no leaf between the ends, there's none that a pickup could name a panel of.
-    if stretch.leaves() > 0 { found.push(@unnamed_in(side, stretch, :panel)) }
+    found.push(@unnamed_in(side, stretch, :panel))
     found.push(@unnamed_in(side, stretch, :slip))
   }
 
@@ -238,7 +237,7 @@ spec fn are_unnamed(found: [Unnamed], walk: Walk, stop: Int) -> Bool {
   })
     and every start in 0..stop {
       every kind: Insert {
-        if walk.loses_count(start, kind) {
+        if walk.loses_count(start) {
           any each in found { each.kind == kind and each.is_all_after(start, walk) }
         }
       }
@@ -247,14 +246,14 @@ spec fn are_unnamed(found: [Unnamed], walk: Walk, stop: Int) -> Bool {
 
 // Whether these are in a stretch that disagrees and starts at this stop.
 pub spec fn Unnamed.is_after(self, start: Int, walk: Walk) -> Bool {
-  walk.loses_count(start, @kind)
+  walk.loses_count(start)
     and @from == walk.known_leaf(start)
     and @to == walk.known_leaf(walk.end(start + 1))
 }
 
 // Whether they're also all of their kind that the pass shot there.
 spec fn Unnamed.is_all_after(self, start: Int, walk: Walk) -> Bool {
-  @is_after(start, walk) and @count == walk.shot_between(start, walk.end(start + 1), @kind)
+  @is_after(start, walk) and @count == walk.seen_in(start, @kind)
 }
 
 fn Placement.unnamed_in(self, side: Side, stretch: Stretch, kind: Insert) -> Unnamed {
@@ -263,22 +262,15 @@ fn Placement.unnamed_in(self, side: Side, stretch: Stretch, kind: Insert) -> Unn
   claim result.kind == kind
     and result.from == walk.known_leaf(stretch.from.stop)
     and result.to == walk.known_leaf(stretch.to.stop)
-  claim result.count == walk.shot_between(stretch.from.stop, stretch.to.stop, kind)
-
-  // The panels after the first stop are a marked leaf's own, and so have their place.
-  first = stretch.from.stop + Int(kind == :panel)
-  var count: Size = 0
-  for stop in first..stretch.to.stop {
-    invariant count == walk.shot_between(stretch.from.stop, stop, kind)
-
-    count += @layout.pass(side).inserts.get((stop, kind)) else 0
+  claim if walk.end(stretch.from.stop + 1) == stretch.to.stop {
+    result.count == walk.seen_in(stretch.from.stop, kind)
   }
 
   Unnamed {
     from: @volume.leaf_at(side, stretch.from.position),
     to: @volume.leaf_at(side, stretch.to.position),
     kind,
-    count,
+    count: inserts.seen_in(@layout.pass(side), stretch, kind),
   }
 }
 
