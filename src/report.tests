@@ -234,6 +234,38 @@ test "what's asked for completes the volume, even if a leaf was shot twice" (
   expect pages_after_pickups(log, volume) == pages_of(volume)
 }
 
+// Each chosen image of this side is of the page that it's labeled as.
+fn expect_true_labels(log: [Text], side: Side) {
+  for label, image in chosen_in(report_on(log)) {
+    if label.ends_with(side.letter) { expect image.trim_suffix("+") == label }
+  }
+}
+
+test "overlooking a slip or a panel misnumbers none, if the other pass shot a leaf twice" (
+  volume: ShortVolume,
+  doubling: Doubling,
+  overlooked: List<u8>,
+) {
+  side = doubling.side.other()
+  expect_true_labels(overlooking(doubling.session_on(volume), side, overlooked), side)
+}
+
+test "overlooking a slip or a panel misnumbers none, if the other pass missed leaves" (
+  volume: ShortVolume,
+  side: Side,
+  overlooked: List<u8>,
+) {
+  // A pass misses a leaf's panels along with the leaf, and no log shows what both passes missed.
+  leaves = volume.map(leaf => {
+    (own, other) = if side == :front { (leaf.front, leaf.back) } else { (leaf.back, leaf.front) }
+    kept = if own == :missed { Handling.shot } else { own }
+    (front, back) = if side == :front { (kept, other) } else { (other, kept) }
+    RealLeaf { ..leaf, front, back, panels: if other == :missed { 0 } else { leaf.panels } }
+  })
+
+  expect_true_labels(overlooking(session_on(leaves), side, overlooked), side)
+}
+
 // A side that's shot, and then retaken before any other is. Each retake names any of the side's
 // shots so far, or none.
 data Sitting { retakes: List<u8?>, is_marked: Bool }
