@@ -22,6 +22,8 @@
 9. A rejection, an amendment or a late skip never changes the old reading order.
 10. A `keep` changes no label, no count and nothing in the old reading order.
 11. In a log without `keep`, a page's chosen image is its latest shot that isn't rejected.
+12. A pass that kept count, but shot fewer slips or panels where the other lost count, labels none
+    of them.
 
 ## Other rules
 - "Both reading orders" in SPEC.md are the old module's and the new one's. Each shows fronts and
@@ -49,11 +51,15 @@
   corrections below it from a line above that needs them. If the lines above it fit as they stand,
   the rest of the log isn't read.
 - A later mark on the same shot, or on a retake of it, replaces an earlier one.
-- A marked shot keeps its label, as do its panels, even between stretches that disagree.
+- A marked shot keeps its label, even between stretches that disagree. So do its panels, unless the
+  other pass shot more on that leaf, or rule 12 applies.
 - An unfinished pass is a stretch that disagrees. Marking its last shot labels the part that's done.
 - A slip is named for the last leaf before it that isn't missing, or for leaf 0 if there's none.
 - A pass that saw fewer slips or panels than the other, or none, has a row in "Counts that
   disagree". Where it lost count of the leaves, only that stretch has a row.
+- A side's rows in "Counts that disagree" are its stretches, then its slips and panels at single
+  leaves, and then those of rule 12. Those come in the order that its own pass met the other's
+  stretches, with each stretch's panels before its slips.
 - Slips and panels that are asked for by number follow their side's named pages, in the order that
   the pass met their stretches. A stretch's panels come before its slips.
 - A slip or a panel with no label stays under "Shots with no label" after a pickup.

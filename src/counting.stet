@@ -125,6 +125,55 @@ pub spec fn Walk.seen_in(self, start: Int, kind: Insert) -> Int {
   @shot_between(start, end, kind)
 }
 
+// Two positions in a pass, and the part of the volume between them.
+pub spec data Span { from: Int, to: Int }
+
+// Whether the slips or panels after this position are in the span. The panels at both ends are.
+pub spec fn Span.has(self, position: Int, kind: Insert) -> Bool {
+  @from <= position < @to + Int(kind == :panel)
+}
+
+// Where the other pass meets the stretch that starts at this stop.
+pub spec fn Walk.span_for_other(self, start: Int) -> Span {
+  far_cover = @volume.steps_to(@volume.last_leaf + 1)
+  Span {
+    from: far_cover - @known_position(@end(start + 1)),
+    to: far_cover - @known_position(start),
+  }
+}
+
+// Whether no stretch that disagrees overlaps the span. One may share an end with it.
+pub spec fn Walk.keeps_count(self, span: Span) -> Bool {
+  every start: Int {
+    if @loses_count(start) {
+      @known_position(@end(start + 1)) <= span.from or span.to <= @known_position(start)
+    }
+  }
+}
+
+// How many slips or panels counting puts in the span, of those that follow the stops before `end`.
+pub spec fn Walk.placed_in(self, span: Span, kind: Insert, end: Int) -> Int {
+  last = Size.of(end - 1) else return 0
+  @placed_in(span, kind, last)
+    + if @agrees_at(last) and span.has(@position(last), kind) { @group_size(last, kind) } else { 0 }
+}
+
+// Whether the other pass lost count in the stretch that starts at its stop `start`, and this one
+// kept count there but shot fewer slips or panels.
+pub spec fn Walk.is_short(self, start: Int, kind: Insert, other: Walk) -> Bool {
+  span = other.span_for_other(start)
+  other.loses_count(start)
+    and @keeps_count(span)
+    and @placed_in(span, kind, @pass.last_stop + 1) < other.seen_in(start, kind)
+}
+
+// Whether that's so of a stretch that has the slips or panels after this stop.
+pub spec fn Walk.is_short_around(self, stop: Int, kind: Insert, other: Walk) -> Bool {
+  any start: Int {
+    @is_short(start, kind, other) and other.span_for_other(start).has(@position(stop), kind)
+  }
+}
+
 // Both passes over a volume.
 pub spec data Count { layout: Layout, volume: Volume }
 
@@ -139,6 +188,7 @@ pub spec fn Count.has_label(self, subject: Subject) -> Bool {
     :leaf(side, stop) => @walk(side).agrees_at(stop)
     :insert(side, stop, kind, _) => @walk(side).places(stop, kind)
       and not @walk(side).is_outnumbered(stop, kind, @walk(side.other()))
+      and not @walk(side).is_short_around(stop, kind, @walk(side.other()))
     :named(_) => true
     :extra => false
   }

@@ -190,9 +190,40 @@ fn Model.label(self, shows: Shows) -> Text? {
       if kind == :leaf { return "{leaf}{letter}" }
       group = @walks[walk].all_of(kind, leaf)
       if group.size < @walks[1 - walk].all_of(kind, leaf).size { return none }
+      if @shortages(walk).any(short => short.kind == kind and short.leaves.has(leaf)) {
+        return none
+      }
+
       "{leaf}.{kind.name}{(try group.find(index)) + 1}{letter}"
     }
   }
+}
+
+// `leaves` are those that the slips or panels would have been named for.
+data Shortage { kind: Kind, leaves: List<Int>, row: Text }
+
+// Where this pass kept count, but shot fewer slips or panels than the other, which lost it.
+fn Model.shortages(self, walk: Size) -> List<Shortage> {
+  (own, other) = (@walks[walk], @walks[1 - walk])
+  var found = List<Shortage>()
+  for lost in reverse other.lost_stretches() {
+    // Two stretches overlap if a slip could be in both.
+    gaps = other.leaves_in(lost, :slip)
+    if own.lost_stretches().any(its => own.leaves_in(its, :slip).any(leaf => gaps.has(leaf))) {
+      continue
+    }
+
+    from = landmark(other.route[lost.to], other.route)
+    to = landmark(other.route[lost.from], other.route)
+    for (kind, noun) in [(Kind.fold, "panels"), (Kind.slip, "slips")] {
+      leaves = other.leaves_in(lost, kind)
+      (counted, expected) = (own.placed_on(leaves, kind), other.seen_in(lost, kind))
+      row = "of the {noun} between {from} and {to} {counted} {expected}"
+      if counted < expected { found.push(Shortage { kind, leaves, row }) }
+    }
+  }
+
+  found
 }
 
 fn Model.why_set_aside(self, shot: Int) -> Text? {
@@ -235,7 +266,7 @@ fn Model.disagreements(self, walk: Size) -> List<Text> {
     }
   }
 
-  rows
+  rows + @shortages(walk).map(short => "{side} {short.row}")
 }
 
 // A stretch that disagrees, by the indexes of its ends in the route and in the items.
@@ -467,6 +498,36 @@ fn steps_at(stops: [Stop]) -> List<Step> {
     steps.extend(stop.inserts.steps()[1..])
     if stop.pickup is some((pick, kind, number)) { steps.push(:pickup(pick, kind, number)) }
     for pick in stop.rejected { steps.push(:reject(u8(pick), 0)) }
+  }
+
+  steps
+}
+
+// Here each pass goes through the volume leaf by leaf, and only loses count here and there. So its
+// stretches that disagree are often where the other kept count, or share an end with the other's.
+test "the report matches a plain model where a pass loses count in places" (leaves: Visits) {
+  fronts = steps_through(leaves.map(((front, _)) => front))
+  backs = steps_through(leaves.map(((_, back)) => back).reversed())
+  check_against_model(List.filled(leaves.size, false), fronts, backs)
+}
+
+type Visits = List<(Visit, Visit)> where it.size <= 4
+
+data Visit { handling: Handling, inserts: Inserts }
+type Handling = shot | marked | twice(panels_between: Few, marks_first: Bool)
+
+fn steps_through(visits: [Visit]) -> List<Step> {
+  var steps = List<Step>(), unmarked = 0
+  for Visit { handling, inserts } in visits {
+    leaf = if handling == :shot or unmarked > 2 { Step.shot } else { Step.marked(unmarked) }
+    unmarked = if leaf == :shot { unmarked + 1 } else { 0 }
+    steps += match handling {
+      :shot | :marked => [leaf]
+      :twice(panels, true) => [leaf] + List.filled(panels, Step.panel) + [Step.shot]
+      :twice(panels, false) => [Step.shot] + List.filled(panels, Step.panel) + [leaf]
+    }
+
+    steps.extend(inserts.steps()[1..])
   }
 
   steps

@@ -1,7 +1,7 @@
 // The new labeling: decides which page each subject is, from the layout alone.
 import ./counting { Count, Walk }
 import ./events { Mistake }
-import ./inserts
+import ./inserts { Shortage, Shortages }
 import ./pages { Insert, Page, Sheet, Side }
 import ./session { Layout, Pass, Subject }
 import ./stretches { Anchor, Anchors, Stretch }
@@ -12,6 +12,8 @@ pub type Placement {
   pub readonly layout: Layout,  // What it was made from.
   fronts: PlacedPass,
   backs: PlacedPass,
+  front_shortages: Shortages,
+  back_shortages: Shortages,
 }
   claim @fronts.is_placed(Walk { pass: @layout.fronts, side: :front, volume: @volume })
   claim @backs.is_placed(Walk { pass: @layout.backs, side: :back, volume: @volume })
@@ -53,7 +55,7 @@ pub data Group { leaf: Size, kind: Insert }
 pub data Disagreement { side: Side, place: Place, counted: Size, expected: Size }
 
 // A stretch lies between two leaves, which are in shooting order and may be covers.
-pub type Place = between(Size, Size) | group(Group)
+pub type Place = between(Size, Size) | group(Group) | inserts_between(Insert, Size, Size)
 
 // Some slips or panels in a stretch whose count disagrees, where they have no names to go by.
 pub data Unnamed { from: Size, to: Size, kind: Insert, count: Size }
@@ -87,7 +89,14 @@ pub fn Placement.new(layout: Layout) -> Placement {
   volume = Volume(last_leaf, layout.missing)
   fronts = place(layout.fronts, :front, volume)
   backs = place(layout.backs, :back, volume)
-  Placement { volume, layout, fronts, backs }
+  Placement {
+    volume,
+    layout,
+    fronts,
+    backs,
+    front_shortages: Shortages(layout.fronts, fronts.anchors, layout.backs, backs.anchors),
+    back_shortages: Shortages(layout.backs, backs.anchors, layout.fronts, fronts.anchors),
+  }
 }
 
 // Returns none if the subject is an extra, or is in a stretch whose count disagrees.
@@ -108,6 +117,7 @@ pub fn Placement.page_of(self, subject: Subject) -> Page? {
     }
     :insert(side, stop, kind, nth) => {
       group = try @pass(side).group_after(stop, kind, @volume)
+      if @shortages(side).has(try @pass(side).positions[stop], kind) { return none }
       number = try insert_number(side, nth, @count(side, group), @count(side.other(), group))
       Page { sheet: Sheet { leaf: group.leaf, part: :insert(kind, number) }, side }
     }
@@ -173,6 +183,11 @@ pub fn Placement.disagreements(self, side: Side) -> List<Disagreement> {
 
     if @shortfall(side, stop, :panel) is some(panels) { found.push(panels) }
     if @shortfall(side, stop, :slip) is some(slips) { found.push(slips) }
+  }
+
+  for Shortage { from, to, kind, counted, expected } in @shortages(side).in_order {
+    place = Place.inserts_between(kind, @volume.leaf_at(side, from), @volume.leaf_at(side, to))
+    found.push(Disagreement { side, place, counted, expected })
   }
 
   found
@@ -282,6 +297,13 @@ fn Placement.pass(self, side: Side) -> read PlacedPass {
   match side {
     :front => @fronts
     :back => @backs
+  }
+}
+
+fn Placement.shortages(self, side: Side) -> read Shortages {
+  match side {
+    :front => @front_shortages
+    :back => @back_shortages
   }
 }
 

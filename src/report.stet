@@ -199,6 +199,7 @@ fn where_is(found: Disagreement, volume: Volume) -> Text {
       :panel => "of the foldout on leaf {group.leaf}"
       :slip => "of the slips after {landmark(group.leaf, volume)}"
     }
+    :inserts_between(kind, from, to) => "of the {kind.name}s {between(from, to, volume)}"
   }
 
   "{found.side.plural} {place}"

@@ -26,6 +26,20 @@ pub fn between(anchors: Anchors) -> List<Stretch> {
   List.filled_by(anchors.size - 1, i => Stretch { from: anchors[i], to: anchors[i + 1] })
 }
 
+// Returns the stop at position `from`, if the pass keeps count from there to `to`. A stretch that
+// disagrees may end at the one, or start at the other.
+pub fn counted_from(anchors: Anchors, from: Size, to: Size) -> Size? {
+  require anchors[0].position <= from < to <= anchors[anchors.size - 1].position
+
+  first = anchors.partition_point(anchor => anchor.position <= from) - 1
+  last = anchors.partition_point(anchor => anchor.position < to)
+  for i in first..last {
+    if not Stretch { from: anchors[i], to: anchors[i + 1] }.agrees() { return none }
+  }
+
+  anchors[first].stop + (from - anchors[first].position)
+}
+
 // Returns each stop's position. A leaf that was missed or shot twice could be anywhere in its
 // stretch, so a stretch that disagrees gets no positions at all.
 pub fn positions(anchors: Anchors) -> List<Size?> {
