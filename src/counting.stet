@@ -2,6 +2,7 @@
 // placement.stet has to meet.
 import ./pages { Insert, Page, Side }
 import ./session { Layout, Pass, Subject }
+import ./stretches { Anchors }
 import ./volume { Volume }
 
 // One pass over a volume.
@@ -30,6 +31,17 @@ pub spec fn Walk.known_position(self, stop: Int) -> Int {
   }
 
   @volume.steps_to(@volume.last_leaf + 1)
+}
+
+// The anchors are the stops that are known, with none left out.
+pub spec fn are_anchors(anchors: Anchors, walk: Walk) -> Bool {
+  anchors[anchors.size - 1].stop == walk.pass.last_stop + 1
+    and (every anchor in anchors {
+      walk.is_known(anchor.stop) and anchor.position == walk.known_position(anchor.stop)
+    })
+    and every i in 1..anchors.size {
+      every stop in anchors[i - 1].stop + 1..anchors[i].stop { not walk.is_known(stop) }
+    }
 }
 
 // The leaf number at a mark or a cover.
@@ -153,6 +165,8 @@ pub spec fn Walk.keeps_count(self, span: Span) -> Bool {
 
 // How many slips or panels counting puts in the span, of those that follow the stops before `end`.
 pub spec fn Walk.placed_in(self, span: Span, kind: Insert, end: Int) -> Int {
+  decreases end
+
   last = Size.of(end - 1) else return 0
   @placed_in(span, kind, last)
     + if @agrees_at(last) and span.has(@position(last), kind) { @group_size(last, kind) } else { 0 }
@@ -161,6 +175,8 @@ pub spec fn Walk.placed_in(self, span: Span, kind: Insert, end: Int) -> Int {
 // Whether the other pass lost count in the stretch that starts at its stop `start`, and this one
 // kept count there but shot fewer slips or panels.
 pub spec fn Walk.is_short(self, start: Int, kind: Insert, other: Walk) -> Bool {
+  opaque
+
   span = other.span_for_other(start)
   other.loses_count(start)
     and @keeps_count(span)
@@ -169,6 +185,8 @@ pub spec fn Walk.is_short(self, start: Int, kind: Insert, other: Walk) -> Bool {
 
 // Whether that's so of a stretch that has the slips or panels after this stop.
 pub spec fn Walk.is_short_around(self, stop: Int, kind: Insert, other: Walk) -> Bool {
+  opaque
+
   any start: Int {
     @is_short(start, kind, other) and other.span_for_other(start).has(@position(stop), kind)
   }
@@ -235,5 +253,73 @@ proof fn known_positions_rise(walk: Walk, earlier: Int, later: Int) {
   require walk.is_sound() and walk.is_known(earlier) and walk.is_known(later)
   claim if 0 <= earlier < later <= walk.pass.last_stop + 1 {
     walk.known_position(earlier) < walk.known_position(later)
+  }
+}
+
+// Each stop that's known is one of the anchors up to this one, if it isn't past that.
+pub proof fn known_stops_are_anchors(anchors: Anchors, walk: Walk, stop: Int, last: Int) {
+  require are_anchors(anchors, walk) and 0 <= last < anchors.size
+  require walk.is_known(stop) and 0 <= stop < anchors[last].stop
+  claim any i in 1..last + 1 { anchors[i - 1].stop == stop }
+  decreases last
+
+  if stop < anchors[last - 1].stop { known_stops_are_anchors(anchors, walk, stop, last - 1) }
+}
+
+// A pass that keeps count through a span has one stop for each of its leaves, so what counting puts
+// there is what was shot between the first of those stops and the last.
+pub proof fn placed_in_are_shot_between(walk: Walk, span: Span, first: Int, kind: Insert) {
+  require walk.is_counted_from(first, span)
+  claim walk.placed_in(span, kind, walk.pass.last_stop + 1)
+    == walk.shot_between(first, first + span.to - span.from, kind)
+
+  counts_through(walk, span, first, span.to - span.from)
+  adds_up(walk, span, first, kind, walk.pass.last_stop + 1)
+}
+
+pub spec fn Walk.is_counted_from(self, first: Int, span: Span) -> Bool {
+  @is_sound()
+    and span.from < span.to <= @volume.steps_to(@volume.last_leaf + 1)
+    and @keeps_count(span)
+    and 0 <= first <= @pass.last_stop
+    and @agrees_at(first)
+    and @position(first) == span.from
+}
+
+proof fn counts_through(walk: Walk, span: Span, first: Int, leaves: Int) {
+  require walk.is_counted_from(first, span) and 0 <= leaves <= span.to - span.from
+  claim first + leaves <= walk.pass.last_stop + 1
+  claim every stop in first..first + leaves + 1 {
+    walk.agrees_at(stop) and walk.position(stop) == span.from + stop - first
+  }
+
+  decreases leaves
+
+  if leaves > 0 {
+    counts_through(walk, span, first, leaves - 1)
+    stop = first + leaves - 1
+    prove walk.agrees_at(stop) and walk.position(stop) == span.from + leaves - 1
+    prove stop <= walk.pass.last_stop
+    prove walk.end(walk.start(stop) + 1) == walk.end(stop + 1)
+    known_positions_rise(walk, walk.start(stop), walk.end(stop + 1))
+    prove not walk.loses_count(walk.start(stop))
+    prove walk.agrees_at(stop + 1) and walk.position(stop + 1) == span.from + leaves
+  }
+}
+
+proof fn adds_up(walk: Walk, span: Span, first: Int, kind: Insert, end: Int) {
+  require walk.is_counted_from(first, span) and 0 <= end <= walk.pass.last_stop + 1
+
+  spec last = first + span.to - span.from
+  claim walk.placed_in(span, kind, end)
+    == shot_after(walk.pass, first, min(end, last + Int(kind == :panel)), kind)
+
+  decreases end
+
+  if end > 0 {
+    counts_through(walk, span, first, span.to - span.from)
+    positions_rise(walk, end - 1, first)
+    positions_rise(walk, last, end - 1)
+    adds_up(walk, span, first, kind, end - 1)
   }
 }

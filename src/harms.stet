@@ -107,6 +107,22 @@ pub proof fn unplaced_inserts_are_counted(walk: Walk, stop: Size, kind: Insert) 
   claim walk.seen_in(walk.start(stop), kind) >= walk.group_size(stop, kind)
 }
 
+// A pass that kept count, but shot fewer slips or panels where the other lost count, gives none of
+// its own a label between those two leaves. So none can be paired with another sheet's image.
+pub proof fn short_pass_labels_none(count: Count, start: Int, subject: Subject, page: Page) {
+  require count.is_sound() and count.layout.has_counted(subject) and count.is_label(subject, page)
+
+  spec other = count.walk(page.side.other())
+  spec from = other.known_leaf(start)
+  spec to = other.known_leaf(other.end(start + 1))
+  claim if subject is :insert(_, _, kind, _)
+      and count.walk(page.side).is_short(start, kind, other) {
+    page.sheet.leaf < min(from, to)
+      or page.sheet.leaf > max(from, to)
+      or (page.sheet.leaf == max(from, to) and kind == :slip)
+  }
+}
+
 // Counting gives no shot another leaf's place, as long as the marks are right and the photographer
 // only misses leaves. `really` has the position that each stop was really at.
 pub proof fn missed_leaves_mislead_nobody(walk: Walk, really: [Int], stop: Int) {

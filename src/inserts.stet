@@ -1,33 +1,77 @@
 // Counts the slips and panels in a stretch that disagrees, where they have no names to go by, and
 // checks the other pass's against them.
-import ./counting
-import ./pages { Insert }
-import ./session { Pass }
+import ./counting { Count, Span, Walk, are_anchors }
+import ./pages { Insert, Side }
+import ./session { Layout, Pass }
 import ./stretches { Anchors, Stretch }
+import ./volume { Volume }
 
 // Two positions between which a pass kept count of the leaves, but shot fewer slips or panels than
 // the other, which lost count there.
 pub data Shortage { from: Size, to: Size, kind: Insert, counted: Size, expected: Size }
+
+spec fn Shortage.has(self, position: Int, kind: Insert) -> Bool {
+  @kind == kind and Span { from: @from, to: @to }.has(position, kind)
+}
+
+// Whether it's what counting finds for the stretch that starts at the other pass's stop `start`.
+spec fn Shortage.is_for(self, start: Int, walk: Walk, other: Walk) -> Bool {
+  span = other.span_for_other(start)
+  walk.is_short(start, @kind, other)
+    and @from == span.from
+    and @to == span.to
+    and @counted == walk.placed_in(span, @kind, walk.pass.last_stop + 1)
+    and @expected == other.seen_in(start, @kind)
+}
 
 // All of one pass's shortages.
 pub type Shortages {
   pub readonly in_order: List<Shortage> = [],  // As the pass met them, panels before slips.
   places: Set<(Size, Insert)> = Set(),
 }
-
-pub fn Shortages.new(own: Pass, anchors: Anchors, other: Pass, others: Anchors) -> Shortages {
-  far_cover = anchors[anchors.size - 1].position
-  var found = Shortages {}
-  for stretch in reverse stretches.between(others) {
-    if stretch.agrees() { continue }
-    from = far_cover - stretch.to.position
-    to = far_cover - stretch.from.position
-    start = stretches.counted_from(anchors, from, to) else continue
-    for kind in Insert.all {
-      counted = shot_between(own, start, start + to - from, kind)
-      expected = seen_in(other, stretch, kind)
-      if counted < expected { found.add(Shortage { from, to, kind, counted, expected }) }
+  claim every position: Size {
+    every kind: Insert {
+      @places.has((position, kind)) == any each in @in_order { each.has(position, kind) }
     }
+  }
+
+// Whether it has those of the other pass's stretches from this stop on, and no false ones.
+pub spec fn Shortages.are_found(self, walk: Walk, other: Walk, stop: Int) -> Bool {
+  opaque
+
+  (every each in @in_order {
+    any start: Int { each.is_for(start, walk, other) }
+  })
+    and every start in stop..other.pass.last_stop + 1 {
+      every kind: Insert {
+        if walk.is_short(start, kind, other) {
+          any each in @in_order { each.kind == kind and each.is_for(start, walk, other) }
+        }
+      }
+    }
+}
+
+// `own` are the anchors of this side's pass, and `others` are the other's.
+pub fn Shortages.new(
+  layout: Layout,
+  volume: Volume,
+  side: Side,
+  own: Anchors,
+  others: Anchors,
+) -> Shortages {
+  spec walk = Count { layout, volume }.walk(side)
+  spec other = Count { layout, volume }.walk(side.other())
+  proved require walk.is_sound() and are_anchors(own, walk)
+  proved require other.is_sound() and are_anchors(others, other)
+  claim result.are_found(walk, other, 0)
+
+  var found = Shortages {}
+  for left, stretch in reverse stretches.between(others) {
+    invariant found.are_found(walk, other, others[left].stop)
+
+    prove other.end(stretch.from.stop + 1) == stretch.to.stop
+    if shortage_in(layout, volume, side, own, stretch, :panel) is some(panels) { found.add(panels) }
+    if shortage_in(layout, volume, side, own, stretch, :slip) is some(slips) { found.add(slips) }
   }
 
   found
@@ -36,11 +80,89 @@ pub fn Shortages.new(own: Pass, anchors: Anchors, other: Pass, others: Anchors) 
 // Whether the slips or panels after this position are in a shortage.
 pub fn Shortages.has(self, position: Size, kind: Insert) -> Bool { @places.has((position, kind)) }
 
+pub proof fn has_each_short_stop(
+  found: Shortages,
+  walk: Walk,
+  other: Walk,
+  stop: Int,
+  kind: Insert,
+) {
+  require found.are_found(walk, other, 0)
+  claim if Size.of(walk.position(stop)) is some(position) {
+    found.has(position, kind) == walk.is_short_around(stop, kind, other)
+  }
+}
+
 fn Shortages.add(edit self, shortage: Shortage) {
-  @in_order.push(shortage)
+  claim @in_order == old @in_order + [shortage]
+
   for position in shortage.from..shortage.to + Int(shortage.kind == :panel) {
+    invariant every place: Size {
+      every kind: Insert {
+        @places.has((place, kind))
+          == ((old @places).has((place, kind)) or (place < position and shortage.has(place, kind)))
+      }
+    }
+
     _ = @places.add((position, shortage.kind))
   }
+
+  @in_order.push(shortage)
+}
+
+// Compares this side's pass, whose anchors these are, with a stretch of the other's.
+fn shortage_in(
+  layout: Layout,
+  volume: Volume,
+  side: Side,
+  anchors: Anchors,
+  stretch: Stretch,
+  kind: Insert,
+) -> Shortage? {
+  spec walk = Count { layout, volume }.walk(side)
+  spec other = Count { layout, volume }.walk(side.other())
+  proved require walk.is_sound() and are_anchors(anchors, walk)
+  proved require other.is_known(stretch.from.stop)
+    and other.end(stretch.from.stop + 1) == stretch.to.stop
+    and stretch.from.stop <= other.pass.last_stop
+    and stretch.from.position == other.known_position(stretch.from.stop)
+    and stretch.to.position == other.known_position(stretch.to.stop)
+  claim if result is some(found) {
+    found.kind == kind and found.is_for(stretch.from.stop, walk, other)
+  } else {
+    not walk.is_short(stretch.from.stop, kind, other)
+  }
+
+  if stretch.agrees() { return none }
+  from = volume.far_cover() - stretch.to.position
+  to = volume.far_cover() - stretch.from.position
+  start = try counted_from(anchors, proof_only(walk), from, to)
+  proof counting.placed_in_are_shot_between(walk, Span { from, to }, start, kind)
+  counted = shot_between(layout.pass(side), start, start + to - from, kind)
+  expected = seen_in(layout.pass(side.other()), stretch, kind)
+  if counted < expected { Shortage { from, to, kind, counted, expected } } else { none }
+}
+
+fn counted_from(anchors: Anchors, walk: ProofOnly<Walk>, from: Size, to: Size) -> Size? {
+  proved require walk.is_sound() and are_anchors(anchors, walk)
+  claim (result is not none) == walk.keeps_count(Span { from, to })
+  claim if result is some(stop) {
+    stop <= walk.pass.last_stop
+      and walk.agrees_at(stop)
+      and walk.position(stop) == from
+      and from < to <= walk.volume.steps_to(walk.volume.last_leaf + 1)
+  }
+
+  prove every i in 1..anchors.size { walk.end(anchors[i - 1].stop + 1) == anchors[i].stop }
+  prove every start: Int {
+    if walk.loses_count(start) {
+      any i in 1..anchors.size { anchors[i - 1].stop == start }
+    }
+  } by {
+    counting.known_stops_are_anchors(anchors, walk, start, anchors.size - 1)
+  }
+
+  stretches.counted_from(anchors, from, to)
 }
 
 // How many slips or panels the stretch is known to have. A panel with no place may belong to a

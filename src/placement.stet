@@ -1,5 +1,5 @@
 // The new labeling: decides which page each subject is, from the layout alone.
-import ./counting { Count, Walk }
+import ./counting { Count, Walk, are_anchors }
 import ./events { Mistake }
 import ./inserts { Shortage, Shortages }
 import ./pages { Insert, Page, Sheet, Side }
@@ -17,6 +17,16 @@ pub type Placement {
 }
   claim @fronts.is_placed(Walk { pass: @layout.fronts, side: :front, volume: @volume })
   claim @backs.is_placed(Walk { pass: @layout.backs, side: :back, volume: @volume })
+  claim @front_shortages.are_found(
+    Walk { pass: @layout.fronts, side: :front, volume: @volume },
+    Walk { pass: @layout.backs, side: :back, volume: @volume },
+    0,
+  )
+  claim @back_shortages.are_found(
+    Walk { pass: @layout.backs, side: :back, volume: @volume },
+    Walk { pass: @layout.fronts, side: :front, volume: @volume },
+    0,
+  )
 
 pub spec fn Placement.rule(self) -> Count { Count { layout: @layout, volume: @volume } }
 
@@ -94,8 +104,8 @@ pub fn Placement.new(layout: Layout) -> Placement {
     layout,
     fronts,
     backs,
-    front_shortages: Shortages(layout.fronts, fronts.anchors, layout.backs, backs.anchors),
-    back_shortages: Shortages(layout.backs, backs.anchors, layout.fronts, fronts.anchors),
+    front_shortages: Shortages(layout, volume, :front, fronts.anchors, backs.anchors),
+    back_shortages: Shortages(layout, volume, :back, backs.anchors, fronts.anchors),
   }
 }
 
@@ -117,13 +127,25 @@ pub fn Placement.page_of(self, subject: Subject) -> Page? {
     }
     :insert(side, stop, kind, nth) => {
       group = try @pass(side).group_after(stop, kind, @volume)
-      if @shortages(side).has(try @pass(side).positions[stop], kind) { return none }
+      if @is_short_around(side, stop, kind) { return none }
+      proof counts_compare(self, side, stop, kind, group)
       number = try insert_number(side, nth, @count(side, group), @count(side.other(), group))
       Page { sheet: Sheet { leaf: group.leaf, part: :insert(kind, number) }, side }
     }
     :named(page) => page
     :extra => none
   }
+}
+
+// Whether the slips or panels after this stop are where the other pass lost count, but shot more.
+fn Placement.is_short_around(self, side: Side, stop: Size, kind: Insert) -> Bool {
+  spec walk = @rule().walk(side)
+  claim if stop <= walk.pass.last_stop and walk.agrees_at(stop) {
+    result == walk.is_short_around(stop, kind, @rule().walk(side.other()))
+  }
+
+  proof inserts.has_each_short_stop(@shortages(side), walk, @rule().walk(side.other()), stop, kind)
+  @pass(side).positions[stop] is some(position) and @shortages(side).has(position, kind)
 }
 
 // A pickup is only checked once the log has ended, since the count may be corrected after it.
@@ -293,6 +315,21 @@ fn Placement.count(self, side: Side, group: Group) -> Size {
   @pass(side).group_sizes.get(group) else 0
 }
 
+proof fn counts_compare(placed: Placement, side: Side, stop: Size, kind: Insert, group: Group) {
+  spec walk = placed.rule().walk(side)
+  spec other = placed.rule().walk(side.other())
+  claim if walk.pass.inserts.has((stop, kind)) and is_group(group, walk, stop, kind) {
+    placed.count(side, group) == walk.group_size(stop, kind)
+      and (walk.group_size(stop, kind) < placed.count(side.other(), group))
+        == walk.is_outnumbered(stop, kind, other)
+  }
+
+  prove has_group_sizes(placed.pass(side).group_sizes, walk)
+  prove has_group_sizes(placed.pass(side.other()).group_sizes, other)
+  sizes_are_counted(placed.pass(side).group_sizes, walk, stop, kind, group)
+  larger_sizes_outnumber(placed.pass(side.other()).group_sizes, walk, other, stop, kind, group)
+}
+
 fn Placement.pass(self, side: Side) -> read PlacedPass {
   match side {
     :front => @fronts
@@ -412,17 +449,6 @@ fn anchors_of(pass: Pass, side: Side, volume: Volume) -> Anchors {
   anchors
 }
 
-// The anchors are the stops that are known, with none left out.
-spec fn are_anchors(anchors: Anchors, walk: Walk) -> Bool {
-  anchors[anchors.size - 1].stop == walk.pass.last_stop + 1
-    and (every anchor in anchors {
-      walk.is_known(anchor.stop) and anchor.position == walk.known_position(anchor.stop)
-    })
-    and every i in 1..anchors.size {
-      every stop in anchors[i - 1].stop + 1..anchors[i].stop { not walk.is_known(stop) }
-    }
-}
-
 // Counting off each stretch, up to this anchor, gives each stop its position.
 proof fn counts_off(positions: [Size?], anchors: Anchors, walk: Walk, last: Int) {
   require are_anchors(anchors, walk) and 0 <= last < anchors.size
@@ -458,5 +484,33 @@ spec fn were_counted(sizes: Map<Group, Size>, walk: Walk) -> Bool {
     any (stop, kind), count in walk.pass.inserts {
       is_group(group, walk, stop, kind) and count == size
     }
+  }
+}
+
+proof fn sizes_are_counted(
+  sizes: Map<Group, Size>,
+  walk: Walk,
+  stop: Size,
+  kind: Insert,
+  group: Group,
+) {
+  require has_group_sizes(sizes, walk)
+  claim if walk.pass.inserts.has((stop, kind)) and is_group(group, walk, stop, kind) {
+    (sizes.get(group) else 0) == walk.group_size(stop, kind)
+  }
+}
+
+proof fn larger_sizes_outnumber(
+  others: Map<Group, Size>,
+  walk: Walk,
+  other: Walk,
+  stop: Size,
+  kind: Insert,
+  group: Group,
+) {
+  require has_group_sizes(others, other) and identical(walk.volume, other.volume)
+  claim if is_group(group, walk, stop, kind) {
+    (walk.group_size(stop, kind) < (others.get(group) else 0))
+      == walk.is_outnumbered(stop, kind, other)
   }
 }

@@ -30,7 +30,20 @@ pub fn between(anchors: Anchors) -> List<Stretch> {
 // disagrees may end at the one, or start at the other.
 pub fn counted_from(anchors: Anchors, from: Size, to: Size) -> Size? {
   require anchors[0].position <= from < to <= anchors[anchors.size - 1].position
+  claim (result is none) == any i in 1..anchors.size {
+    not Stretch { from: anchors[i - 1], to: anchors[i] }.agrees()
+      and anchors[i - 1].position < to
+      and from < anchors[i].position
+  }
 
+  claim if result is some(stop) {
+    any i in 1..anchors.size {
+      anchors[i - 1].position <= from < anchors[i].position
+        and stop - anchors[i - 1].stop == from - anchors[i - 1].position
+    }
+  }
+
+  proof anchors_rise(anchors)
   first = anchors.partition_point(anchor => anchor.position <= from) - 1
   last = anchors.partition_point(anchor => anchor.position < to)
   for i in first..last {
@@ -38,6 +51,12 @@ pub fn counted_from(anchors: Anchors, from: Size, to: Size) -> Size? {
   }
 
   anchors[first].stop + (from - anchors[first].position)
+}
+
+proof fn anchors_rise(anchors: Anchors) {
+  claim every later in 0..anchors.size {
+    every earlier in 0..later { anchors[earlier].position < anchors[later].position }
+  }
 }
 
 // Returns each stop's position. A leaf that was missed or shot twice could be anywhere in its
