@@ -581,6 +581,44 @@ test "a late skip adds a leaf, and doesn't change what a retake replaces" with s
   })
 }
 
+test "a late skip after a leaf leaves it its foldout" with scenarios {
+  with_tool(() => {
+    log = "leaves 3; shot f1; foldout p; shot f3; turn; shot b3; shot b2; shot b1; foldout q; "
+      + "skip after f1"
+    expect rows(log, "New reading order") == "1 f1 b1; 1.fold1 p q; 2 - b2; 3 f3 b3"
+    expect rows(log, needed) == "front 2r"
+  })
+}
+
+test "a late skip goes below a leaf's panels as the other corrections leave them" with scenarios {
+  with_tool(() => {
+    fronts = "shot f1; retake f1b; foldout p1; shot chart; shot p2; slip s; "
+      + "shot f3; foldout p3; foldout p4"
+    backs = "shot b4; foldout q4; shot b3; foldout q3; slip t; shot b1; foldout q2; foldout q1"
+    found = "skip after f1b; amend chart extra; amend p2 foldout; skip after p3; skip after t"
+    log = "leaves 4; {fronts}; turn; {backs}; {found}"
+    expect rows(log, "New reading order")
+      == "1 f1b b1; 1.fold1 p1 q1; 1.fold2 p2 q2; 2 - -; 2.slip1 s t; "
+        + "3 f3 b3; 3.fold1 p3 q3; 4 - b4; 4.fold1 p4 q4"
+    expect rows(log, disagreeing) == "none"
+    expect rows(log, needed) == "front 2r; front 4r; back 2v"
+
+    // Another late skip ends the leaf's panels, so both missed leaves come before q.
+    parted = "leaves 3; shot a; foldout p; foldout q; skip after a; "
+      + each("skip after p", "skip before q")
+    expect rows(parted, "New reading order") == "1 a -; 1.fold1 p -; 2 to 3 - -; 3.fold1 q -"
+  })
+}
+
+test "a late skip after a leaf doesn't take up the pass after a later pickup" with scenarios {
+  with_tool(() => {
+    expect_refusal(
+      "leaves 2; shot a; foldout p; pickup x 1r; {each("slip s", "foldout q")}; skip after a",
+      "line 5: {after_pickup}",
+    )
+  })
+}
+
 test "each late skip counts, even beside an extra" with scenarios {
   with_tool(() => {
     log = "leaves 4; shot a; shot x; shot b; amend x extra; skip after x; "
