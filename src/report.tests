@@ -266,6 +266,37 @@ test "overlooking a slip or a panel misnumbers none, if the other pass missed le
   expect_true_labels(overlooking(session_on(leaves), side, overlooked), side)
 }
 
+test "a missed leaf can be logged late, after the leaf or the slip that came before it" (
+  volume: List<RealLeaf>,
+) {
+  // Here a leaf that's skipped was overlooked at the time, so it has no panels to shoot.
+  leaves = with_none_missed(volume).map(leaf => {
+    if leaf.front == :skipped or leaf.back == :skipped {
+      RealLeaf { ..leaf, panels: 0 }
+    } else {
+      leaf
+    }
+  })
+
+  var log = List<Text>(), late = List<Text>(), latest: Text? = none
+  for line in session_on(leaves) {
+    match line.words().list() {
+      ["shot" | "slip", image] => latest = image
+      ["turn"] => latest = none
+      else => {}
+    }
+
+    if line == "skip" and latest is some(image) {
+      late.push("skip after {image}")
+    } else {
+      log.push(line)
+    }
+  }
+
+  for side in Side.all { expect_true_labels(log + late, side) }
+  expect pages_after_pickups(log + late, leaves) == pages_of(leaves)
+}
+
 // A side that's shot, and then retaken before any other is. Each retake names any of the side's
 // shots so far, or none.
 data Sitting { retakes: List<u8?>, is_marked: Bool }
