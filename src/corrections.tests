@@ -102,7 +102,7 @@ fn Logged.rewritten(self) -> List<(Int, Text)> {
     }
   }
 
-  var right = List<(Int, Text)>()
+  var right = List<(Int, Text)>(), after_leaves = List<Text>()
   for i, line in @explicit {
     match line.words().list() {
       ["amend", ..] | ["skip", _, _] => {}
@@ -110,11 +110,25 @@ fn Logged.rewritten(self) -> List<(Int, Text)> {
         kind = kinds.get(image) else "{command}"
         for _ in 0..skips.count(skip => skip == "before {image}") { right.push((i + 1, "skip")) }
         if kind != "extra" { right.push((i + 1, "{kind} {image}")) }
-        for _ in 0..skips.count(skip => skip == "after {image}") { right.push((i + 1, "skip")) }
+        for _ in 0..skips.count(skip => skip == "after {image}") {
+          if kind == "shot" { after_leaves.push(image) } else { right.push((i + 1, "skip")) }
+        }
       }
       [_, image, ..] if kinds.get(@first_take(image)) == "extra" => {}
       else => right.push((i + 1, line))
     }
+  }
+
+  // These go below their leaves' last panels, as all the other corrections have left them.
+  for image in after_leaves {
+    var last = right.find_where(((_, line)) => line == "shot {image}") else panic("it's a `shot`")
+    for at in last + 1..right.size {
+      command = right[at].1.words().first()
+      if command is "shot" | "skip" | "turn" { break }
+      if command is "foldout" { last = at }
+    }
+
+    right.insert(last + 1, (right[last].0, "skip"))
   }
 
   right

@@ -114,36 +114,58 @@ pub fn Transcript.session(self) -> Session {
   // The corrected log has no slip or panel between a pickup and the next `shot`, `skip` or `turn`.
   claim if succeeds { never_guesses(@lines) }
 
-  var session = Session()
+  var session = Session(), waiting: Size = 0
   for done, line in @lines {
     invariant session.subjects.size == shots_in(@lines[..done])
     invariant has_subjects(session, @lines[..done])
     invariant has_rejections(session, @lines[..done])
     invariant session.picks == picks_in(@lines[..done])
     invariant has_keep(@lines[..done]) or session.has_no_keeps()
-    invariant stops_in(session) == @lines[..done].sum(each => each.stops())
+    invariant stops_in(session) + waiting == @lines[..done].sum(each => each.stops())
     invariant session.has_left_pass == has_left_pass(@lines[..done])
     invariant never_guesses(@lines[..done])
+    invariant waiting == 0 or not session.has_left_pass
 
-    line.play(edit session) catch Mistake(mistake) {
+    line.play(edit session, edit waiting) catch Mistake(mistake) {
       fail Refusal { line_number: line.number, mistake }
     }
   }
 
+  skip(edit session, waiting)
   session
 }
 
-fn Line.play(self, edit session: Session) {
-  claim if succeeds { stops_in(session) == stops_in(old session) + @stops() }
+// A late skip after a leaf's shot belongs below that leaf's last panel. So it's kept `waiting` for
+// as long as another panel could follow. No line that it waits through depends on where it is.
+fn Line.play(self, edit session: Session, edit waiting: Size) {
+  proved require waiting == 0 or not session.has_left_pass
+  claim if succeeds {
+    stops_in(session) + waiting == stops_in(old session) + old waiting + @stops()
+  }
+
   claim if succeeds {
     session.has_left_pass == @leaves_pass(old session.has_left_pass)
+      and (waiting == 0 or not session.has_left_pass)
   }
 
   claim if @needs_pass() and old session.has_left_pass { fails }
 
-  skip(edit session, @skips_before)
+  if @ends_panels() { skip(edit session, replace(edit waiting, 0) + @skips_before) }
   steps.play(edit session, @step)
-  skip(edit session, @skips_after)
+  if @step is :photograph(:shot) {
+    waiting = @skips_after
+  } else if @skips_after > 0 {
+    skip(edit session, replace(edit waiting, 0) + @skips_after)
+  }
+}
+
+// Whether the leaf above this line can have no panel from here on.
+fn Line.ends_panels(self) -> Bool {
+  @skips_before > 0 or match @step {
+    :photograph(:shot | :slip) | :pickup(_) | :skip | :turn => true
+    :photograph(:foldout | :extra) | :retake(_) => false
+    :leaves(_) | :mark(..) | :missing(_) | :reject(..) | :keep(_) => false
+  }
 }
 
 fn skip(edit session: Session, count: Size) {
