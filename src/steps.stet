@@ -42,6 +42,12 @@ pub fn play(edit session: Session, step: Step) {
     session.subjects.last() == :leaf(session.side, session.layout.pass(session.side).last_stop)
   }
 
+  claim if succeeds and step is :photograph(:foldout) {
+    session.subjects.last() is some(:insert(side, stop, :panel, _))
+      and side == session.side
+      and stop == session.layout.pass(side).last_stop
+  }
+
   // No slip or panel is accepted between a pickup and the next `shot`, `skip` or `turn`.
   claim if step is :photograph(:slip | :foldout) and old session.has_left_pass { fails }
   claim if succeeds {

@@ -114,6 +114,9 @@ pub fn Transcript.session(self) -> Session {
   // The corrected log has no slip or panel between a pickup and the next `shot`, `skip` or `turn`.
   claim if succeeds { never_guesses(@lines) }
 
+  // A late skip after a leaf's shot takes none of that leaf's panels away.
+  claim if succeeds { keeps_panels(result, @lines) }
+
   var session = Session(), waiting: Size = 0
   for done, line in @lines {
     invariant session.subjects.size == shots_in(@lines[..done])
@@ -125,6 +128,8 @@ pub fn Transcript.session(self) -> Session {
     invariant session.has_left_pass == has_left_pass(@lines[..done])
     invariant never_guesses(@lines[..done])
     invariant waiting == 0 or not session.has_left_pass
+    invariant keeps_panels(session, @lines[..done])
+    invariant if open_leaf(@lines[..done]) is some(shot) { is_latest_leaf(session, shot) }
 
     line.play(edit session, edit waiting) catch Mistake(mistake) {
       fail Refusal { line_number: line.number, mistake }
@@ -149,6 +154,20 @@ fn Line.play(self, edit session: Session, edit waiting: Size) {
   }
 
   claim if @needs_pass() and old session.has_left_pass { fails }
+  claim if succeeds and @step is :photograph(:shot) {
+    is_latest_leaf(session, old session.subjects.size)
+  }
+
+  claim if succeeds and not @ends_panels() {
+    every shot: Int {
+      if is_latest_leaf(old session, shot) {
+        (@skips_after > 0 or is_latest_leaf(session, shot))
+          and if @step is :photograph(:foldout) {
+            is_panel_of(session, old session.subjects.size, shot)
+          }
+      }
+    }
+  }
 
   if @ends_panels() { skip(edit session, replace(edit waiting, 0) + @skips_before) }
   steps.play(edit session, @step)
@@ -238,6 +257,37 @@ spec fn never_guesses(lines: [Line]) -> Bool {
   every at, line in lines {
     if line.needs_pass() { not has_left_pass(lines[..at]) }
   }
+}
+
+// The latest `shot` of these lines, unless a slip, a pickup, the turn or a skip has followed it.
+// Its own late skips don't count.
+spec fn open_leaf(lines: [Line]) -> Int? {
+  last = try lines.last()
+  above = lines[..lines.size - 1]
+  if last.step is :photograph(:shot) { return shots_in(above) }
+  if last.skips_before + last.skips_after > 0 { return none }
+  if last.step is :photograph(:slip) | :pickup(_) | :skip | :turn { none } else { open_leaf(above) }
+}
+
+spec fn keeps_panels(session: Session, lines: [Line]) -> Bool {
+  every at, line in lines {
+    if line.step is :photograph(:foldout)
+        and line.skips_before == 0
+        and open_leaf(lines[..at]) is some(shot) {
+      is_panel_of(session, shots_in(lines[..at]), shot)
+    }
+  }
+}
+
+spec fn is_panel_of(session: Session, panel: Int, shot: Int) -> Bool {
+  session.subjects.get(shot) is some(:leaf(side, stop))
+    and session.subjects.get(panel) is some(:insert(its_side, its_stop, :panel, _))
+    and its_side == side
+    and its_stop == stop
+}
+
+spec fn is_latest_leaf(session: Session, shot: Int) -> Bool {
+  session.subjects.get(shot) == :leaf(session.side, session.layout.pass(session.side).last_stop)
 }
 
 pub fn Transcript.fits(self) -> Bool {
