@@ -1,10 +1,14 @@
 # Notes
 
 ## Open questions
-- **Should a `keep` take back a rejection?** Here it doesn't, whichever line comes first, since by
-  rule 7 a rejected or extra image is never chosen. A `keep` of one is accepted and does nothing, as
-  a mark on an extra does, and the image stays under "Shots set aside". So a mistaken `reject` is
-  only put right by editing its line.
+- **Should two stretches that meet at a marked leaf share its panels?** Here each counts them, so if
+  both have a panel with no place, one panel of that leaf can satisfy both. In `leaves 2; shot f1;
+  foldout p1; shot again; foldout p2; shot f2; shot twice; foldout r; mark f1 1; mark f2 2; turn;
+  shot b2; foldout s; shot b1; foldout q2; pickup x 2.fold1r`, with `;` for a new line, the fronts
+  shot three panels. The reading order has two, pairs p1 with q2, and needs nothing.
+- **Should a marked leaf's panels keep their labels beside a panel with no place?** Here they do,
+  and are numbered as if there were no others. In `leaves 1; shot f1; foldout p1; shot again;
+  foldout p2; mark again 1; turn; shot b1; foldout q2`, the second panel's p2 is `1.fold1r`.
 
 ## Rules that must always hold
 1. A page side has at most one chosen image. Of its shots that aren't rejected, that's the one that
@@ -43,13 +47,17 @@
 - A `foldout` or a `slip` after a late retake belongs to the pass, and not to the retaken leaf.
 - An extra has no part in the corrected log. So it doesn't take up the pass again after a pickup,
   come between a `foldout` and its leaf, or get refused for where it stands.
+- A `keep` doesn't take back a rejection, whichever line comes first. So a mistaken `reject` is put
+  right by editing its line.
 - Rejecting a kept image undoes only that image's `keep`, so an earlier `keep` of the page can count
   again. One also counts again if the photograph that replaced its image is rejected.
 - A rejected pickup still names its slip or panel, since a blurred photograph is usually of a real
   sheet. A pickup with a mistyped page is put right by editing its line.
-- Only one mistake is reported, and it's the first. A line that's wrong in itself doesn't hide the
-  corrections below it from a line above that needs them. If the lines above it fit as they stand,
-  the rest of the log isn't read.
+- Only one mistake is reported, and it's the first that's found. A line that's wrong in itself
+  doesn't hide the corrections below it from a line above that needs them. If the lines above it fit
+  as they stand, the rest of the log isn't read.
+- Marks, pickups and missing leaves are checked against the count last, so another mistake below
+  them is reported first.
 - A later mark on the same shot, or on a retake of it, replaces an earlier one.
 - A marked shot keeps its label, even between stretches that disagree. So do its panels, unless the
   other pass shot more on that leaf, or rule 12 applies.
@@ -64,8 +72,8 @@
   the pass met their stretches. A stretch's panels come before its slips.
 - A slip or a panel with no label stays under "Shots with no label" after a pickup.
 - Consecutive leaves with no images, or that need the same side, are printed as a range.
-- A retake is late unless it shows the same thing as the latest shot, whichever image it names.
-  Amendments don't change that.
+- A retake is late unless it and the latest shot are takes of one line, or pickups of one page.
+  Labels play no part, and nor do amendments.
 - The old module takes a pickup for the next leaf, and never hears of marks or missing leaves.
 - The log is UTF-8, and its lines end with LF or CR LF. Any other line break within a line is
   refused, even in a comment.

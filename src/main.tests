@@ -44,6 +44,16 @@ test "a second retake isn't late just because it names the first shot" with scen
   })
 }
 
+test "a retake of a page's shot is late after a pickup of that page" with scenarios {
+  with_tool(() => {
+    log = "leaves 2; shot f1; pickup p 1r; retake r of f1; shot f2; turn; shot b2; shot b1; "
+      + "reject r blurred; keep r"
+    expect rows(log, "Old reading order") == "1 f1 -; 2 p -; 3 r b1; 4 f2 b2"
+    expect rows(log, "New reading order") == "1 p b1; 2 f2 b2"
+    expect rows(log, set_aside) == "r 1r rejected: blurred"
+  })
+}
+
 test "the old module can give two images one label" with scenarios {
   with_tool(() => {
     log = "shot a; shot b; turn; shot c; leaves 3; shot d; shot e"
@@ -793,6 +803,15 @@ test "of two mistakes, the first is reported" with scenarios {
       "line 2: only a `shot` or a retake of one can be marked",
     )
     expect run_log("slip a; {wrong_in_itself}; mark a 1").stderr.starts_with("leaves: line 2: ")
+  })
+}
+
+test "marks, pickups and missing leaves are checked against the count last" with scenarios {
+  with_tool(() => {
+    expect_refusal(
+      "leaves 1; shot a; {each("mark a 2", "pickup p 2r", "missing 2")}; shot",
+      "line 4: expected `shot IMAGE`",
+    )
   })
 }
 
