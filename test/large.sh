@@ -90,3 +90,34 @@ awk 'BEGIN {
   for (take = 2; take <= 50000; take++) print "p" take " 1r p1"
 }' > expected
 rows 'Replaced shots' | cmp - expected
+
+# Here the fronts shoot each of 50,000 leaves twice, and see a panel and a slip that the backs miss.
+awk 'BEGIN {
+  print "leaves 50000"
+  for (leaf = 1; leaf <= 50000; leaf++) {
+    print "shot f" leaf "\nmark f" leaf " " leaf "\nshot x" leaf "\nfoldout p" leaf "\nslip s" leaf
+  }
+  print "turn"
+  for (leaf = 50000; leaf >= 1; leaf--) print "shot b" leaf
+}' | "$PROGRAM" > out
+
+awk 'BEGIN {
+  for (leaf = 50000; leaf >= 1; leaf--) {
+    place = "between " (leaf == 50000 ? "the back cover" : "leaf " leaf + 1) " and leaf " leaf
+    print "backs of the panels " place " 0 1\nbacks of the slips " place " 0 1"
+  }
+}' > expected
+rows 'Counts that disagree' | grep '^backs' | cmp - expected
+
+# Here one leaf has 50,000 panels, and as many missed leaves are logged after it.
+awk 'BEGIN {
+  print "leaves 50001\nshot f"
+  for (n = 1; n <= 50000; n++) print "foldout p" n "\nskip after f"
+}' | "$PROGRAM" > out
+
+awk 'BEGIN {
+  print "1 f -"
+  for (n = 1; n <= 50000; n++) print "1.fold" n " p" n " -"
+  print "2 to 50001 - -"
+}' > expected
+rows 'New reading order' | cmp - expected
