@@ -298,12 +298,7 @@ proof fn counts_through(walk: Walk, span: Span, first: Int, leaves: Int) {
   if leaves > 0 {
     counts_through(walk, span, first, leaves - 1)
     stop = first + leaves - 1
-    prove walk.agrees_at(stop) and walk.position(stop) == span.from + leaves - 1
-    prove stop <= walk.pass.last_stop
-    prove walk.end(walk.start(stop) + 1) == walk.end(stop + 1)
     known_positions_rise(walk, walk.start(stop), walk.end(stop + 1))
-    prove not walk.loses_count(walk.start(stop))
-    prove walk.agrees_at(stop + 1) and walk.position(stop + 1) == span.from + leaves
   }
 }
 
@@ -318,7 +313,6 @@ proof fn adds_up(walk: Walk, span: Span, first: Int, kind: Insert, end: Int) {
 
   if end > 0 {
     counts_through(walk, span, first, span.to - span.from)
-    positions_rise(walk, end - 1, first)
     positions_rise(walk, last, end - 1)
     adds_up(walk, span, first, kind, end - 1)
   }

@@ -69,7 +69,6 @@ pub fn Shortages.new(
   for left, stretch in reverse stretches.between(others) {
     invariant found.are_found(walk, other, others[left].stop)
 
-    prove other.end(stretch.from.stop + 1) == stretch.to.stop
     if shortage_in(layout, volume, side, own, stretch, :panel) is some(panels) { found.add(panels) }
     if shortage_in(layout, volume, side, own, stretch, :slip) is some(slips) { found.add(slips) }
   }
@@ -183,11 +182,7 @@ fn shot_after(pass: Pass, first: Size, end: Size, kind: Insert) -> Size {
   claim result == counting.shot_after(pass, first, end, kind)
 
   var count: Size = 0
-  for stop in first..end {
-    invariant count == counting.shot_after(pass, first, stop, kind)
-
-    count += pass.inserts.get((stop, kind)) else 0
-  }
+  for stop in first..end { count += pass.inserts.get((stop, kind)) else 0 }
 
   count
 }

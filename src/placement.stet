@@ -324,8 +324,6 @@ proof fn counts_compare(placed: Placement, side: Side, stop: Size, kind: Insert,
         == walk.is_outnumbered(stop, kind, other)
   }
 
-  prove has_group_sizes(placed.pass(side).group_sizes, walk)
-  prove has_group_sizes(placed.pass(side.other()).group_sizes, other)
   sizes_are_counted(placed.pass(side).group_sizes, walk, stop, kind, group)
   larger_sizes_outnumber(placed.pass(side.other()).group_sizes, walk, other, stop, kind, group)
 }
