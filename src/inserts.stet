@@ -79,6 +79,7 @@ pub fn Shortages.new(
 // Whether the slips or panels after this position are in a shortage.
 pub fn Shortages.has(self, position: Size, kind: Insert) -> Bool { @places.has((position, kind)) }
 
+// So looking a position up gives the answer that the rule in counting.stet does.
 pub proof fn has_each_short_stop(
   found: Shortages,
   walk: Walk,
@@ -142,6 +143,7 @@ fn shortage_in(
   if counted < expected { Shortage { from, to, kind, counted, expected } } else { none }
 }
 
+// The stop at position `from`, if the pass keeps count from there to `to`.
 fn counted_from(anchors: Anchors, walk: ProofOnly<Walk>, from: Size, to: Size) -> Size? {
   proved require walk.is_sound() and are_anchors(anchors, walk)
   claim (result is not none) == walk.keeps_count(Span { from, to })

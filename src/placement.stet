@@ -64,7 +64,8 @@ pub data Group { leaf: Size, kind: Insert }
 // A part of one pass that was left without labels, and the two counts that differ.
 pub data Disagreement { side: Side, place: Place, counted: Size, expected: Size }
 
-// A stretch lies between two leaves, which are in shooting order and may be covers.
+// The two leaves of a stretch, or of the slips or panels in one, are in shooting order and may be
+// covers.
 pub type Place = between(Size, Size) | group(Group) | inserts_between(Insert, Size, Size)
 
 // Some slips or panels in a stretch whose count disagrees, where they have no names to go by.
@@ -109,7 +110,8 @@ pub fn Placement.new(layout: Layout) -> Placement {
   }
 }
 
-// Returns none if the subject is an extra, or is in a stretch whose count disagrees.
+// Returns none if the subject is an extra, is in a stretch whose count disagrees, or is a slip or a
+// panel where the other pass shot more.
 pub fn Placement.page_of(self, subject: Subject) -> Page? {
   // A subject has a label exactly if counting gives it one, and that's the one that it has.
   claim if @layout.has_counted(subject) {
@@ -315,6 +317,7 @@ fn Placement.count(self, side: Side, group: Group) -> Size {
   @pass(side).group_sizes.get(group) else 0
 }
 
+// Comparing a group's two sizes tells whether the other pass saw more there.
 proof fn counts_compare(placed: Placement, side: Side, stop: Size, kind: Insert, group: Group) {
   spec walk = placed.rule().walk(side)
   spec other = placed.rule().walk(side.other())
