@@ -1,5 +1,5 @@
-// All that the new labeling finds in a session. The claims here are rules 1 and 4 to 7 of
-// NOTES.md.
+// All that the new labeling finds in a session. The claims here carry rules 1 and 4 to 6 of
+// NOTES.md to the report.
 import ./counting { Walk }
 import ./harms
 import ./labels { Outcome, is_last_usable_pick }
