@@ -1,5 +1,5 @@
 // These tests run the real main, and the real C module, on a simulated machine.
-import server/scenarios { CommandResult, run_command, start_command }
+import server/scenarios { CommandResult, run_command, start_command, write_file }
 import ./helpers { section_of }
 
 fn with_tool(scene: fn()) {
@@ -87,6 +87,46 @@ test "a missing leaf keeps its number, even if it's noticed at the end" with sce
   })
 }
 
+test "the last count is the one that's used, even if it changes among the backs" with scenarios {
+  with_tool(() => {
+    log = "leaves 3; shot f1; slip s1; shot f3; shot f4; "
+      + "turn; shot b4; leaves 5; shot b3; slip t1; shot b1; leaves 4; missing 2; "
+    write_file("session.log", log.replace("; ", "\r\n"))
+    expect run_command("session.log").stdout == """
+      Old reading order:
+        leaf  front  back
+        1     f1     -
+        2     s1     b1
+        3     f3     t1
+        4     f4     b4, b3
+
+      New reading order:
+        leaf     front      back
+        1        f1         b1
+        1.slip1  s1         t1
+        2        (missing)
+        3        f3         b3
+        4        f4         b4
+
+      Images with different names:
+        image  old  new
+        s1     2r   1.slip1r
+        b3     4v   3v
+        t1     3v   1.slip1v
+        b1     2v   1v
+
+      Replaced shots: none
+
+      Shots with no label: none
+
+      Counts that disagree: none
+
+      Pages that need another photograph: none
+
+      """
+  })
+}
+
 test "marks narrow a disagreement down, and a later one corrects an earlier one" with scenarios {
   with_tool(() => {
     log = "leaves 5; shot a; shot b; shot c; shot d; shot e; turn; shot f; shot g; shot h; shot i"
@@ -96,6 +136,43 @@ test "marks narrow a disagreement down, and a later one corrects an earlier one"
       == "1 a i; 2 b h; 3 c -; 4 d g; 5 e f"
     expect rows("{log}; mark g 4; retake j of g; mark j 3", "New reading order")
       == "1 a i; 2 b h; 3 c j; 4 d -; 5 e -"
+  })
+}
+
+test "a mark that's out of order can be corrected, in a pass that isn't finished" with scenarios {
+  with_tool(() => {
+    log = "leaves 6; shot f1; shot f2; mark f2 5; shot f3; mark f3 3; mark f2 2"
+    expect run_log(log).stdout == """
+      Old reading order:
+        leaf  front  back
+        1     f1     -
+        2     f2     -
+        3     f3     -
+
+      New reading order:
+        leaf    front  back
+        1       f1     -
+        2       f2     -
+        3       f3     -
+        4 to 6  -      -
+
+      Images with different names: none
+
+      Replaced shots: none
+
+      Shots with no label: none
+
+      Counts that disagree:
+        where                                             counted  expected
+        fronts between leaf 3 and the back cover          0        3
+        backs between the back cover and the front cover  0        6
+
+      Pages that need another photograph:
+        side   pages
+        front  4r to 6r
+        back   1v to 6v
+
+      """
   })
 }
 
@@ -119,6 +196,15 @@ test "marks and missing leaves have to fit the volume" with scenarios {
     expect_refusal(
       "leaves 2; turn; shot a; shot b; mark b 2; mark a {earlier}",
       "the backs have a mark for leaf 2 after one for leaf {earlier}",
+    )
+  })
+}
+
+test "the backs' marks have to come in reverse" with scenarios {
+  with_tool(() => {
+    expect_refusal(
+      "leaves 2; shot f1; shot f2; turn; shot b2; shot b1; mark b2 1; mark b1 2",
+      "the backs have a mark for leaf 2 after one for leaf 1",
     )
   })
 }
@@ -194,6 +280,62 @@ test "slips and panels that only one pass saw need their other sides" with scena
     expect rows(log, disagreeing)
       == "fronts of the slips after the front cover 0 1; fronts of the foldout on leaf 1 1 2; "
         + "backs of the slips after leaf 1 1 2"
+  })
+}
+
+test "a pass that saw too few slips at one place still labels its others" with scenarios {
+  with_tool(() => {
+    fronts = "slip s0; shot f1; foldout p1; foldout p2; slip s1; slip s2"
+    backs = "slip t2; shot b1; foldout q2; foldout q1; slip t0"
+    expect run_log("leaves 1; {fronts}; turn; {backs}").stdout == """
+      Old reading order:
+        leaf  front  back
+        1     s0     -
+        2     f1     t0
+        3     p1     q1
+        4     p2     q2
+        5     s1     b1
+        6     s2     t2
+
+      New reading order:
+        leaf     front  back
+        0.slip1  s0     t0
+        1        f1     b1
+        1.fold1  p1     q1
+        1.fold2  p2     q2
+        1.slip1  s1     -
+        1.slip2  s2     -
+
+      Images with different names:
+        image  old  new
+        s0     1r   0.slip1r
+        f1     2r   1r
+        p1     3r   1.fold1r
+        p2     4r   1.fold2r
+        s1     5r   1.slip1r
+        s2     6r   1.slip2r
+        t2     6v   -
+        b1     5v   1v
+        q2     4v   1.fold2v
+        q1     3v   1.fold1v
+        t0     2v   0.slip1v
+
+      Replaced shots: none
+
+      Shots with no label:
+        image  shows
+        t2     back of a slip
+
+      Counts that disagree:
+        where                            counted  expected
+        backs of the slips after leaf 1  1        2
+
+      Pages that need another photograph:
+        side  pages
+        back  1.slip1v
+        back  1.slip2v
+
+      """
   })
 }
 
@@ -363,6 +505,121 @@ test "a panel with no place may turn out to be a marked leaf's" with scenarios {
     expect rows(log, disagreeing)
       == "fronts between the front cover and leaf 2 2 1; fronts of the foldout on leaf 2 0 1"
     expect rows(log, needed) == "none"
+  })
+}
+
+// This test and the next show README.md's limit for a marked leaf that was shot twice.
+test "two stretches that meet at a marked leaf each count its panels" with scenarios {
+  with_tool(() => {
+    log = "leaves 2; shot f1; foldout p1; shot again; foldout p2; shot f2; shot twice; foldout r; "
+      + "mark f1 1; mark f2 2; turn; shot b2; foldout s; shot b1; foldout q2; pickup x 2.fold1r"
+    expect run_log(log).stdout == """
+      Old reading order:
+        leaf  front  back
+        1     f1     -
+        2     p1     -
+        3     again  x
+        4     p2     q2
+        5     f2     b1
+        6     twice  s
+        7     r      b2
+
+      New reading order:
+        leaf     front  back
+        1        f1     b1
+        1.fold1  p1     q2
+        2        f2     b2
+        2.fold1  x      s
+
+      Images with different names:
+        image  old  new
+        p1     2r   1.fold1r
+        again  3r   -
+        p2     4r   -
+        f2     5r   2r
+        twice  6r   -
+        r      7r   -
+        b2     7v   2v
+        s      6v   2.fold1v
+        b1     5v   1v
+        q2     4v   1.fold1v
+        x      3v   2.fold1r
+
+      Replaced shots: none
+
+      Shots with no label:
+        image  shows
+        again  front of a leaf
+        p2     front of a panel
+        twice  front of a leaf
+        r      front of a panel
+
+      Counts that disagree:
+        where                                     counted  expected
+        fronts between leaf 1 and leaf 2          1        0
+        fronts between leaf 2 and the back cover  1        0
+        fronts of the foldout on leaf 2           0        1
+
+      Pages that need another photograph: none
+
+      """
+
+    mended = "{log}; amend again extra; amend twice extra"
+    expect rows(mended, "New reading order")
+      == "1 f1 b1; 1.fold1 p1 -; 1.fold2 p2 -; 2 f2 b2; 2.fold1 x s"
+    expect rows(mended, needed) == "back 1.fold1v; back 1.fold2v"
+  })
+}
+
+test "a marked leaf's panels keep their labels beside a panel with no place" with scenarios {
+  with_tool(() => {
+    log = "leaves 1; shot f1; foldout p1; shot again; foldout p2; mark again 1; "
+      + "turn; shot b1; foldout q2"
+    expect run_log(log).stdout == """
+      Old reading order:
+        leaf  front  back
+        1     f1     -
+        2     p1     -
+        3     again  q2
+        4     p2     b1
+
+      New reading order:
+        leaf     front  back
+        1        again  b1
+        1.fold1  p2     -
+
+      Images with different names:
+        image  old  new
+        f1     1r   -
+        p1     2r   -
+        again  3r   1r
+        p2     4r   1.fold1r
+        b1     4v   1v
+        q2     3v   -
+
+      Replaced shots: none
+
+      Shots with no label:
+        image  shows
+        f1     front of a leaf
+        p1     front of a panel
+        q2     back of a panel
+
+      Counts that disagree:
+        where                                                   counted  expected
+        fronts between the front cover and leaf 1               1        0
+        backs of the panels between leaf 1 and the front cover  1        2
+
+      Pages that need another photograph:
+        side   pages
+        front  1 panel between the front cover and leaf 1
+        back   1.fold1v
+
+      """
+
+    mended = "{log}; amend again extra; mark f1 1"
+    expect rows(mended, "New reading order") == "1 f1 b1; 1.fold1 p1 -; 1.fold2 p2 -"
+    expect rows(mended, needed) == "back 1.fold1v; back 1.fold2v"
   })
 }
 
