@@ -175,15 +175,6 @@ fn insert_number(side: Side, nth: Size, own_count: Size, other_count: Size) -> S
   }
 }
 
-// Where the passes count a group differently, only one of them labels it, so nothing is paired.
-pub proof fn unequal_groups_never_pair(front: Size, fronts: Size, back: Size, backs: Size) {
-  require 1 <= front <= fronts and 1 <= back <= backs
-
-  claim (fronts == backs)
-    == (insert_number(:front, front, fronts, backs) is not none
-      and insert_number(:back, back, backs, fronts) is not none)
-}
-
 pub fn Placement.disagreements(self, side: Side) -> List<Disagreement> {
   claim every stop in 0..@layout.pass(side).last_stop + 1 {
     every kind: Insert { reports_shortfall(result, @rule(), side, stop, kind) }

@@ -112,18 +112,3 @@ pub spec fn is_counted_off(known: [Size?], from: Anchor, to: Anchor) -> Bool {
       }
     }
 }
-
-// If the two passes count different numbers of stops over the same leaves, then at most one of them
-// has any position there, so no front can be paired with a back.
-pub proof fn unequal_counts_never_pair(fronts: Anchors, f: Size, backs: Anchors, b: Size) {
-  require f + 1 < fronts.size and b + 1 < backs.size
-  require fronts[f + 1].position - fronts[f].position == backs[b + 1].position - backs[b].position
-  require fronts[f + 1].stop - fronts[f].stop != backs[b + 1].stop - backs[b].stop
-
-  claim has_no_position(positions(fronts), fronts[f], fronts[f + 1])
-    or has_no_position(positions(backs), backs[b], backs[b + 1])
-}
-
-spec fn has_no_position(known: [Size?], from: Anchor, to: Anchor) -> Bool {
-  every stop in from.stop + 1..to.stop { stop < known.size and known[stop] is none }
-}

@@ -110,7 +110,9 @@ fn Volume.as_seen_from(self, side: Side, position: Size) -> Size {
   }
 }
 
-// The fronts meet the leaves in rising order, and the backs in falling order.
+// The fronts meet the leaves in rising order, and the backs in falling order. The claims about
+// labels all take a pass's direction from `steps_from_cover`. This one says it in leaf numbers, so
+// it would catch a slip that `steps_from_cover` and `leaf_at` shared.
 pub proof fn leaves_keep_their_order(volume: Volume, earlier: Size, later: Size) {
   require earlier < later <= volume.far_cover()
   claim volume.leaf_at(:front, earlier) < volume.leaf_at(:front, later)
