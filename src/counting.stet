@@ -124,9 +124,13 @@ pub spec fn shot_after(pass: Pass, first: Int, end: Int, kind: Insert) -> Int {
     + if Size.of(end - 1) is some(last) { pass.inserts.get((last, kind)) else 0 } else { 0 }
 }
 
+// The end of the range of stops, positions or leaves whose slips or panels are in a stretch that
+// ends at `last`. The panels of `last` are in the stretch, and the slips after it aren't.
+pub spec fn inserts_end(last: Int, kind: Insert) -> Int { last + Int(kind == :panel) }
+
 // How many were shot between two stops, with both of those stops' own panels.
 pub spec fn Walk.shot_between(self, start: Int, end: Int, kind: Insert) -> Int {
-  shot_after(@pass, start, end + Int(kind == :panel), kind)
+  shot_after(@pass, start, inserts_end(end, kind), kind)
 }
 
 // How many the stretch that disagrees from this stop is known to have. Its panels only count if one
@@ -142,7 +146,7 @@ pub spec data Span { from: Int, to: Int }
 
 // Whether the slips or panels after this position are in the span. The panels at both ends are.
 pub spec fn Span.has(self, position: Int, kind: Insert) -> Bool {
-  @from <= position < @to + Int(kind == :panel)
+  @from <= position < inserts_end(@to, kind)
 }
 
 // Where the other pass meets the stretch that starts at this stop.
@@ -307,7 +311,7 @@ proof fn adds_up(walk: Walk, span: Span, first: Int, kind: Insert, end: Int) {
 
   spec last = first + span.to - span.from
   claim walk.placed_in(span, kind, end)
-    == shot_after(walk.pass, first, min(end, last + Int(kind == :panel)), kind)
+    == shot_after(walk.pass, first, min(end, inserts_end(last, kind)), kind)
 
   decreases end
 

@@ -96,7 +96,7 @@ pub proof fn has_each_short_stop(
 fn Shortages.add(edit self, shortage: Shortage) {
   claim @in_order == old @in_order + [shortage]
 
-  for position in shortage.from..shortage.to + Int(shortage.kind == :panel) {
+  for position in shortage.from..shortage.kind.range_end(shortage.to) {
     invariant every place: Size {
       every kind: Insert {
         @places.has((place, kind))
@@ -177,7 +177,7 @@ pub fn seen_in(pass: Pass, stretch: Stretch, kind: Insert) -> Size {
 }
 
 fn shot_between(pass: Pass, start: Size, end: Size, kind: Insert) -> Size {
-  shot_after(pass, start, end + Int(kind == :panel), kind)
+  shot_after(pass, start, kind.range_end(end), kind)
 }
 
 fn shot_after(pass: Pass, first: Size, end: Size, kind: Insert) -> Size {

@@ -1,5 +1,6 @@
 // Puts the chosen images in reading order, with each front beside its back.
 import ./capture { Shot }
+import ./counting
 import ./labels { Outcome }
 import ./pages { Insert, Page, Sheet, Side }
 import ./volume { Volume }
@@ -284,7 +285,7 @@ pub fn inserts_between(rows: [Row], kind: Insert, low: Size, high: Size) -> Size
 
   // A log can have as many stretches as rows, so each only looks at its own.
   start = rows.partition_point(row => row.first_leaf() < low)
-  end = rows.partition_point(row => row.first_leaf() < high + Int(kind == :panel))
+  end = rows.partition_point(row => row.first_leaf() < kind.range_end(high))
   rows[start..end].count(row => row.insert_kind() == kind)
 }
 
@@ -296,7 +297,7 @@ spec fn Row.is_between(self, kind: Insert, low: Int, high: Int) -> Bool {
   self is :sheet(sheet, _)
     and sheet.part is :insert(its_kind, _)
     and its_kind == kind
-    and low <= sheet.leaf < high + Int(kind == :panel)
+    and low <= sheet.leaf < counting.inserts_end(high, kind)
 }
 
 fn Row.first_leaf(self) -> Size {

@@ -18,6 +18,17 @@ pub table Insert | tag: Str {
   slip           | "slip"
 }
 
+// A stretch from leaf `first` to leaf `last` has the slips or panels of `first..range_end(last)`,
+// and the same goes for stops and positions. So it has the panels at both of its ends, since a
+// panel with no place may belong to either of those leaves, if that was shot twice. The slips after
+// its last leaf lie in the next stretch.
+pub fn Insert.range_end(self, last: Size) -> Int {
+  match self {
+    :panel => last + 1
+    :slip => last
+  }
+}
+
 // Something with a front and a back: a leaf, a panel that folds out of it, or a slip after it.
 // Panels and slips are numbered from 1 in reading order, and slips before the first leaf have
 // leaf 0.
