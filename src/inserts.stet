@@ -1,9 +1,10 @@
 // Counts the slips and panels in a stretch that disagrees, where they have no names to go by, and
 // checks the other pass's against them.
-import ./counting { Count, Span, Walk, are_anchors }
-import ./pages { Insert, Side }
+import ./counting { Count, Span, Walk }
+import ./pages { Insert }
+import ./passes { CountedPass }
 import ./session { Layout, Pass }
-import ./stretches { Anchors, Stretch }
+import ./stretches { Stretch }
 import ./volume { Volume }
 
 // Two positions between which a pass kept count of the leaves, but shot fewer slips or panels than
@@ -51,26 +52,23 @@ pub spec fn Shortages.are_found(self, walk: Walk, other: Walk, stop: Int) -> Boo
     }
 }
 
-// `own` are the anchors of this side's pass, and `others` are the other's.
 pub fn Shortages.new(
   layout: Layout,
   volume: Volume,
-  side: Side,
-  own: Anchors,
-  others: Anchors,
+  own: CountedPass,
+  others: CountedPass,
 ) -> Shortages {
-  spec walk = Count { layout, volume }.walk(side)
-  spec other = Count { layout, volume }.walk(side.other())
-  proved require walk.is_sound() and are_anchors(own, walk)
-  proved require other.is_sound() and are_anchors(others, other)
+  spec walk = Count { layout, volume }.walk(own.side)
+  spec other = Count { layout, volume }.walk(own.side.other())
+  proved require own.follows(walk) and others.follows(other)
   claim result.are_found(walk, other, 0)
 
   var found = Shortages {}
-  for left, stretch in reverse stretches.between(others) {
-    invariant found.are_found(walk, other, others[left].stop)
+  for left, stretch in reverse stretches.between(others.anchors) {
+    invariant found.are_found(walk, other, others.anchors[left].stop)
 
-    if shortage_in(layout, volume, side, own, stretch, :panel) is some(panels) { found.add(panels) }
-    if shortage_in(layout, volume, side, own, stretch, :slip) is some(slips) { found.add(slips) }
+    if shortage_in(layout, volume, own, stretch, :panel) is some(panels) { found.add(panels) }
+    if shortage_in(layout, volume, own, stretch, :slip) is some(slips) { found.add(slips) }
   }
 
   found
@@ -110,18 +108,17 @@ fn Shortages.add(edit self, shortage: Shortage) {
   @in_order.push(shortage)
 }
 
-// Compares this side's pass, whose anchors these are, with a stretch of the other's.
+// Compares a pass with a stretch of the other's.
 fn shortage_in(
   layout: Layout,
   volume: Volume,
-  side: Side,
-  anchors: Anchors,
+  own: CountedPass,
   stretch: Stretch,
   kind: Insert,
 ) -> Shortage? {
-  spec walk = Count { layout, volume }.walk(side)
-  spec other = Count { layout, volume }.walk(side.other())
-  proved require walk.is_sound() and are_anchors(anchors, walk)
+  spec walk = Count { layout, volume }.walk(own.side)
+  spec other = Count { layout, volume }.walk(own.side.other())
+  proved require own.follows(walk)
   proved require other.is_known(stretch.from.stop)
     and other.end(stretch.from.stop + 1) == stretch.to.stop
     and stretch.from.stop <= other.pass.last_stop
@@ -136,34 +133,11 @@ fn shortage_in(
   if stretch.agrees() { return none }
   from = volume.far_cover() - stretch.to.position
   to = volume.far_cover() - stretch.from.position
-  start = try counted_from(anchors, proof_only(walk), from, to)
+  start = try own.stop_if_kept_count(proof_only(walk), from, to)
   proof counting.placed_in_are_shot_between(walk, Span { from, to }, start, kind)
-  counted = shot_between(layout.pass(side), start, start + to - from, kind)
-  expected = seen_in(layout.pass(side.other()), stretch, kind)
+  counted = shot_between(layout.pass(own.side), start, start + to - from, kind)
+  expected = seen_in(layout.pass(own.side.other()), stretch, kind)
   if counted < expected { Shortage { from, to, kind, counted, expected } } else { none }
-}
-
-// The stop at position `from`, if the pass keeps count from there to `to`.
-fn counted_from(anchors: Anchors, walk: ProofOnly<Walk>, from: Size, to: Size) -> Size? {
-  proved require walk.is_sound() and are_anchors(anchors, walk)
-  claim (result is not none) == walk.keeps_count(Span { from, to })
-  claim if result is some(stop) {
-    stop <= walk.pass.last_stop
-      and walk.agrees_at(stop)
-      and walk.position(stop) == from
-      and from < to <= walk.volume.steps_to(walk.volume.last_leaf + 1)
-  }
-
-  prove every i in 1..anchors.size { walk.end(anchors[i - 1].stop + 1) == anchors[i].stop }
-  prove every start: Int {
-    if walk.loses_count(start) {
-      any i in 1..anchors.size { anchors[i - 1].stop == start }
-    }
-  } by {
-    counting.known_stops_are_anchors(anchors, walk, start, anchors.size - 1)
-  }
-
-  stretches.counted_from(anchors, from, to)
 }
 
 // How many slips or panels the stretch is known to have. A panel with no place may belong to a

@@ -1,10 +1,11 @@
 // The new labeling: decides which page each subject is, from the layout alone.
-import ./counting { Count, Walk, are_anchors }
+import ./counting { Count, Walk }
 import ./events { Mistake }
 import ./inserts { Shortage, Shortages }
 import ./pages { Insert, Page, Sheet, Side }
+import ./passes { CountedPass }
 import ./session { Layout, Pass, Subject }
-import ./stretches { Anchor, Anchors, Stretch }
+import ./stretches { Stretch }
 import ./volume { Volume }
 
 pub type Placement {
@@ -12,49 +13,24 @@ pub type Placement {
   pub readonly layout: Layout,  // What it was made from.
   fronts: PlacedPass,
   backs: PlacedPass,
-  front_shortages: Shortages,
-  back_shortages: Shortages,
 }
-  claim @fronts.is_placed(Walk { pass: @layout.fronts, side: :front, volume: @volume })
-  claim @backs.is_placed(Walk { pass: @layout.backs, side: :back, volume: @volume })
-  claim @front_shortages.are_found(
+  claim @fronts.follows(
     Walk { pass: @layout.fronts, side: :front, volume: @volume },
     Walk { pass: @layout.backs, side: :back, volume: @volume },
-    0,
   )
-  claim @back_shortages.are_found(
+  claim @backs.follows(
     Walk { pass: @layout.backs, side: :back, volume: @volume },
     Walk { pass: @layout.fronts, side: :front, volume: @volume },
-    0,
   )
 
 pub spec fn Placement.rule(self) -> Count { Count { layout: @layout, volume: @volume } }
 
-type PlacedPass {
-  side: Side,
-  anchors: Anchors,
-  positions: List<Size?>,  // One for each stop, including both covers.
-  group_sizes: Map<Group, Size>,
-}
+type PlacedPass { leaves: CountedPass, group_sizes: Map<Group, Size>, shortages: Shortages }
 
-spec fn PlacedPass.is_placed(self, walk: Walk) -> Bool {
-  @follows(walk) and are_anchors(@anchors, walk) and has_group_sizes(@group_sizes, walk)
-}
-
-// Whether each stop has the position that counting gives it.
-spec fn PlacedPass.follows(self, walk: Walk) -> Bool {
-  @side == walk.side
-    and walk.is_sound()
-    and @positions.size == walk.pass.last_stop + 2
-    and every stop in 0..@positions.size { is_position(@positions[stop], walk, stop) }
-}
-
-spec fn is_position(position: Size?, walk: Walk, stop: Int) -> Bool {
-  if position is some(known) {
-    walk.agrees_at(stop) and known == walk.position(stop)
-  } else {
-    not walk.agrees_at(stop)
-  }
+spec fn PlacedPass.follows(self, walk: Walk, other: Walk) -> Bool {
+  @leaves.follows(walk)
+    and has_group_sizes(@group_sizes, walk)
+    and @shortages.are_found(walk, other, 0)
 }
 
 // The panels of one leaf, or the slips after it. The log doesn't say how many there should be, so
@@ -98,15 +74,13 @@ pub fn Placement.new(layout: Layout) -> Placement {
   }
 
   volume = Volume(last_leaf, layout.missing)
-  fronts = place(layout.fronts, :front, volume)
-  backs = place(layout.backs, :back, volume)
+  fronts = CountedPass(layout.fronts, :front, volume)
+  backs = CountedPass(layout.backs, :back, volume)
   Placement {
     volume,
     layout,
-    fronts,
-    backs,
-    front_shortages: Shortages(layout, volume, :front, fronts.anchors, backs.anchors),
-    back_shortages: Shortages(layout, volume, :back, backs.anchors, fronts.anchors),
+    fronts: place(layout, volume, fronts, backs),
+    backs: place(layout, volume, backs, fronts),
   }
 }
 
@@ -124,11 +98,11 @@ pub fn Placement.page_of(self, subject: Subject) -> Page? {
 
   match subject {
     :leaf(side, stop) => {
-      leaf = @volume.leaf_at(side, try @pass(side).positions[stop])
+      leaf = @volume.leaf_at(side, try @pass(side).leaves.positions[stop])
       Page { sheet: Sheet { leaf }, side }
     }
     :insert(side, stop, kind, nth) => {
-      group = try @pass(side).group_after(stop, kind, @volume)
+      group = try group_after(@pass(side).leaves, stop, kind, @volume)
       if @is_short_around(side, stop, kind) { return none }
       proof counts_compare(self, side, stop, kind, group)
       number = try insert_number(side, nth, @count(side, group), @count(side.other(), group))
@@ -146,8 +120,14 @@ fn Placement.is_short_around(self, side: Side, stop: Size, kind: Insert) -> Bool
     result == walk.is_short_around(stop, kind, @rule().walk(side.other()))
   }
 
-  proof inserts.has_each_short_stop(@shortages(side), walk, @rule().walk(side.other()), stop, kind)
-  @pass(side).positions[stop] is some(position) and @shortages(side).has(position, kind)
+  proof inserts.has_each_short_stop(
+    @pass(side).shortages,
+    walk,
+    @rule().walk(side.other()),
+    stop,
+    kind,
+  )
+  @pass(side).leaves.positions[stop] is some(position) and @pass(side).shortages.has(position, kind)
 }
 
 // A pickup is only checked once the log has ended, since the count may be corrected after it.
@@ -181,7 +161,7 @@ pub fn Placement.disagreements(self, side: Side) -> List<Disagreement> {
   }
 
   var found = List<Disagreement>()
-  for stretch in stretches.between(@pass(side).anchors) {
+  for stretch in stretches.between(@pass(side).leaves.anchors) {
     if stretch.agrees() { continue }
     place = Place.between(
       @volume.leaf_at(side, stretch.from.position),
@@ -191,7 +171,7 @@ pub fn Placement.disagreements(self, side: Side) -> List<Disagreement> {
   }
 
   // This visits every stop, since the pass may have seen no slip or panel where the other saw some.
-  for stop in 0..@pass(side).positions.size - 1 {
+  for stop in 0..@pass(side).leaves.positions.size - 1 {
     invariant every done in 0..stop {
       every kind: Insert { reports_shortfall(found, @rule(), side, done, kind) }
     }
@@ -200,7 +180,7 @@ pub fn Placement.disagreements(self, side: Side) -> List<Disagreement> {
     if @shortfall(side, stop, :slip) is some(slips) { found.push(slips) }
   }
 
-  for Shortage { from, to, kind, counted, expected } in @shortages(side).in_order {
+  for Shortage { from, to, kind, counted, expected } in @pass(side).shortages.in_order {
     place = Place.inserts_between(kind, @volume.leaf_at(side, from), @volume.leaf_at(side, to))
     found.push(Disagreement { side, place, counted, expected })
   }
@@ -235,7 +215,7 @@ fn Placement.shortfall(self, side: Side, stop: Size, kind: Insert) -> Disagreeme
     found.place is :group(group) and is_group(group, walk, stop, kind)
   }
 
-  group = try @pass(side).group_after(stop, kind, @volume)
+  group = try group_after(@pass(side).leaves, stop, kind, @volume)
   counted = @count(side, group)
   expected = @count(side.other(), group)
   if counted >= expected { return none }
@@ -248,8 +228,8 @@ pub fn Placement.unnamed(self, side: Side) -> List<Unnamed> {
   claim are_unnamed(result, walk, walk.pass.last_stop + 1)
 
   var found = List<Unnamed>()
-  for done, stretch in stretches.between(@pass(side).anchors) {
-    invariant are_unnamed(found, walk, @pass(side).anchors[done].stop)
+  for done, stretch in stretches.between(@pass(side).leaves.anchors) {
+    invariant are_unnamed(found, walk, @pass(side).leaves.anchors[done].stop)
 
     prove walk.end(stretch.from.stop + 1) == stretch.to.stop
     if stretch.agrees() { continue }
@@ -288,7 +268,8 @@ spec fn Unnamed.is_all_after(self, start: Int, walk: Walk) -> Bool {
 
 fn Placement.unnamed_in(self, side: Side, stretch: Stretch, kind: Insert) -> Unnamed {
   spec walk = @rule().walk(side)
-  proved require @pass(side).anchors.has(stretch.from) and @pass(side).anchors.has(stretch.to)
+  proved require @pass(side).leaves.anchors.has(stretch.from)
+    and @pass(side).leaves.anchors.has(stretch.to)
   claim result.kind == kind
     and result.from == walk.known_leaf(stretch.from.stop)
     and result.to == walk.known_leaf(stretch.to.stop)
@@ -329,130 +310,68 @@ fn Placement.pass(self, side: Side) -> read PlacedPass {
   }
 }
 
-fn Placement.shortages(self, side: Side) -> read Shortages {
-  match side {
-    :front => @front_shortages
-    :back => @back_shortages
-  }
-}
-
 // Finds the group that the inserts shot after this stop belong to.
-fn PlacedPass.group_after(self, stop: Size, kind: Insert, volume: Volume) -> Group? {
+fn group_after(leaves: CountedPass, stop: Size, kind: Insert, volume: Volume) -> Group? {
   claim every pass: Pass {
-    if @follows(Walk { pass, side: @side, volume }) and stop <= pass.last_stop {
+    if leaves.follows(Walk { pass, side: leaves.side, volume }) and stop <= pass.last_stop {
       if result is some(group) {
-        is_group(group, Walk { pass, side: @side, volume }, stop, kind)
+        is_group(group, Walk { pass, side: leaves.side, volume }, stop, kind)
           and if pass.inserts.has((stop, kind)) {
             volume.is_present(group.leaf) or (group.leaf == 0 and kind == :slip)
           }
       } else {
-        not Walk { pass, side: @side, volume }.places(stop, kind)
+        not Walk { pass, side: leaves.side, volume }.places(stop, kind)
       }
     }
   }
 
-  here = try @positions[stop]
-  leaf = volume.leaf_at(@side, here)
+  here = try leaves.positions[stop]
+  leaf = volume.leaf_at(leaves.side, here)
   match kind {
     :panel => Group { leaf, kind }
     :slip => {
       // If a leaf may have been missed before the next stop, the slip could be on either side of
       // it.
-      if @positions[stop + 1] != here + 1 { return none }
-      Group { leaf: min(leaf, volume.leaf_at(@side, here + 1)), kind }
+      if leaves.positions[stop + 1] != here + 1 { return none }
+      Group { leaf: min(leaf, volume.leaf_at(leaves.side, here + 1)), kind }
     }
   }
 }
 
-fn place(pass: Pass, side: Side, volume: Volume) -> PlacedPass {
-  proved require pass.is_consistent()
-  spec walk = Walk { pass, side, volume }
-  claim succeeds == walk.is_sound()
-  claim if succeeds { result.is_placed(walk) }
+fn place(layout: Layout, volume: Volume, own: CountedPass, others: CountedPass) -> PlacedPass {
+  spec walk = Count { layout, volume }.walk(own.side)
+  spec other = Count { layout, volume }.walk(own.side.other())
+  proved require own.follows(walk) and others.follows(other)
+  claim result.follows(walk, other)
 
-  anchors = anchors_of(pass, side, volume)
-  var placed = PlacedPass {
-    side,
-    anchors,
-    positions: stretches.positions(anchors),
-    group_sizes: Map(),
+  PlacedPass {
+    leaves: own,
+    group_sizes: group_sizes(layout.pass(own.side), own, volume),
+    shortages: Shortages(layout, volume, own, others),
   }
+}
 
-  proof counts_off(placed.positions, placed.anchors, walk, placed.anchors.size - 1)
+fn group_sizes(pass: Pass, leaves: CountedPass, volume: Volume) -> Map<Group, Size> {
+  spec walk = Walk { pass, side: leaves.side, volume }
+  proved require leaves.follows(walk)
+  claim has_group_sizes(result, walk)
+
+  var sizes = Map<Group, Size>()
   for (stop, kind), count in pass.inserts {
-    invariant placed.side == side and placed.follows(walk)
     invariant every (done, its_kind), size in pass.inserts {
       every group: Group {
         if not _rest.has((done, its_kind)) and is_group(group, walk, done, its_kind) {
-          placed.group_sizes.get(group) == size
+          sizes.get(group) == size
         }
       }
     }
 
-    invariant were_counted(placed.group_sizes, walk)
+    invariant were_counted(sizes, walk)
 
-    if placed.group_after(stop, kind, volume) is some(group) { placed.group_sizes[group] = count }
+    if group_after(leaves, stop, kind, volume) is some(group) { sizes[group] = count }
   }
 
-  placed
-}
-
-// The covers, and the marks between them.
-fn anchors_of(pass: Pass, side: Side, volume: Volume) -> Anchors {
-  proved require pass.is_consistent()
-  spec walk = Walk { pass, side, volume }
-  claim succeeds == walk.is_sound()
-  claim if succeeds { are_anchors(result, walk) }
-
-  var anchors: List<Anchor> = [Anchor { stop: 0, position: 0 }]
-  stops = pass.marks.keys().sorted()
-  for done, stop in stops {
-    invariant anchors.size == done + 1 and anchors[0] == Anchor { stop: 0, position: 0 }
-    invariant every i in 0..done {
-      anchors[i + 1].stop == stops[i]
-        and anchors[i + 1].position == walk.known_position(stops[i])
-        and volume.is_present(pass.marks[stops[i]])
-    }
-
-    invariant every later in 0..done {
-      every earlier in 0..later { anchors[earlier + 1].position < anchors[later + 1].position }
-    }
-
-    leaf = pass.marks[stop]
-    if not volume.has(leaf) {
-      fail Mistake {
-        message: "the {side.plural} have a mark for leaf {leaf}, which isn't in the volume",
-      }
-    }
-
-    position = volume.position_of(side, leaf)
-    previous = anchors[anchors.size - 1].position
-    if position <= previous {
-      earlier = volume.leaf_at(side, previous)
-      fail Mistake {
-        message: "the {side.plural} have a mark for leaf {leaf} after one for leaf {earlier}",
-      }
-    }
-
-    anchors.push(Anchor { stop, position })
-  }
-
-  anchors.push(Anchor { stop: pass.last_stop + 1, position: volume.far_cover() })
-  anchors
-}
-
-// Counting off each stretch, up to this anchor, gives each stop its position.
-proof fn counts_off(positions: [Size?], anchors: Anchors, walk: Walk, last: Int) {
-  require are_anchors(anchors, walk) and 0 <= last < anchors.size
-  require every i in 1..anchors.size {
-    stretches.is_counted_off(positions, anchors[i - 1], anchors[i])
-  }
-
-  claim anchors[last].stop < positions.size
-    and every stop in 0..anchors[last].stop + 1 { is_position(positions[stop], walk, stop) }
-  decreases last
-
-  if last > 0 { counts_off(positions, anchors, walk, last - 1) }
+  sizes
 }
 
 spec fn is_group(group: Group, walk: Walk, stop: Size, kind: Insert) -> Bool {
