@@ -93,16 +93,6 @@ pub spec fn Walk.group_size(self, stop: Size, kind: Insert) -> Int {
   @pass.inserts.get((stop, kind)) else 0
 }
 
-// Whether the other pass saw more slips or panels at the same place.
-pub spec fn Walk.is_outnumbered(self, stop: Size, kind: Insert, other: Walk) -> Bool {
-  any (other_stop, other_kind), count in other.pass.inserts {
-    other_kind == kind
-      and other.places(other_stop, kind)
-      and other.group_steps(other_stop, kind) == @group_steps(stop, kind)
-      and count > @group_size(stop, kind)
-  }
-}
-
 // Whether a stretch that disagrees starts at this stop.
 pub spec fn Walk.loses_count(self, start: Int) -> Bool {
   end = @end(start + 1)
@@ -176,9 +166,20 @@ pub spec fn Walk.placed_in(self, span: Span, kind: Insert, end: Int) -> Int {
     + if @agrees_at(last) and span.has(@position(last), kind) { @group_size(last, kind) } else { 0 }
 }
 
-// Whether the other pass lost count in the stretch that starts at its stop `start`, and this one
-// kept count there but shot fewer slips or panels.
-pub spec fn Walk.is_short(self, start: Int, kind: Insert, other: Walk) -> Bool {
+// A pass is short where it shot fewer slips or panels than the other. It's short at a leaf if both
+// passes place them there, as this one does those after `stop`.
+pub spec fn Walk.is_short_at_leaf(self, stop: Size, kind: Insert, other: Walk) -> Bool {
+  any (other_stop, other_kind), count in other.pass.inserts {
+    other_kind == kind
+      and other.places(other_stop, kind)
+      and other.group_steps(other_stop, kind) == @group_steps(stop, kind)
+      and count > @group_size(stop, kind)
+  }
+}
+
+// It's short in a stretch if only this pass kept count there. The stretch is the other's, and
+// starts at that one's stop `start`.
+pub spec fn Walk.is_short_in_stretch(self, start: Int, kind: Insert, other: Walk) -> Bool {
   opaque
 
   span = other.span_for_other(start)
@@ -187,12 +188,13 @@ pub spec fn Walk.is_short(self, start: Int, kind: Insert, other: Walk) -> Bool {
     and @placed_in(span, kind, @pass.last_stop + 1) < other.seen_in(start, kind)
 }
 
-// Whether that's so of a stretch that has the slips or panels after this stop.
-pub spec fn Walk.is_short_around(self, stop: Int, kind: Insert, other: Walk) -> Bool {
+// Whether it's short in a stretch that has the slips or panels after this stop.
+pub spec fn Walk.is_short_in_stretch_around(self, stop: Int, kind: Insert, other: Walk) -> Bool {
   opaque
 
   any start: Int {
-    @is_short(start, kind, other) and other.span_for_other(start).has(@position(stop), kind)
+    @is_short_in_stretch(start, kind, other)
+      and other.span_for_other(start).has(@position(stop), kind)
   }
 }
 
@@ -209,8 +211,8 @@ pub spec fn Count.has_label(self, subject: Subject) -> Bool {
   match subject {
     :leaf(side, stop) => @walk(side).agrees_at(stop)
     :insert(side, stop, kind, _) => @walk(side).places(stop, kind)
-      and not @walk(side).is_outnumbered(stop, kind, @walk(side.other()))
-      and not @walk(side).is_short_around(stop, kind, @walk(side.other()))
+      and not @walk(side).is_short_at_leaf(stop, kind, @walk(side.other()))
+      and not @walk(side).is_short_in_stretch_around(stop, kind, @walk(side.other()))
     :named(_) => true
     :extra => false
   }

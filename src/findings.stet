@@ -133,14 +133,14 @@ pub fn Findings.needed(self, side: Side) -> List<Run> {
 pub fn Findings.needed_unnamed(self, side: Side) -> List<Unnamed> {
   spec walk = @placement.rule().walk(side)
 
-  // Each stretch that disagrees asks for exactly as many as it's short of, and no other asks.
+  // Each stretch that disagrees asks for exactly as many as are left, and no other asks.
   claim every start: Int {
     every kind: Insert {
-      if walk.loses_count(start) and @short_of(walk, start, kind) > 0 {
+      if walk.loses_count(start) and @left_to_pick_up(walk, start, kind) > 0 {
         any each in result {
           each.kind == kind
             and each.is_after(start, walk)
-            and each.count == @short_of(walk, start, kind)
+            and each.count == @left_to_pick_up(walk, start, kind)
         }
       }
     }
@@ -148,7 +148,7 @@ pub fn Findings.needed_unnamed(self, side: Side) -> List<Unnamed> {
 
   claim every each in result {
     each.count > 0 and any start: Int {
-      each.is_after(start, walk) and each.count == @short_of(walk, start, each.kind)
+      each.is_after(start, walk) and each.count == @left_to_pick_up(walk, start, each.kind)
     }
   }
 
@@ -156,7 +156,7 @@ pub fn Findings.needed_unnamed(self, side: Side) -> List<Unnamed> {
 }
 
 // How many more the pass shot than the reading order has, in the stretch that starts at this stop.
-spec fn Findings.short_of(self, walk: Walk, start: Int, kind: Insert) -> Int {
+spec fn Findings.left_to_pick_up(self, walk: Walk, start: Int, kind: Insert) -> Int {
   from = walk.known_leaf(start)
   to = walk.known_leaf(walk.end(start + 1))
   walk.seen_in(start, kind) - order.count_between(@rows, kind, min(from, to), max(from, to))

@@ -116,7 +116,7 @@ pub proof fn short_pass_labels_none(count: Count, start: Int, subject: Subject, 
   spec from = other.known_leaf(start)
   spec to = other.known_leaf(other.end(start + 1))
   claim if subject is :insert(_, _, kind, _)
-      and count.walk(page.side).is_short(start, kind, other) {
+      and count.walk(page.side).is_short_in_stretch(start, kind, other) {
     page.sheet.leaf < min(from, to)
       or page.sheet.leaf > max(from, to)
       or (page.sheet.leaf == max(from, to) and kind == :slip)

@@ -9,16 +9,16 @@ import ./volume { Volume }
 
 // Two positions between which a pass kept count of the leaves, but shot fewer slips or panels than
 // the other, which lost count there.
-pub data Shortage { from: Size, to: Size, kind: Insert, counted: Size, expected: Size }
+pub data StretchShortage { from: Size, to: Size, kind: Insert, counted: Size, expected: Size }
 
-spec fn Shortage.has(self, position: Int, kind: Insert) -> Bool {
+spec fn StretchShortage.has(self, position: Int, kind: Insert) -> Bool {
   @kind == kind and Span { from: @from, to: @to }.has(position, kind)
 }
 
 // Whether it's what counting finds for the stretch that starts at the other pass's stop `start`.
-spec fn Shortage.is_for(self, start: Int, walk: Walk, other: Walk) -> Bool {
+spec fn StretchShortage.is_for(self, start: Int, walk: Walk, other: Walk) -> Bool {
   span = other.span_for_other(start)
-  walk.is_short(start, @kind, other)
+  walk.is_short_in_stretch(start, @kind, other)
     and @from == span.from
     and @to == span.to
     and @counted == walk.placed_in(span, @kind, walk.pass.last_stop + 1)
@@ -26,8 +26,8 @@ spec fn Shortage.is_for(self, start: Int, walk: Walk, other: Walk) -> Bool {
 }
 
 // All of one pass's shortages.
-pub type Shortages {
-  pub readonly in_order: List<Shortage> = [],  // As the pass met them, panels before slips.
+pub type StretchShortages {
+  pub readonly in_order: List<StretchShortage> = [],  // As the pass met them, panels before slips.
   places: Set<(Size, Insert)> = Set(),
 }
   claim every position: Size {
@@ -37,7 +37,7 @@ pub type Shortages {
   }
 
 // Whether it has those of the other pass's stretches from this stop on, and no false ones.
-pub spec fn Shortages.are_found(self, walk: Walk, other: Walk, stop: Int) -> Bool {
+pub spec fn StretchShortages.are_found(self, walk: Walk, other: Walk, stop: Int) -> Bool {
   opaque
 
   (every each in @in_order {
@@ -45,41 +45,46 @@ pub spec fn Shortages.are_found(self, walk: Walk, other: Walk, stop: Int) -> Boo
   })
     and every start in stop..other.pass.last_stop + 1 {
       every kind: Insert {
-        if walk.is_short(start, kind, other) {
+        if walk.is_short_in_stretch(start, kind, other) {
           any each in @in_order { each.kind == kind and each.is_for(start, walk, other) }
         }
       }
     }
 }
 
-pub fn Shortages.new(
+pub fn StretchShortages.new(
   layout: Layout,
   volume: Volume,
   own: CountedPass,
   others: CountedPass,
-) -> Shortages {
+) -> StretchShortages {
   spec walk = Count { layout, volume }.walk(own.side)
   spec other = Count { layout, volume }.walk(own.side.other())
   proved require own.follows(walk) and others.follows(other)
   claim result.are_found(walk, other, 0)
 
-  var found = Shortages {}
+  var found = StretchShortages {}
   for left, stretch in reverse stretches.between(others.anchors) {
     invariant found.are_found(walk, other, others.anchors[left].stop)
 
-    if shortage_in(layout, volume, own, stretch, :panel) is some(panels) { found.add(panels) }
-    if shortage_in(layout, volume, own, stretch, :slip) is some(slips) { found.add(slips) }
+    if shortage_in_stretch(layout, volume, own, stretch, :panel) is some(panels) {
+      found.add(panels)
+    }
+
+    if shortage_in_stretch(layout, volume, own, stretch, :slip) is some(slips) { found.add(slips) }
   }
 
   found
 }
 
 // Whether the slips or panels after this position are in a shortage.
-pub fn Shortages.has(self, position: Size, kind: Insert) -> Bool { @places.has((position, kind)) }
+pub fn StretchShortages.has(self, position: Size, kind: Insert) -> Bool {
+  @places.has((position, kind))
+}
 
 // So looking a position up gives the answer that the rule in counting.stet does.
 pub proof fn has_each_short_stop(
-  found: Shortages,
+  found: StretchShortages,
   walk: Walk,
   other: Walk,
   stop: Int,
@@ -87,11 +92,11 @@ pub proof fn has_each_short_stop(
 ) {
   require found.are_found(walk, other, 0)
   claim if Size.of(walk.position(stop)) is some(position) {
-    found.has(position, kind) == walk.is_short_around(stop, kind, other)
+    found.has(position, kind) == walk.is_short_in_stretch_around(stop, kind, other)
   }
 }
 
-fn Shortages.add(edit self, shortage: Shortage) {
+fn StretchShortages.add(edit self, shortage: StretchShortage) {
   claim @in_order == old @in_order + [shortage]
 
   for position in shortage.from..shortage.kind.range_end(shortage.to) {
@@ -109,13 +114,13 @@ fn Shortages.add(edit self, shortage: Shortage) {
 }
 
 // Compares a pass with a stretch of the other's.
-fn shortage_in(
+fn shortage_in_stretch(
   layout: Layout,
   volume: Volume,
   own: CountedPass,
   stretch: Stretch,
   kind: Insert,
-) -> Shortage? {
+) -> StretchShortage? {
   spec walk = Count { layout, volume }.walk(own.side)
   spec other = Count { layout, volume }.walk(own.side.other())
   proved require own.follows(walk)
@@ -127,7 +132,7 @@ fn shortage_in(
   claim if result is some(found) {
     found.kind == kind and found.is_for(stretch.from.stop, walk, other)
   } else {
-    not walk.is_short(stretch.from.stop, kind, other)
+    not walk.is_short_in_stretch(stretch.from.stop, kind, other)
   }
 
   if stretch.agrees() { return none }
@@ -137,7 +142,7 @@ fn shortage_in(
   proof counting.placed_in_are_shot_between(walk, Span { from, to }, start, kind)
   counted = shot_between(layout.pass(own.side), start, start + to - from, kind)
   expected = seen_in(layout.pass(own.side.other()), stretch, kind)
-  if counted < expected { Shortage { from, to, kind, counted, expected } } else { none }
+  if counted < expected { StretchShortage { from, to, kind, counted, expected } } else { none }
 }
 
 // How many slips or panels the stretch is known to have. A panel with no place may belong to a

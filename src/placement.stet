@@ -1,7 +1,7 @@
 // The new labeling: decides which page each subject is, from the layout alone.
 import ./counting { Count, Walk }
 import ./events { Mistake }
-import ./inserts { Shortage, Shortages }
+import ./inserts { StretchShortage, StretchShortages }
 import ./pages { Insert, Page, Sheet, Side }
 import ./passes { CountedPass }
 import ./session { Layout, Pass, Subject }
@@ -25,7 +25,7 @@ pub type Placement {
 
 pub spec fn Placement.rule(self) -> Count { Count { layout: @layout, volume: @volume } }
 
-type PlacedPass { leaves: CountedPass, group_sizes: Map<Group, Size>, shortages: Shortages }
+type PlacedPass { leaves: CountedPass, group_sizes: Map<Group, Size>, shortages: StretchShortages }
 
 spec fn PlacedPass.follows(self, walk: Walk, other: Walk) -> Bool {
   @leaves.follows(walk)
@@ -103,7 +103,7 @@ pub fn Placement.page_of(self, subject: Subject) -> Page? {
     }
     :insert(side, stop, kind, nth) => {
       group = try group_after(@pass(side).leaves, stop, kind, @volume)
-      if @is_short_around(side, stop, kind) { return none }
+      if @is_short_in_stretch_around(side, stop, kind) { return none }
       proof counts_compare(self, side, stop, kind, group)
       number = try insert_number(side, nth, @count(side, group), @count(side.other(), group))
       Page { sheet: Sheet { leaf: group.leaf, part: :insert(kind, number) }, side }
@@ -114,10 +114,10 @@ pub fn Placement.page_of(self, subject: Subject) -> Page? {
 }
 
 // Whether the slips or panels after this stop are where the other pass lost count, but shot more.
-fn Placement.is_short_around(self, side: Side, stop: Size, kind: Insert) -> Bool {
+fn Placement.is_short_in_stretch_around(self, side: Side, stop: Size, kind: Insert) -> Bool {
   spec walk = @rule().walk(side)
   claim if stop <= walk.pass.last_stop and walk.agrees_at(stop) {
-    result == walk.is_short_around(stop, kind, @rule().walk(side.other()))
+    result == walk.is_short_in_stretch_around(stop, kind, @rule().walk(side.other()))
   }
 
   proof inserts.has_each_short_stop(
@@ -157,7 +157,7 @@ fn insert_number(side: Side, nth: Size, own_count: Size, other_count: Size) -> S
 
 pub fn Placement.disagreements(self, side: Side) -> List<Disagreement> {
   claim every stop in 0..@layout.pass(side).last_stop + 1 {
-    every kind: Insert { reports_shortfall(result, @rule(), side, stop, kind) }
+    every kind: Insert { reports_leaf_shortage(result, @rule(), side, stop, kind) }
   }
 
   var found = List<Disagreement>()
@@ -173,14 +173,14 @@ pub fn Placement.disagreements(self, side: Side) -> List<Disagreement> {
   // This visits every stop, since the pass may have seen no slip or panel where the other saw some.
   for stop in 0..@pass(side).leaves.positions.size - 1 {
     invariant every done in 0..stop {
-      every kind: Insert { reports_shortfall(found, @rule(), side, done, kind) }
+      every kind: Insert { reports_leaf_shortage(found, @rule(), side, done, kind) }
     }
 
-    if @shortfall(side, stop, :panel) is some(panels) { found.push(panels) }
-    if @shortfall(side, stop, :slip) is some(slips) { found.push(slips) }
+    if @shortage_at_leaf(side, stop, :panel) is some(panels) { found.push(panels) }
+    if @shortage_at_leaf(side, stop, :slip) is some(slips) { found.push(slips) }
   }
 
-  for Shortage { from, to, kind, counted, expected } in @pass(side).shortages.in_order {
+  for StretchShortage { from, to, kind, counted, expected } in @pass(side).shortages.in_order {
     place = Place.inserts_between(kind, @volume.leaf_at(side, from), @volume.leaf_at(side, to))
     found.push(Disagreement { side, place, counted, expected })
   }
@@ -190,7 +190,7 @@ pub fn Placement.disagreements(self, side: Side) -> List<Disagreement> {
 
 // If counting places the slips or panels after this stop, and the other pass saw more there, the
 // list says so.
-spec fn reports_shortfall(
+spec fn reports_leaf_shortage(
   found: [Disagreement],
   rule: Count,
   side: Side,
@@ -198,7 +198,7 @@ spec fn reports_shortfall(
   kind: Insert,
 ) -> Bool {
   walk = rule.walk(side)
-  if walk.places(stop, kind) and walk.is_outnumbered(stop, kind, rule.walk(side.other())) {
+  if walk.places(stop, kind) and walk.is_short_at_leaf(stop, kind, rule.walk(side.other())) {
     any each in found {
       each.place is :group(group) and is_group(group, walk, stop, kind)
     }
@@ -206,11 +206,11 @@ spec fn reports_shortfall(
 }
 
 // Returns none unless the other pass saw more slips or panels than this one did after the stop.
-fn Placement.shortfall(self, side: Side, stop: Size, kind: Insert) -> Disagreement? {
+fn Placement.shortage_at_leaf(self, side: Side, stop: Size, kind: Insert) -> Disagreement? {
   proved require stop <= @layout.pass(side).last_stop
   spec walk = @rule().walk(side)
   claim (result is not none)
-    == (walk.places(stop, kind) and walk.is_outnumbered(stop, kind, @rule().walk(side.other())))
+    == (walk.places(stop, kind) and walk.is_short_at_leaf(stop, kind, @rule().walk(side.other())))
   claim if result is some(found) {
     found.place is :group(group) and is_group(group, walk, stop, kind)
   }
@@ -296,11 +296,11 @@ proof fn counts_compare(placed: Placement, side: Side, stop: Size, kind: Insert,
   claim if walk.pass.inserts.has((stop, kind)) and is_group(group, walk, stop, kind) {
     placed.count(side, group) == walk.group_size(stop, kind)
       and (walk.group_size(stop, kind) < placed.count(side.other(), group))
-        == walk.is_outnumbered(stop, kind, other)
+        == walk.is_short_at_leaf(stop, kind, other)
   }
 
   sizes_are_counted(placed.pass(side).group_sizes, walk, stop, kind, group)
-  larger_sizes_outnumber(placed.pass(side.other()).group_sizes, walk, other, stop, kind, group)
+  larger_size_is_shortage(placed.pass(side.other()).group_sizes, walk, other, stop, kind, group)
 }
 
 fn Placement.pass(self, side: Side) -> read PlacedPass {
@@ -347,7 +347,7 @@ fn place(layout: Layout, volume: Volume, own: CountedPass, others: CountedPass) 
   PlacedPass {
     leaves: own,
     group_sizes: group_sizes(layout.pass(own.side), own, volume),
-    shortages: Shortages(layout, volume, own, others),
+    shortages: StretchShortages(layout, volume, own, others),
   }
 }
 
@@ -411,7 +411,7 @@ proof fn sizes_are_counted(
   }
 }
 
-proof fn larger_sizes_outnumber(
+proof fn larger_size_is_shortage(
   others: Map<Group, Size>,
   walk: Walk,
   other: Walk,
@@ -422,6 +422,6 @@ proof fn larger_sizes_outnumber(
   require has_group_sizes(others, other) and identical(walk.volume, other.volume)
   claim if is_group(group, walk, stop, kind) {
     (walk.group_size(stop, kind) < (others.get(group) else 0))
-      == walk.is_outnumbered(stop, kind, other)
+      == walk.is_short_at_leaf(stop, kind, other)
   }
 }
