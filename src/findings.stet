@@ -2,10 +2,11 @@
 // NOTES.md to the report.
 import ./counting { Walk }
 import ./harms
+import ./inserts { Unnamed }
 import ./labels { Outcome, is_last_usable_pick }
 import ./order { Row, Run }
 import ./pages { Insert, Page, Sheet, Side }
-import ./placement { Placement, Unnamed }
+import ./placement { Placement }
 import ./session { Session }
 
 pub type Findings {
@@ -152,7 +153,8 @@ pub fn Findings.needed_unnamed(self, side: Side) -> List<Unnamed> {
     }
   }
 
-  @placement.unnamed(side).filter_map(seen => @still_needed(seen))
+  inserts.unnamed(@placement.layout.pass(side), @placement.pass(side).leaves, @placement.volume)
+    .filter_map(seen => @still_needed(seen))
 }
 
 // How many more the pass shot than the reading order has, in the stretch that starts at this stop.

@@ -1,5 +1,7 @@
 // Counts the slips and panels in a stretch that disagrees, where they have no names to go by, and
 // checks the other pass's against them.
+part inserts/unnamed
+
 import ./counting { Count, Span, Walk }
 import ./pages { Insert }
 import ./passes { CountedPass }
@@ -143,27 +145,4 @@ fn shortage_in_stretch(
   counted = shot_between(layout.pass(own.side), start, start + to - from, kind)
   expected = seen_in(layout.pass(own.side.other()), stretch, kind)
   if counted < expected { StretchShortage { from, to, kind, counted, expected } } else { none }
-}
-
-// How many slips or panels the stretch is known to have. A panel with no place may belong to a
-// marked leaf that was shot twice, so if there's one, the panels at both ends are counted too.
-pub fn seen_in(pass: Pass, stretch: Stretch, kind: Insert) -> Size {
-  if kind == :panel and shot_after(pass, stretch.from.stop + 1, stretch.to.stop, kind) == 0 {
-    return 0
-  }
-
-  shot_between(pass, stretch.from.stop, stretch.to.stop, kind)
-}
-
-fn shot_between(pass: Pass, start: Size, end: Size, kind: Insert) -> Size {
-  shot_after(pass, start, kind.range_end(end), kind)
-}
-
-fn shot_after(pass: Pass, first: Size, end: Size, kind: Insert) -> Size {
-  claim result == counting.shot_after(pass, first, end, kind)
-
-  var count: Size = 0
-  for stop in first..end { count += pass.inserts.get((stop, kind)) else 0 }
-
-  count
 }

@@ -5,7 +5,7 @@ import ./inserts { StretchShortage, StretchShortages }
 import ./pages { Insert, Page, Sheet, Side }
 import ./passes { CountedPass }
 import ./session { Layout, Pass, Subject }
-import ./stretches { Stretch }
+import ./stretches
 import ./volume { Volume }
 
 pub type Placement {
@@ -25,7 +25,11 @@ pub type Placement {
 
 pub spec fn Placement.rule(self) -> Count { Count { layout: @layout, volume: @volume } }
 
-type PlacedPass { leaves: CountedPass, group_sizes: Map<Group, Size>, shortages: StretchShortages }
+pub type PlacedPass {
+  pub readonly leaves: CountedPass,
+  group_sizes: Map<Group, Size>,
+  shortages: StretchShortages,
+}
 
 spec fn PlacedPass.follows(self, walk: Walk, other: Walk) -> Bool {
   @leaves.follows(walk)
@@ -43,9 +47,6 @@ pub data Disagreement { side: Side, place: Place, counted: Size, expected: Size 
 // The two leaves of a stretch, or of the slips or panels in one, are in shooting order and may be
 // covers.
 pub type Place = between(Size, Size) | group(Group) | inserts_between(Insert, Size, Size)
-
-// Some slips or panels in a stretch whose count disagrees, where they have no names to go by.
-pub data Unnamed { from: Size, to: Size, kind: Insert, count: Size }
 
 pub fn Placement.new(layout: Layout) -> Placement {
   proved require layout.fronts.is_consistent() and layout.backs.is_consistent()
@@ -222,69 +223,6 @@ fn Placement.shortage_at_leaf(self, side: Side, stop: Size, kind: Insert) -> Dis
   Disagreement { side, place: :group(group), counted, expected }
 }
 
-// How many panels and slips this pass shot in each stretch that disagrees, in shooting order.
-pub fn Placement.unnamed(self, side: Side) -> List<Unnamed> {
-  spec walk = @rule().walk(side)
-  claim are_unnamed(result, walk, walk.pass.last_stop + 1)
-
-  var found = List<Unnamed>()
-  for done, stretch in stretches.between(@pass(side).leaves.anchors) {
-    invariant are_unnamed(found, walk, @pass(side).leaves.anchors[done].stop)
-
-    prove walk.end(stretch.from.stop + 1) == stretch.to.stop
-    if stretch.agrees() { continue }
-    found.push(@unnamed_in(side, stretch, :panel))
-    found.push(@unnamed_in(side, stretch, :slip))
-  }
-
-  found
-}
-
-// Whether the list has those of each stretch that starts before this stop, and no others.
-spec fn are_unnamed(found: [Unnamed], walk: Walk, stop: Int) -> Bool {
-  (every each in found {
-    any start: Int { each.is_all_after(start, walk) }
-  })
-    and every start in 0..stop {
-      every kind: Insert {
-        if walk.loses_count(start) {
-          any each in found { each.kind == kind and each.is_all_after(start, walk) }
-        }
-      }
-    }
-}
-
-// Whether these are in a stretch that disagrees and starts at this stop.
-pub spec fn Unnamed.is_after(self, start: Int, walk: Walk) -> Bool {
-  walk.loses_count(start)
-    and @from == walk.known_leaf(start)
-    and @to == walk.known_leaf(walk.end(start + 1))
-}
-
-// Whether they're also all of their kind that the pass shot there.
-spec fn Unnamed.is_all_after(self, start: Int, walk: Walk) -> Bool {
-  @is_after(start, walk) and @count == walk.seen_in(start, @kind)
-}
-
-fn Placement.unnamed_in(self, side: Side, stretch: Stretch, kind: Insert) -> Unnamed {
-  spec walk = @rule().walk(side)
-  proved require @pass(side).leaves.anchors.has(stretch.from)
-    and @pass(side).leaves.anchors.has(stretch.to)
-  claim result.kind == kind
-    and result.from == walk.known_leaf(stretch.from.stop)
-    and result.to == walk.known_leaf(stretch.to.stop)
-  claim if walk.end(stretch.from.stop + 1) == stretch.to.stop {
-    result.count == walk.seen_in(stretch.from.stop, kind)
-  }
-
-  Unnamed {
-    from: @volume.leaf_at(side, stretch.from.position),
-    to: @volume.leaf_at(side, stretch.to.position),
-    kind,
-    count: inserts.seen_in(@layout.pass(side), stretch, kind),
-  }
-}
-
 fn Placement.count(self, side: Side, group: Group) -> Size {
   @pass(side).group_sizes.get(group) else 0
 }
@@ -303,7 +241,7 @@ proof fn counts_compare(placed: Placement, side: Side, stop: Size, kind: Insert,
   larger_size_is_shortage(placed.pass(side.other()).group_sizes, walk, other, stop, kind, group)
 }
 
-fn Placement.pass(self, side: Side) -> read PlacedPass {
+pub fn Placement.pass(self, side: Side) -> read PlacedPass {
   match side {
     :front => @fronts
     :back => @backs

@@ -2,10 +2,11 @@
 import unicode
 import ./capture { Entry, Shot }
 import ./findings { Findings }
+import ./inserts { Unnamed }
 import ./labels { Outcome }
 import ./order { Row, Run }
 import ./pages { Page, Side }
-import ./placement { Disagreement, Placement, Unnamed }
+import ./placement { Disagreement, Placement }
 import ./session { Session, Subject }
 import ./volume { Volume }
 
