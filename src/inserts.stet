@@ -1,148 +1,81 @@
-// Counts the slips and panels in a stretch that disagrees, where they have no names to go by, and
-// checks the other pass's against them.
-part inserts/unnamed
+// All that the new labeling works out about slips and panels. The log doesn't say how many there
+// should be, so each pass is checked against the other.
+//
+// Where a pass kept count of the leaves, they're in a Group at one leaf, and are numbered unless
+// the pass is short of them. Where it lost count they're Unnamed, and are only counted.
+part inserts/groups, inserts/shortages, inserts/unnamed
 
 import ./counting { Count, Span, Walk }
-import ./pages { Insert }
+import ./pages { Insert, Sheet, Side }
 import ./passes { CountedPass }
 import ./session { Layout, Pass }
 import ./stretches { Stretch }
 import ./volume { Volume }
 
-// Two positions between which a pass kept count of the leaves, but shot fewer slips or panels than
-// the other, which lost count there.
-pub data StretchShortage { from: Size, to: Size, kind: Insert, counted: Size, expected: Size }
+// The slips and panels that one pass placed.
+pub type Inserts { group_sizes: Map<Group, Size>, pub readonly stretch_shortages: StretchShortages }
 
-spec fn StretchShortage.has(self, position: Int, kind: Insert) -> Bool {
-  @kind == kind and Span { from: @from, to: @to }.has(position, kind)
+pub spec fn Inserts.follow(self, walk: Walk, other: Walk) -> Bool {
+  has_group_sizes(@group_sizes, walk) and @stretch_shortages.are_found(walk, other, 0)
 }
 
-// Whether it's what counting finds for the stretch that starts at the other pass's stop `start`.
-spec fn StretchShortage.is_for(self, start: Int, walk: Walk, other: Walk) -> Bool {
-  span = other.span_for_other(start)
-  walk.is_short_in_stretch(start, @kind, other)
-    and @from == span.from
-    and @to == span.to
-    and @counted == walk.placed_in(span, @kind, walk.pass.last_stop + 1)
-    and @expected == other.seen_in(start, @kind)
-}
-
-// All of one pass's shortages.
-pub type StretchShortages {
-  pub readonly in_order: List<StretchShortage> = [],  // As the pass met them, panels before slips.
-  places: Set<(Size, Insert)> = Set(),
-}
-  claim every position: Size {
-    every kind: Insert {
-      @places.has((position, kind)) == any each in @in_order { each.has(position, kind) }
-    }
-  }
-
-// Whether it has those of the other pass's stretches from this stop on, and no false ones.
-pub spec fn StretchShortages.are_found(self, walk: Walk, other: Walk, stop: Int) -> Bool {
-  opaque
-
-  (every each in @in_order {
-    any start: Int { each.is_for(start, walk, other) }
-  })
-    and every start in stop..other.pass.last_stop + 1 {
-      every kind: Insert {
-        if walk.is_short_in_stretch(start, kind, other) {
-          any each in @in_order { each.kind == kind and each.is_for(start, walk, other) }
-        }
-      }
-    }
-}
-
-pub fn StretchShortages.new(
+pub fn Inserts.new(
   layout: Layout,
   volume: Volume,
   own: CountedPass,
   others: CountedPass,
-) -> StretchShortages {
+) -> Inserts {
   spec walk = Count { layout, volume }.walk(own.side)
   spec other = Count { layout, volume }.walk(own.side.other())
   proved require own.follows(walk) and others.follows(other)
-  claim result.are_found(walk, other, 0)
+  claim result.follow(walk, other)
 
-  var found = StretchShortages {}
-  for left, stretch in reverse stretches.between(others.anchors) {
-    invariant found.are_found(walk, other, others.anchors[left].stop)
+  Inserts {
+    group_sizes: group_sizes(layout.pass(own.side), own, volume),
+    stretch_shortages: StretchShortages(layout, volume, own, others),
+  }
+}
 
-    if shortage_in_stretch(layout, volume, own, stretch, :panel) is some(panels) {
-      found.add(panels)
-    }
+pub fn Inserts.size_of(self, group: Group) -> Size { @group_sizes.get(group) else 0 }
 
-    if shortage_in_stretch(layout, volume, own, stretch, :slip) is some(slips) { found.add(slips) }
+// The sheet that this side's pass shot as the nth of a group. The backs meet them in reverse.
+pub fn Group.sheet(self, side: Side, nth: Size, size: Size) -> Sheet {
+  require 1 <= nth <= size
+
+  number = match side {
+    :front => nth
+    :back => size + 1 - nth
   }
 
-  found
+  Sheet { leaf: @leaf, part: :insert(@kind, number) }
 }
 
-// Whether the slips or panels after this position are in a shortage.
-pub fn StretchShortages.has(self, position: Size, kind: Insert) -> Bool {
-  @places.has((position, kind))
-}
-
-// So looking a position up gives the answer that the rule in counting.stet does.
-pub proof fn has_each_short_stop(
-  found: StretchShortages,
-  walk: Walk,
-  other: Walk,
-  stop: Int,
-  kind: Insert,
+// What's looked up for the slips or panels after a stop is what the rule in counting.stet gives.
+pub proof fn lookups_follow_rule(
+  own: Inserts,
+  others: Inserts,
+  rule: Count,
+  side: Side,
+  stop: Size,
+  group: Group,
 ) {
-  require found.are_found(walk, other, 0)
+  spec walk = rule.walk(side)
+  spec other = rule.walk(side.other())
+  spec kind = group.kind
+
+  require walk.is_sound() and own.follow(walk, other) and others.follow(other, walk)
+
+  claim if stop <= walk.pass.last_stop and is_group(group, walk, stop, kind) {
+    own.size_of(group) == walk.group_size(stop, kind)
+      and (own.shortage_at_leaf(group, others) is not none)
+        == walk.is_short_at_leaf(stop, kind, other)
+  }
+
   claim if Size.of(walk.position(stop)) is some(position) {
-    found.has(position, kind) == walk.is_short_in_stretch_around(stop, kind, other)
-  }
-}
-
-fn StretchShortages.add(edit self, shortage: StretchShortage) {
-  claim @in_order == old @in_order + [shortage]
-
-  for position in shortage.from..shortage.kind.range_end(shortage.to) {
-    invariant every place: Size {
-      every kind: Insert {
-        @places.has((place, kind))
-          == ((old @places).has((place, kind)) or (place < position and shortage.has(place, kind)))
-      }
-    }
-
-    _ = @places.add((position, shortage.kind))
+    own.stretch_shortages.has(position, kind) == walk.is_short_in_stretch_around(stop, kind, other)
   }
 
-  @in_order.push(shortage)
-}
-
-// Compares a pass with a stretch of the other's.
-fn shortage_in_stretch(
-  layout: Layout,
-  volume: Volume,
-  own: CountedPass,
-  stretch: Stretch,
-  kind: Insert,
-) -> StretchShortage? {
-  spec walk = Count { layout, volume }.walk(own.side)
-  spec other = Count { layout, volume }.walk(own.side.other())
-  proved require own.follows(walk)
-  proved require other.is_known(stretch.from.stop)
-    and other.end(stretch.from.stop + 1) == stretch.to.stop
-    and stretch.from.stop <= other.pass.last_stop
-    and stretch.from.position == other.known_position(stretch.from.stop)
-    and stretch.to.position == other.known_position(stretch.to.stop)
-  claim if result is some(found) {
-    found.kind == kind and found.is_for(stretch.from.stop, walk, other)
-  } else {
-    not walk.is_short_in_stretch(stretch.from.stop, kind, other)
-  }
-
-  if stretch.agrees() { return none }
-  from = volume.far_cover() - stretch.to.position
-  to = volume.far_cover() - stretch.from.position
-  start = try own.stop_if_kept_count(proof_only(walk), from, to)
-  proof counting.placed_in_are_shot_between(walk, Span { from, to }, start, kind)
-  counted = shot_between(layout.pass(own.side), start, start + to - from, kind)
-  expected = seen_in(layout.pass(own.side.other()), stretch, kind)
-  if counted < expected { StretchShortage { from, to, kind, counted, expected } } else { none }
+  sizes_are_counted(own.group_sizes, walk, stop, kind, group)
+  larger_size_is_shortage(others.group_sizes, walk, other, stop, kind, group)
+  has_each_short_stop(own.stretch_shortages, walk, other, stop, kind)
 }

@@ -1,10 +1,10 @@
 // The new labeling: decides which page each subject is, from the layout alone.
 import ./counting { Count, Walk }
 import ./events { Mistake }
-import ./inserts { StretchShortage, StretchShortages }
+import ./inserts { Group, Inserts, LeafShortage, StretchShortage, is_group }
 import ./pages { Insert, Page, Sheet, Side }
 import ./passes { CountedPass }
-import ./session { Layout, Pass, Subject }
+import ./session { Layout, Subject }
 import ./stretches
 import ./volume { Volume }
 
@@ -25,21 +25,11 @@ pub type Placement {
 
 pub spec fn Placement.rule(self) -> Count { Count { layout: @layout, volume: @volume } }
 
-pub type PlacedPass {
-  pub readonly leaves: CountedPass,
-  group_sizes: Map<Group, Size>,
-  shortages: StretchShortages,
-}
+pub data PlacedPass { leaves: CountedPass, inserts: Inserts }
 
 spec fn PlacedPass.follows(self, walk: Walk, other: Walk) -> Bool {
-  @leaves.follows(walk)
-    and has_group_sizes(@group_sizes, walk)
-    and @shortages.are_found(walk, other, 0)
+  @leaves.follows(walk) and @inserts.follow(walk, other)
 }
-
-// The panels of one leaf, or the slips after it. The log doesn't say how many there should be, so
-// the two passes are checked against each other.
-pub data Group { leaf: Size, kind: Insert }
 
 // A part of one pass that was left without labels, and the two counts that differ.
 pub data Disagreement { side: Side, place: Place, counted: Size, expected: Size }
@@ -77,11 +67,13 @@ pub fn Placement.new(layout: Layout) -> Placement {
   volume = Volume(last_leaf, layout.missing)
   fronts = CountedPass(layout.fronts, :front, volume)
   backs = CountedPass(layout.backs, :back, volume)
+  front_inserts = Inserts(layout, volume, fronts, backs)
+  back_inserts = Inserts(layout, volume, backs, fronts)
   Placement {
     volume,
     layout,
-    fronts: place(layout, volume, fronts, backs),
-    backs: place(layout, volume, backs, fronts),
+    fronts: PlacedPass { leaves: fronts, inserts: front_inserts },
+    backs: PlacedPass { leaves: backs, inserts: back_inserts },
   }
 }
 
@@ -102,33 +94,30 @@ pub fn Placement.page_of(self, subject: Subject) -> Page? {
       leaf = @volume.leaf_at(side, try @pass(side).leaves.positions[stop])
       Page { sheet: Sheet { leaf }, side }
     }
-    :insert(side, stop, kind, nth) => {
-      group = try group_after(@pass(side).leaves, stop, kind, @volume)
-      if @is_short_in_stretch_around(side, stop, kind) { return none }
-      proof counts_compare(self, side, stop, kind, group)
-      number = try insert_number(side, nth, @count(side, group), @count(side.other(), group))
-      Page { sheet: Sheet { leaf: group.leaf, part: :insert(kind, number) }, side }
-    }
+    :insert(side, stop, kind, nth) => Page { sheet: try @insert_at(side, stop, kind, nth), side }
     :named(page) => page
     :extra => none
   }
 }
 
-// Whether the slips or panels after this stop are where the other pass lost count, but shot more.
-fn Placement.is_short_in_stretch_around(self, side: Side, stop: Size, kind: Insert) -> Bool {
-  spec walk = @rule().walk(side)
-  claim if stop <= walk.pass.last_stop and walk.agrees_at(stop) {
-    result == walk.is_short_in_stretch_around(stop, kind, @rule().walk(side.other()))
+fn Placement.insert_at(self, side: Side, stop: Size, kind: Insert, nth: Size) -> Sheet? {
+  spec subject = Subject.insert(side, stop, kind, nth)
+  claim if @layout.has_counted(subject) {
+    if result is some(sheet) {
+      @rule().is_label(subject, Page { sheet, side })
+    } else {
+      not @rule().has_label(subject)
+    }
   }
 
-  proof inserts.has_each_short_stop(
-    @pass(side).shortages,
-    walk,
-    @rule().walk(side.other()),
-    stop,
-    kind,
-  )
-  @pass(side).leaves.positions[stop] is some(position) and @pass(side).shortages.has(position, kind)
+  own = @pass(side).inserts
+  others = @pass(side.other()).inserts
+  position = try @pass(side).leaves.positions[stop]
+  group = try inserts.group_after(@pass(side).leaves, stop, kind, @volume)
+  proof inserts.lookups_follow_rule(own, others, @rule(), side, stop, group)
+  if own.shortage_at_leaf(group, others) is not none { return none }
+  if own.stretch_shortages.has(position, kind) { return none }
+  group.sheet(side, nth, own.size_of(group))
 }
 
 // A pickup is only checked once the log has ended, since the count may be corrected after it.
@@ -141,18 +130,6 @@ pub fn Placement.check_pickups(self, subjects: [Subject]) {
     if subject is :named(page) and not @volume.has_room_for(page.sheet) {
       fail Mistake { message: "there's a pickup for {page.label()}, which isn't in the volume" }
     }
-  }
-}
-
-// The pass that saw more of a group names its sheets. There's no telling which ones the other
-// missed.
-fn insert_number(side: Side, nth: Size, own_count: Size, other_count: Size) -> Size? {
-  require 1 <= nth <= own_count
-
-  if own_count < other_count { return none }
-  match side {
-    :front => nth
-    :back => own_count + 1 - nth
   }
 }
 
@@ -181,7 +158,9 @@ pub fn Placement.disagreements(self, side: Side) -> List<Disagreement> {
     if @shortage_at_leaf(side, stop, :slip) is some(slips) { found.push(slips) }
   }
 
-  for StretchShortage { from, to, kind, counted, expected } in @pass(side).shortages.in_order {
+  for StretchShortage { from, to, kind, counted, expected } in @pass(
+    side
+  ).inserts.stretch_shortages.in_order {
     place = Place.inserts_between(kind, @volume.leaf_at(side, from), @volume.leaf_at(side, to))
     found.push(Disagreement { side, place, counted, expected })
   }
@@ -216,150 +195,23 @@ fn Placement.shortage_at_leaf(self, side: Side, stop: Size, kind: Insert) -> Dis
     found.place is :group(group) and is_group(group, walk, stop, kind)
   }
 
-  group = try group_after(@pass(side).leaves, stop, kind, @volume)
-  counted = @count(side, group)
-  expected = @count(side.other(), group)
-  if counted >= expected { return none }
+  group = try inserts.group_after(@pass(side).leaves, stop, kind, @volume)
+  proof inserts.lookups_follow_rule(
+    @pass(side).inserts,
+    @pass(side.other()).inserts,
+    @rule(),
+    side,
+    stop,
+    group,
+  )
+  LeafShortage { counted, expected, .. } =
+    try @pass(side).inserts.shortage_at_leaf(group, @pass(side.other()).inserts)
   Disagreement { side, place: :group(group), counted, expected }
-}
-
-fn Placement.count(self, side: Side, group: Group) -> Size {
-  @pass(side).group_sizes.get(group) else 0
-}
-
-// Comparing a group's two sizes tells whether the other pass saw more there.
-proof fn counts_compare(placed: Placement, side: Side, stop: Size, kind: Insert, group: Group) {
-  spec walk = placed.rule().walk(side)
-  spec other = placed.rule().walk(side.other())
-  claim if walk.pass.inserts.has((stop, kind)) and is_group(group, walk, stop, kind) {
-    placed.count(side, group) == walk.group_size(stop, kind)
-      and (walk.group_size(stop, kind) < placed.count(side.other(), group))
-        == walk.is_short_at_leaf(stop, kind, other)
-  }
-
-  sizes_are_counted(placed.pass(side).group_sizes, walk, stop, kind, group)
-  larger_size_is_shortage(placed.pass(side.other()).group_sizes, walk, other, stop, kind, group)
 }
 
 pub fn Placement.pass(self, side: Side) -> read PlacedPass {
   match side {
     :front => @fronts
     :back => @backs
-  }
-}
-
-// Finds the group that the inserts shot after this stop belong to.
-fn group_after(leaves: CountedPass, stop: Size, kind: Insert, volume: Volume) -> Group? {
-  claim every pass: Pass {
-    if leaves.follows(Walk { pass, side: leaves.side, volume }) and stop <= pass.last_stop {
-      if result is some(group) {
-        is_group(group, Walk { pass, side: leaves.side, volume }, stop, kind)
-          and if pass.inserts.has((stop, kind)) {
-            volume.is_present(group.leaf) or (group.leaf == 0 and kind == :slip)
-          }
-      } else {
-        not Walk { pass, side: leaves.side, volume }.places(stop, kind)
-      }
-    }
-  }
-
-  here = try leaves.positions[stop]
-  leaf = volume.leaf_at(leaves.side, here)
-  match kind {
-    :panel => Group { leaf, kind }
-    :slip => {
-      // If a leaf may have been missed before the next stop, the slip could be on either side of
-      // it.
-      if leaves.positions[stop + 1] != here + 1 { return none }
-      Group { leaf: min(leaf, volume.leaf_at(leaves.side, here + 1)), kind }
-    }
-  }
-}
-
-fn place(layout: Layout, volume: Volume, own: CountedPass, others: CountedPass) -> PlacedPass {
-  spec walk = Count { layout, volume }.walk(own.side)
-  spec other = Count { layout, volume }.walk(own.side.other())
-  proved require own.follows(walk) and others.follows(other)
-  claim result.follows(walk, other)
-
-  PlacedPass {
-    leaves: own,
-    group_sizes: group_sizes(layout.pass(own.side), own, volume),
-    shortages: StretchShortages(layout, volume, own, others),
-  }
-}
-
-fn group_sizes(pass: Pass, leaves: CountedPass, volume: Volume) -> Map<Group, Size> {
-  spec walk = Walk { pass, side: leaves.side, volume }
-  proved require leaves.follows(walk)
-  claim has_group_sizes(result, walk)
-
-  var sizes = Map<Group, Size>()
-  for (stop, kind), count in pass.inserts {
-    invariant every (done, its_kind), size in pass.inserts {
-      every group: Group {
-        if not _rest.has((done, its_kind)) and is_group(group, walk, done, its_kind) {
-          sizes.get(group) == size
-        }
-      }
-    }
-
-    invariant were_counted(sizes, walk)
-
-    if group_after(leaves, stop, kind, volume) is some(group) { sizes[group] = count }
-  }
-
-  sizes
-}
-
-spec fn is_group(group: Group, walk: Walk, stop: Size, kind: Insert) -> Bool {
-  group.kind == kind
-    and walk.places(stop, kind)
-    and not walk.volume.is_lost(group.leaf)
-    and walk.volume.steps_to(group.leaf) == walk.group_steps(stop, kind)
-}
-
-// Whether the map has the size of each group that counting places, and no others.
-spec fn has_group_sizes(sizes: Map<Group, Size>, walk: Walk) -> Bool {
-  were_counted(sizes, walk) and every (stop, kind), count in walk.pass.inserts {
-    every group: Group {
-      if is_group(group, walk, stop, kind) { sizes.get(group) == count }
-    }
-  }
-}
-
-spec fn were_counted(sizes: Map<Group, Size>, walk: Walk) -> Bool {
-  every group, size in sizes {
-    any (stop, kind), count in walk.pass.inserts {
-      is_group(group, walk, stop, kind) and count == size
-    }
-  }
-}
-
-proof fn sizes_are_counted(
-  sizes: Map<Group, Size>,
-  walk: Walk,
-  stop: Size,
-  kind: Insert,
-  group: Group,
-) {
-  require has_group_sizes(sizes, walk)
-  claim if walk.pass.inserts.has((stop, kind)) and is_group(group, walk, stop, kind) {
-    (sizes.get(group) else 0) == walk.group_size(stop, kind)
-  }
-}
-
-proof fn larger_size_is_shortage(
-  others: Map<Group, Size>,
-  walk: Walk,
-  other: Walk,
-  stop: Size,
-  kind: Insert,
-  group: Group,
-) {
-  require has_group_sizes(others, other) and identical(walk.volume, other.volume)
-  claim if is_group(group, walk, stop, kind) {
-    (walk.group_size(stop, kind) < (others.get(group) else 0))
-      == walk.is_short_at_leaf(stop, kind, other)
   }
 }
