@@ -1,11 +1,10 @@
 // The new labeling: decides which page each subject is, from the layout alone.
 import ./counting { Count, Walk }
 import ./events { Mistake }
-import ./inserts { Group, Inserts, LeafShortage, StretchShortage, is_group }
+import ./inserts { Inserts }
 import ./pages { Insert, Page, Sheet, Side }
 import ./passes { CountedPass }
 import ./session { Layout, Subject }
-import ./stretches
 import ./volume { Volume }
 
 pub type Placement {
@@ -30,13 +29,6 @@ pub data PlacedPass { leaves: CountedPass, inserts: Inserts }
 spec fn PlacedPass.follows(self, walk: Walk, other: Walk) -> Bool {
   @leaves.follows(walk) and @inserts.follow(walk, other)
 }
-
-// A part of one pass that was left without labels, and the two counts that differ.
-pub data Disagreement { side: Side, place: Place, counted: Size, expected: Size }
-
-// The two leaves of a stretch, or of the slips or panels in one, are in shooting order and may be
-// covers.
-pub type Place = between(Size, Size) | group(Group) | inserts_between(Insert, Size, Size)
 
 pub fn Placement.new(layout: Layout) -> Placement {
   proved require layout.fronts.is_consistent() and layout.backs.is_consistent()
@@ -131,82 +123,6 @@ pub fn Placement.check_pickups(self, subjects: [Subject]) {
       fail Mistake { message: "there's a pickup for {page.label()}, which isn't in the volume" }
     }
   }
-}
-
-pub fn Placement.disagreements(self, side: Side) -> List<Disagreement> {
-  claim every stop in 0..@layout.pass(side).last_stop + 1 {
-    every kind: Insert { reports_leaf_shortage(result, @rule(), side, stop, kind) }
-  }
-
-  var found = List<Disagreement>()
-  for stretch in stretches.between(@pass(side).leaves.anchors) {
-    if stretch.agrees() { continue }
-    place = Place.between(
-      @volume.leaf_at(side, stretch.from.position),
-      @volume.leaf_at(side, stretch.to.position),
-    )
-    found.push(Disagreement { side, place, counted: stretch.stops(), expected: stretch.leaves() })
-  }
-
-  // This visits every stop, since the pass may have seen no slip or panel where the other saw some.
-  for stop in 0..@pass(side).leaves.positions.size - 1 {
-    invariant every done in 0..stop {
-      every kind: Insert { reports_leaf_shortage(found, @rule(), side, done, kind) }
-    }
-
-    if @shortage_at_leaf(side, stop, :panel) is some(panels) { found.push(panels) }
-    if @shortage_at_leaf(side, stop, :slip) is some(slips) { found.push(slips) }
-  }
-
-  for StretchShortage { from, to, kind, counted, expected } in @pass(
-    side
-  ).inserts.stretch_shortages.in_order {
-    place = Place.inserts_between(kind, @volume.leaf_at(side, from), @volume.leaf_at(side, to))
-    found.push(Disagreement { side, place, counted, expected })
-  }
-
-  found
-}
-
-// If counting places the slips or panels after this stop, and the other pass saw more there, the
-// list says so.
-spec fn reports_leaf_shortage(
-  found: [Disagreement],
-  rule: Count,
-  side: Side,
-  stop: Size,
-  kind: Insert,
-) -> Bool {
-  walk = rule.walk(side)
-  if walk.places(stop, kind) and walk.is_short_at_leaf(stop, kind, rule.walk(side.other())) {
-    any each in found {
-      each.place is :group(group) and is_group(group, walk, stop, kind)
-    }
-  }
-}
-
-// Returns none unless the other pass saw more slips or panels than this one did after the stop.
-fn Placement.shortage_at_leaf(self, side: Side, stop: Size, kind: Insert) -> Disagreement? {
-  proved require stop <= @layout.pass(side).last_stop
-  spec walk = @rule().walk(side)
-  claim (result is not none)
-    == (walk.places(stop, kind) and walk.is_short_at_leaf(stop, kind, @rule().walk(side.other())))
-  claim if result is some(found) {
-    found.place is :group(group) and is_group(group, walk, stop, kind)
-  }
-
-  group = try inserts.group_after(@pass(side).leaves, stop, kind, @volume)
-  proof inserts.lookups_follow_rule(
-    @pass(side).inserts,
-    @pass(side.other()).inserts,
-    @rule(),
-    side,
-    stop,
-    group,
-  )
-  LeafShortage { counted, expected, .. } =
-    try @pass(side).inserts.shortage_at_leaf(group, @pass(side.other()).inserts)
-  Disagreement { side, place: :group(group), counted, expected }
 }
 
 pub fn Placement.pass(self, side: Side) -> read PlacedPass {

@@ -1,12 +1,13 @@
 // Lays out what the command prints.
 import unicode
 import ./capture { Entry, Shot }
+import ./disagreements { Disagreement }
 import ./findings { Findings }
 import ./inserts { Unnamed }
 import ./labels { Outcome }
 import ./order { Row, Run }
 import ./pages { Page, Side }
-import ./placement { Disagreement, Placement }
+import ./placement { Placement }
 import ./session { Session, Subject }
 import ./volume { Volume }
 
@@ -28,11 +29,7 @@ pub fn text(entries: [Entry], session: Session) -> Text {
       ["image", "shows"],
       unplaced(outcomes, entries, session.subjects),
     ),
-    section(
-      "Counts that disagree",
-      ["where", "counted", "expected"],
-      disagreements(found.placement),
-    ),
+    section("Counts that disagree", ["where", "counted", "expected"], disagreeing(found.placement)),
     section("Pages that need another photograph", ["side", "pages"], needed(found)),
   ]
     .filter_map(printed => printed)
@@ -187,8 +184,8 @@ fn describe(subject: Subject) -> Text {
   }
 }
 
-fn disagreements(placement: Placement) -> List<Cells> {
-  Side.all.flat_map(side => placement.disagreements(side)).map(found => {
+fn disagreeing(placement: Placement) -> List<Cells> {
+  Side.all.flat_map(side => disagreements.of_pass(placement, side)).map(found => {
     [where_is(found, placement.volume), "{found.counted}", "{found.expected}"]
   })
 }

@@ -2,13 +2,13 @@
 // labels none of them there, since there's no telling which ones it missed.
 part of inserts
 
-// Both passes placed this group, and this one shot fewer of it, or none.
-pub data LeafShortage { group: Group, counted: Size, expected: Size }
+// A pass kept count at a group's leaf, but shot fewer of the group than the other, or none.
+pub data LeafShortage { counted: Size, expected: Size }
 
 pub fn Inserts.shortage_at_leaf(self, group: Group, others: Inserts) -> LeafShortage? {
   counted = @size_of(group)
   expected = others.size_of(group)
-  if counted < expected { LeafShortage { group, counted, expected } } else { none }
+  if counted < expected { LeafShortage { counted, expected } } else { none }
 }
 
 // Two positions between which a pass kept count of the leaves, but shot fewer slips or panels than
