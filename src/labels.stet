@@ -7,10 +7,9 @@ import ./session { Session, Subject }
 // What became of one shot.
 pub data Outcome { page: Page?, fate: Fate }
 
-// A shot is `kept` if nothing replaced it, whether or not a `keep` line names it.
-pub type Fate = kept | replaced(by: Shot) | set_aside
+pub type Fate = current | replaced(by: Shot) | set_aside
 
-pub fn Outcome.is_chosen(self) -> Bool { @page is not none and @fate is :kept }
+pub fn Outcome.is_chosen(self) -> Bool { @page is not none and @fate is :current }
 
 // Shots that couldn't be placed still replace one another, if they're known to show the same thing.
 type Target = placed(Page) | unplaced(Subject) | set_aside
@@ -39,7 +38,7 @@ pub fn outcomes(session: Session, placement: Placement) -> List<Outcome> {
       later < result.size
         and last_pick(session.picks, shot) < last_pick(session.picks, later)
         and result[later].page == result[shot].page
-        and result[later].fate is :kept
+        and result[later].fate is :current
     }
   }
 
@@ -53,7 +52,7 @@ pub fn outcomes(session: Session, placement: Placement) -> List<Outcome> {
 
   claim every shot in 0..result.size {
     every other in 0..result.size {
-      if result[shot].fate is :kept and session.subjects[other] == session.subjects[shot] {
+      if result[shot].fate is :current and session.subjects[other] == session.subjects[shot] {
         result[other].fate is :set_aside
           or last_pick(session.picks, other) <= last_pick(session.picks, shot)
       }
@@ -68,7 +67,7 @@ pub fn outcomes(session: Session, placement: Placement) -> List<Outcome> {
     fate: if targets[shot] is :set_aside {
       :set_aside
     } else if latest[shot] == shot {
-      :kept
+      :current
     } else {
       :replaced(latest[shot])
     },
@@ -179,7 +178,7 @@ pub fn keep_only_chooses_its_image(before: Session, kept: Shot) -> ProofOnly<Boo
       and (now[shot].fate is :set_aside) == (was[shot].fate is :set_aside)
   }
 
-  prove was[kept].fate is :set_aside or now[kept].fate is :kept
+  prove was[kept].fate is :set_aside or now[kept].fate is :current
 
   prove every shot in 0..was.size {
     if not are_rivals(before, was, shot, kept) { now[shot].fate == was[shot].fate }
@@ -191,7 +190,7 @@ pub fn keep_only_chooses_its_image(before: Session, kept: Shot) -> ProofOnly<Boo
         and if not are_rivals(before, was, shot, kept) {
           now[shot].fate == was[shot].fate
         } else if shot == kept {
-          now[shot].fate is :kept
+          now[shot].fate is :current
         } else {
           now[shot].fate == :replaced(kept)
         }

@@ -50,9 +50,9 @@ fn shown_by(words: [Str], shots: [OldShot]) -> Text {
 
 // The rows of the old reading order, with single spaces.
 pub fn old_order(shots: [OldShot]) -> List<Text> {
-  kept = shots.filter(shot => not shot.is_replaced)
-  Set.of(kept.map(shot => shot.leaf)).keys().sorted().map(leaf => {
-    "{leaf} {images_of("{leaf}r", kept)} {images_of("{leaf}v", kept)}"
+  current = shots.filter(shot => not shot.is_replaced)
+  Set.of(current.map(shot => shot.leaf)).keys().sorted().map(leaf => {
+    "{leaf} {images_of("{leaf}r", current)} {images_of("{leaf}v", current)}"
   })
 }
 

@@ -61,7 +61,7 @@ pub spec fn is_in_order(rows: [Row]) -> Bool {
 }
 
 spec fn is_chosen_for(outcomes: [Outcome], shot: Int, page: Page) -> Bool {
-  0 <= shot < outcomes.size and outcomes[shot].page == page and outcomes[shot].fate is :kept
+  0 <= shot < outcomes.size and outcomes[shot].page == page and outcomes[shot].fate is :current
 }
 
 pub spec fn has_one_choice_per_page(outcomes: [Outcome]) -> Bool {
@@ -99,7 +99,7 @@ pub spec fn Row.is_true(self, outcomes: [Outcome], volume: Volume) -> Bool {
 
 pub spec fn has_every_choice(rows: [Row], outcomes: [Outcome]) -> Bool {
   every shot, outcome in outcomes {
-    if outcome.fate is :kept and outcome.page is some(page) {
+    if outcome.fate is :current and outcome.page is some(page) {
       any row in rows { row.has(page.sheet) and row.image(page.side) == shot }
     }
   }
@@ -154,7 +154,7 @@ fn known_rows(outcomes: [Outcome], volume: Volume) -> List<(Sheet, Row)> {
   }
 
   claim every shot, outcome in outcomes {
-    if outcome.fate is :kept and outcome.page is some(page) {
+    if outcome.fate is :current and outcome.page is some(page) {
       any (sheet, row) in result { sheet == page.sheet and row.image(page.side) == shot }
     }
   }
@@ -315,7 +315,7 @@ fn pairs(outcomes: [Outcome]) -> Map<Sheet, Pair> {
   proved require has_one_choice_per_page(outcomes)
   claim every sheet, pair in result { is_pair_of(pair, sheet, outcomes) }
   claim every shot, outcome in outcomes {
-    if outcome.fate is :kept and outcome.page is some(page) {
+    if outcome.fate is :current and outcome.page is some(page) {
       result.get(page.sheet) is some(pair) and pair.on(page.side) == shot
     }
   }

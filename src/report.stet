@@ -51,8 +51,8 @@ fn set_aside_section(rows: [Cells]) -> Text? {
 // The old module can give two images the same label, so a cell may have several.
 fn old_order(entries: [Entry]) -> List<Cells> {
   var rows = List<Cells>()
-  kept = entries.filter(entry => not entry.is_replaced).sorted_by(entry => entry.leaf)
-  for leaf in kept.chunks_by(entry => entry.leaf) {
+  current = entries.filter(entry => not entry.is_replaced).sorted_by(entry => entry.leaf)
+  for leaf in current.chunks_by(entry => entry.leaf) {
     rows.push(["{leaf[0].leaf}", old_cell(leaf, is_back: false), old_cell(leaf, is_back: true)])
   }
 
@@ -158,16 +158,17 @@ fn why_set_aside(shot: Shot, session: Session) -> Text {
 
 fn unplaced(outcomes: [Outcome], entries: [Entry], subjects: [Subject]) -> List<Cells> {
   // Each shot that isn't chosen, replaced or set aside is listed, and no other shot is.
-  claim result.size == outcomes.count(outcome => not outcome.is_chosen() and outcome.fate is :kept)
+  claim result.size
+    == outcomes.count(outcome => not outcome.is_chosen() and outcome.fate is :current)
   claim every shot, outcome in outcomes {
-    if not outcome.is_chosen() and outcome.fate is :kept {
+    if not outcome.is_chosen() and outcome.fate is :current {
       any row in result { row is [image, _] and shows(image, shot, entries) }
     }
   }
 
   var cells = List<Cells>()
   for shot, outcome in outcomes {
-    if outcome.page is none and outcome.fate is :kept {
+    if outcome.page is none and outcome.fate is :current {
       cells.push([entries[shot].image, describe(subjects[shot])])
     }
   }

@@ -115,7 +115,7 @@ pub fn Transcript.session(self) -> Session {
   claim if succeeds { never_guesses(@lines) }
 
   // A late skip after a leaf's shot takes none of that leaf's panels away.
-  claim if succeeds { keeps_panels(result, @lines) }
+  claim if succeeds { panels_stay_with_leaves(result, @lines) }
 
   var session = Session(), waiting: Size = 0
   for done, line in @lines {
@@ -128,7 +128,7 @@ pub fn Transcript.session(self) -> Session {
     invariant session.has_left_pass == has_left_pass(@lines[..done])
     invariant never_guesses(@lines[..done])
     invariant waiting == 0 or not session.has_left_pass
-    invariant keeps_panels(session, @lines[..done])
+    invariant panels_stay_with_leaves(session, @lines[..done])
     invariant if open_leaf(@lines[..done]) is some(shot) { is_latest_leaf(session, shot) }
 
     line.play(edit session, edit waiting) catch Mistake(mistake) {
@@ -149,7 +149,7 @@ fn Line.play(self, edit session: Session, edit waiting: Size) {
   }
 
   claim if succeeds {
-    session.has_left_pass == @leaves_pass(old session.has_left_pass)
+    session.has_left_pass == @has_left_pass_after(old session.has_left_pass)
       and (waiting == 0 or not session.has_left_pass)
   }
 
@@ -239,11 +239,11 @@ spec fn Line.stops(self) -> Int {
 // Whether there's been a pickup since the last `shot`, `skip` or `turn` of these lines.
 spec fn has_left_pass(lines: [Line]) -> Bool {
   last = lines.last() else return false
-  last.leaves_pass(has_left_pass(lines[..lines.size - 1]))
+  last.has_left_pass_after(has_left_pass(lines[..lines.size - 1]))
 }
 
 // The same after this line, given whether it was so above it.
-spec fn Line.leaves_pass(self, had_left: Bool) -> Bool {
+spec fn Line.has_left_pass_after(self, had_left: Bool) -> Bool {
   if @skips_after > 0 or @step is :photograph(:shot) | :skip | :turn { return false }
   @step is :pickup(_) or (had_left and @skips_before == 0)
 }
@@ -269,7 +269,7 @@ spec fn open_leaf(lines: [Line]) -> Int? {
   if last.step is :photograph(:slip) | :pickup(_) | :skip | :turn { none } else { open_leaf(above) }
 }
 
-spec fn keeps_panels(session: Session, lines: [Line]) -> Bool {
+spec fn panels_stay_with_leaves(session: Session, lines: [Line]) -> Bool {
   every at, line in lines {
     if line.step is :photograph(:foldout)
         and line.skips_before == 0
