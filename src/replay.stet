@@ -3,6 +3,7 @@
 // to them by number.
 import ./capture { Capture, Entry, NameTaken, Shot }
 import ./events { Event, Image, Mistake, Refusal }
+import ./player
 import ./session { Session }
 import ./steps { Step }
 import ./transcript { Transcript }
@@ -27,7 +28,7 @@ pub fn Replay.read(edit self, line: [u8]) {
   } catch Mistake(mistake) {
     if @refused is none {
       refusal = Refusal { line_number: @line_number, mistake }
-      if @transcript.fits() { fail refusal }
+      if player.accepts(@transcript) { fail refusal }
 
       // A line above doesn't fit. That's the first mistake, unless a line below corrects it.
       @refused = refusal
@@ -37,7 +38,7 @@ pub fn Replay.read(edit self, line: [u8]) {
 
 // Fails with the log's first mistake, if it has any.
 pub fn Replay.session(self) -> Session {
-  session = @transcript.session() catch Refusal(misfit) {
+  session = player.session_of(@transcript) catch Refusal(misfit) {
     if @refused is some(refusal) and refusal.line_number < misfit.line_number { fail refusal }
     fail misfit
   }
