@@ -1,7 +1,6 @@
 // A generated log with corrections is checked against the same log, rewritten by hand as if it had
 // been logged right at first. model.tests checks what a log like that should get.
-import ./events { Mistake, Refusal }
-import ./helpers { chosen_in, needed_title, report_on, rows_of, set_aside_in }
+import ./helpers { Answer, Section, answer_to, chosen_in, rows_of, set_aside_in }
 import ./old_model
 
 // A line names an image by counting back from the latest.
@@ -134,19 +133,6 @@ fn Logged.rewritten(self) -> List<(Int, Text)> {
   right
 }
 
-type Answer = printed(Text) | refused(line_number: Int?, message: Text)
-
-fn answer_to(log: [Text]) -> Answer {
-  printed = report_on(log) catch e {
-    return match e {
-      Refusal(refusal) => :refused(refusal.line_number, refusal.mistake.message)
-      Mistake(mistake) => :refused(none, mistake.message)
-    }
-  }
-
-  :printed(printed)
-}
-
 // Returns whether the log is accepted.
 fn Logged.check(self) -> Bool {
   rewritten = @rewritten()
@@ -165,25 +151,22 @@ fn Logged.check(self) -> Bool {
     }
     :printed(expected) => {
       :printed(report) = answer else panic("a log that was put right is refused: {answer}")
-      for title in same_sections { expect rows_of(report, title) == rows_of(expected, title) }
+      for section in same_sections {
+        expect rows_of(report, section) == rows_of(expected, section)
+      }
+
       expect set_aside_in(report).filter(row => not row.ends_with("extra"))
         == set_aside_in(expected)
       @check_record(report)
 
       was = old_model.old_shots(@lines.filter(line => not is_correction(line)) + [count])
-      expect rows_of(report, "Old reading order") == old_model.old_order(was)
+      expect rows_of(report, :old_order) == old_model.old_order(was)
       true
     }
   }
 }
 
-const same_sections: List<Text> = [
-  "New reading order",
-  "Replaced shots",
-  "Shots with no label",
-  "Counts that disagree",
-  needed_title,
-]
+const same_sections: List<Section> = [:new_order, :replaced, :unlabeled, :disagreeing, :needed]
 
 // A `keep` changes no label and no count, and neither causes nor prevents a refusal.
 fn check_without_keeps(log: [Text], answer: Answer) {
@@ -194,23 +177,19 @@ fn check_without_keeps(log: [Text], answer: Answer) {
     return
   }
 
-  for title in sections_without_choices { expect rows_of(report, title) == rows_of(plain, title) }
+  for section in sections_without_choices {
+    expect rows_of(report, section) == rows_of(plain, section)
+  }
+
   expect set_aside_in(report) == set_aside_in(plain)
   expect chosen_in(report).keys() == chosen_in(plain).keys()
 }
 
-const sections_without_choices: List<Text> = [
-  "Old reading order",
-  "Images with different names",
-  "Counts that disagree",
-  needed_title,
-]
+const sections_without_choices: List<Section> = [:old_order, :renamed, :disagreeing, :needed]
 
 // Every image is in exactly one section.
 fn Logged.check_record(self, report: Str) {
-  listed = rows_of(report, "Replaced shots")
-    + set_aside_in(report)
-    + rows_of(report, "Shots with no label")
+  listed = rows_of(report, :replaced) + set_aside_in(report) + rows_of(report, :unlabeled)
   images = chosen_in(report).values() + listed.map(row => "{row.cut(' ').0}")
   expect images.sorted() == @takes.map(each => each.image).sorted()
 }

@@ -1,6 +1,6 @@
 // These tests run the real main, and the real C module, on a simulated machine.
 import server/scenarios { CommandResult, run_command, start_command, write_file }
-import ./helpers { section_of }
+import ./helpers { Section, rows_of }
 
 fn with_tool(scene: fn()) {
   scenarios.run(main, autostart: false, files: [("log", "leaves 1\nshot a\n")], scene)
@@ -9,12 +9,12 @@ fn with_tool(scene: fn()) {
 // The logs in these tests have "; " between their lines.
 fn run_log(log: Str) -> CommandResult { run_command("", input: log.replace("; ", "\n")) }
 
-// Returns the rows of one section of a log's report, with "; " between them and no padding.
-fn rows(log: Str, title: Str) -> Text {
+// Runs a log, and returns `rows_of` one section of its report with "; " between them.
+fn rows(log: Str, section: Section) -> Text {
   outcome = run_log(log)
   expect outcome.exit_code == 0 and outcome.stderr == ""
-  found = section_of(outcome.stdout, title)
-  if found.is_empty() { "none" } else { found.map(row => row.join(" ")).join("; ") }
+  found = rows_of(outcome.stdout, section)
+  if found.is_empty() { "none" } else { found.join("; ") }
 }
 
 fn expect_refusal(log: Str, message: Str) {
@@ -24,7 +24,7 @@ fn expect_refusal(log: Str, message: Str) {
 test "the old module takes a slip, a foldout or a late retake for a leaf" with scenarios {
   with_tool(() => {
     extra = each("slip x", "foldout x", "retake x of a")
-    expect rows("leaves 3; shot a; shot b; {extra}; shot c", "Old reading order")
+    expect rows("leaves 3; shot a; shot b; {extra}; shot c", :old_order)
       == "1 a -; 2 b -; 3 x -; 4 c -"
   })
 }
@@ -32,15 +32,15 @@ test "the old module takes a slip, a foldout or a late retake for a leaf" with s
 test "the old module follows a retake of the latest shot, and a skip" with scenarios {
   with_tool(() => {
     log = "leaves 2; shot a; retake b; retake c of b; shot d; turn; skip; shot e"
-    expect rows(log, "Old reading order") == "1 c e; 2 d -"
+    expect rows(log, :old_order) == "1 c e; 2 d -"
   })
 }
 
 test "a second retake isn't late just because it names the first shot" with scenarios {
   with_tool(() => {
     log = "leaves 2; shot a; retake b of a; retake c of a; shot d; turn; shot e; shot f"
-    expect rows(log, "Old reading order") == "1 c f; 2 d e"
-    expect rows(log, renamed) == "none"
+    expect rows(log, :old_order) == "1 c f; 2 d e"
+    expect rows(log, :renamed) == "none"
   })
 }
 
@@ -48,16 +48,16 @@ test "a retake of a page's shot is late after a pickup of that page" with scenar
   with_tool(() => {
     log = "leaves 2; shot f1; pickup p 1r; retake r of f1; shot f2; turn; shot b2; shot b1; "
       + "reject r blurred; keep r"
-    expect rows(log, "Old reading order") == "1 f1 -; 2 p -; 3 r b1; 4 f2 b2"
-    expect rows(log, "New reading order") == "1 p b1; 2 f2 b2"
-    expect rows(log, set_aside) == "r 1r rejected: blurred"
+    expect rows(log, :old_order) == "1 f1 -; 2 p -; 3 r b1; 4 f2 b2"
+    expect rows(log, :new_order) == "1 p b1; 2 f2 b2"
+    expect rows(log, :set_aside) == "r 1r rejected: blurred"
   })
 }
 
 test "the old module can give two images one label" with scenarios {
   with_tool(() => {
     log = "shot a; shot b; turn; shot c; leaves 3; shot d; shot e"
-    expect rows(log, "Old reading order") == "1 a e; 2 b c, d"
+    expect rows(log, :old_order) == "1 a e; 2 b c, d"
   })
 }
 
@@ -65,25 +65,25 @@ test "the new order keeps slips, foldouts and retakes out of the count" with sce
   with_tool(() => {
     fronts = "shot a; slip b; shot c; foldout d; retake e of a; shot f"
     backs = "shot g; retake h; shot i; foldout j; slip k; shot l"
-    expect rows("leaves 3; {fronts}; turn; {backs}", "New reading order")
+    expect rows("leaves 3; {fronts}; turn; {backs}", :new_order)
       == "1 e l; 1.slip1 b k; 2 c i; 2.fold1 d j; 3 f h"
   })
 }
 
 test "leaves with no images share a row" with scenarios {
   with_tool(() => {
-    expect rows("leaves 5; skip; skip; slip a; skip; shot b; skip", "New reading order")
+    expect rows("leaves 5; skip; skip; slip a; skip; shot b; skip", :new_order)
       == "1 to 2 - -; 2.slip1 a -; 3 - -; 4 b -; 5 - -"
-    expect rows("leaves 72057594037927935", "New reading order") == "1 to 72057594037927935 - -"
-    expect rows("leaves 0", "New reading order") == "none"
+    expect rows("leaves 72057594037927935", :new_order) == "1 to 72057594037927935 - -"
+    expect rows("leaves 0", :new_order) == "none"
   })
 }
 
 test "a missing leaf keeps its number, even if it's noticed at the end" with scenarios {
   with_tool(() => {
     log = "leaves 3; shot a; slip b; shot c; turn; shot d; slip e; shot f"
-    expect rows(log, "New reading order") == "1 to 3 - -"
-    expect rows("{log}; missing 2", "New reading order") == "1 a f; 1.slip1 b e; 2 (missing); 3 c d"
+    expect rows(log, :new_order) == "1 to 3 - -"
+    expect rows("{log}; missing 2", :new_order) == "1 a f; 1.slip1 b e; 2 (missing); 3 c d"
   })
 }
 
@@ -130,11 +130,10 @@ test "the last count is the one that's used, even if it changes among the backs"
 test "marks narrow a disagreement down, and a later one corrects an earlier one" with scenarios {
   with_tool(() => {
     log = "leaves 5; shot a; shot b; shot c; shot d; shot e; turn; shot f; shot g; shot h; shot i"
-    expect rows(log, "New reading order") == "1 a -; 2 b -; 3 c -; 4 d -; 5 e -"
-    expect rows("{log}; mark g 4", "New reading order") == "1 a -; 2 b -; 3 c -; 4 d g; 5 e f"
-    expect rows("{log}; mark g 4; mark h 2", "New reading order")
-      == "1 a i; 2 b h; 3 c -; 4 d g; 5 e f"
-    expect rows("{log}; mark g 4; retake j of g; mark j 3", "New reading order")
+    expect rows(log, :new_order) == "1 a -; 2 b -; 3 c -; 4 d -; 5 e -"
+    expect rows("{log}; mark g 4", :new_order) == "1 a -; 2 b -; 3 c -; 4 d g; 5 e f"
+    expect rows("{log}; mark g 4; mark h 2", :new_order) == "1 a i; 2 b h; 3 c -; 4 d g; 5 e f"
+    expect rows("{log}; mark g 4; retake j of g; mark j 3", :new_order)
       == "1 a i; 2 b h; 3 c j; 4 d -; 5 e -"
   })
 }
@@ -178,7 +177,7 @@ test "a mark that's out of order can be corrected, in a pass that isn't finished
 
 test "a slip beside a leaf that was missed has no place" with scenarios {
   with_tool(() => {
-    expect rows("leaves 3; shot a; mark a 1; slip b; shot c; mark c 3", "New reading order")
+    expect rows("leaves 3; shot a; mark a 1; slip b; shot c; mark c 3", :new_order)
       == "1 a -; 2 - -; 3 c -"
   })
 }
@@ -209,55 +208,50 @@ test "the backs' marks have to come in reverse" with scenarios {
   })
 }
 
-const renamed = "Images with different names"
-
 test "the two labelings agree on a session that the old module can follow" with scenarios {
   with_tool(() => {
-    expect rows("leaves 2; shot a; retake b; shot c; turn; skip; shot d", renamed) == "none"
+    expect rows("leaves 2; shot a; retake b; shot c; turn; skip; shot d", :renamed) == "none"
   })
 }
 
 test "a foldout or a late retake shifts the old labels, and not the new" with scenarios {
   with_tool(() => {
-    expect rows("leaves 2; shot a; foldout b; shot c", renamed) == "b 2r 1.fold1r; c 3r 2r"
-    expect rows("leaves 3; shot a; shot b; retake c of a; shot d", renamed) == "c 3r 1r; d 4r 3r"
+    expect rows("leaves 2; shot a; foldout b; shot c", :renamed) == "b 2r 1.fold1r; c 3r 2r"
+    expect rows("leaves 3; shot a; shot b; retake c of a; shot d", :renamed) == "c 3r 1r; d 4r 3r"
   })
 }
 
 test "the old module pairs across a missed back, and the new labeling doesn't" with scenarios {
   with_tool(() => {
     log = "leaves 2; shot a; shot b; turn; shot c"
-    expect rows(log, "Old reading order") == "1 a -; 2 b c"
-    expect rows(log, "New reading order") == "1 a -; 2 b -"
-    expect rows(log, renamed) == "c 2v -"
+    expect rows(log, :old_order) == "1 a -; 2 b c"
+    expect rows(log, :new_order) == "1 a -; 2 b -"
+    expect rows(log, :renamed) == "c 2v -"
   })
 }
 
 test "shots that are replaced or have no label stay on record" with scenarios {
   with_tool(() => {
     log = "leaves 2; shot a; retake b; shot c; turn; shot d; retake e; slip f; retake g of a"
-    expect rows(log, "Replaced shots") == "a 1r g; b 1r g; d - e"
-    expect rows(log, "Shots with no label") == "e back of a leaf; f back of a slip"
+    expect rows(log, :replaced) == "a 1r g; b 1r g; d - e"
+    expect rows(log, :unlabeled) == "e back of a leaf; f back of a slip"
   })
 }
-
-const disagreeing = "Counts that disagree"
-const needed = "Pages that need another photograph"
 
 test "a skipped side needs a photograph, and a missing leaf doesn't" with scenarios {
   with_tool(() => {
     log = "leaves 5; missing 3; skip; skip; skip; shot a; turn; skip; shot b; shot c; shot d"
-    expect rows(log, needed) == "front 1r to 2r; front 4r; back 5v"
-    expect rows(log, disagreeing) == "none"
-    expect rows("leaves 1; shot a; turn; shot b", needed) == "none"
+    expect rows(log, :needed) == "front 1r to 2r; front 4r; back 5v"
+    expect rows(log, :disagreeing) == "none"
+    expect rows("leaves 1; shot a; turn; shot b", :needed) == "none"
   })
 }
 
 test "each side in a stretch that disagrees needs a photograph" with scenarios {
   with_tool(() => {
     log = "leaves 4; shot a; mark a 1; shot b; turn; shot c; mark c 4; shot d; shot e; mark e 1"
-    expect rows(log, needed) == "front 2r to 4r; back 2v to 3v"
-    expect rows(log, disagreeing)
+    expect rows(log, :needed) == "front 2r to 4r; back 2v to 3v"
+    expect rows(log, :disagreeing)
       == "fronts between leaf 1 and the back cover 1 3; backs between leaf 4 and leaf 1 1 2"
   })
 }
@@ -265,8 +259,8 @@ test "each side in a stretch that disagrees needs a photograph" with scenarios {
 test "an extra shot between two marks costs no page its image" with scenarios {
   with_tool(() => {
     log = "leaves 1; shot a; shot b; mark b 1; turn; shot c"
-    expect rows(log, needed) == "none"
-    expect rows(log, disagreeing) == "fronts between the front cover and leaf 1 1 0"
+    expect rows(log, :needed) == "none"
+    expect rows(log, :disagreeing) == "fronts between the front cover and leaf 1 1 0"
   })
 }
 
@@ -275,9 +269,9 @@ test "slips and panels that only one pass saw need their other sides" with scena
     fronts = "shot a; foldout b; slip c; slip d"
     backs = "slip e; shot f; foldout g; foldout h; slip i"
     log = "leaves 1; {fronts}; turn; {backs}"
-    expect rows(log, needed)
+    expect rows(log, :needed)
       == "front 0.slip1r; front 1.fold1r; front 1.fold2r; back 1.slip1v; back 1.slip2v"
-    expect rows(log, disagreeing)
+    expect rows(log, :disagreeing)
       == "fronts of the slips after the front cover 0 1; fronts of the foldout on leaf 1 1 2; "
         + "backs of the slips after leaf 1 1 2"
   })
@@ -341,32 +335,30 @@ test "a pass that saw too few slips at one place still labels its others" with s
 
 test "seeing no slip or panel where the other pass saw one is a disagreement" with scenarios {
   with_tool(() => {
-    expect rows("leaves 2; shot a; slip b; shot c; turn; slip d; shot e; shot f", disagreeing)
+    expect rows("leaves 2; shot a; slip b; shot c; turn; slip d; shot e; shot f", :disagreeing)
       == "fronts of the slips after leaf 2 0 1; backs of the slips after leaf 1 0 1"
-    expect rows("leaves 1; shot a; foldout b; turn; shot c", disagreeing)
+    expect rows("leaves 1; shot a; foldout b; turn; shot c", :disagreeing)
       == "backs of the foldout on leaf 1 0 1"
   })
 }
 
 test "a pass isn't said to have seen no slip or panel where it lost count" with scenarios {
   with_tool(() => {
-    expect rows("leaves 2; shot a; foldout b; slip c; shot d; turn; shot e", disagreeing)
+    expect rows("leaves 2; shot a; foldout b; slip c; shot d; turn; shot e", :disagreeing)
       == "backs between the back cover and the front cover 1 2"
   })
 }
-
-const unlabeled = "Shots with no label"
 
 test "the pass that kept count doesn't label its slips if it shot fewer" with scenarios {
   with_tool(() => {
     log = "leaves 2; shot f1; shot again; slip s1; slip s2; shot f2; mark f1 1; mark f2 2; "
       + "turn; shot b2; slip t2; shot b1"
-    expect rows(log, "New reading order") == "1 f1 b1; 2 f2 b2"
-    expect rows(log, unlabeled)
+    expect rows(log, :new_order) == "1 f1 b1; 2 f2 b2"
+    expect rows(log, :unlabeled)
       == "again front of a leaf; s1 front of a slip; s2 front of a slip; t2 back of a slip"
-    expect rows(log, disagreeing)
+    expect rows(log, :disagreeing)
       == "fronts between leaf 1 and leaf 2 1 0; backs of the slips between leaf 2 and leaf 1 1 2"
-    expect rows(log, needed) == "front 2 slips between leaf 1 and leaf 2"
+    expect rows(log, :needed) == "front 2 slips between leaf 1 and leaf 2"
   })
 }
 
@@ -374,12 +366,12 @@ test "a marked leaf's panel isn't paired if the other pass shot fewer there" wit
   with_tool(() => {
     log = "leaves 1; shot f1; foldout p1; shot again; foldout p2; mark f1 1; "
       + "turn; shot b1; foldout q2"
-    expect rows(log, "New reading order") == "1 f1 b1; 1.fold1 p1 -"
-    expect rows(log, unlabeled) == "again front of a leaf; p2 front of a panel; q2 back of a panel"
-    expect rows(log, disagreeing)
+    expect rows(log, :new_order) == "1 f1 b1; 1.fold1 p1 -"
+    expect rows(log, :unlabeled) == "again front of a leaf; p2 front of a panel; q2 back of a panel"
+    expect rows(log, :disagreeing)
       == "fronts between leaf 1 and the back cover 1 0; "
         + "backs of the panels between the back cover and leaf 1 1 2"
-    expect rows(log, needed) == "front 1 panel between leaf 1 and the back cover; back 1.fold1v"
+    expect rows(log, :needed) == "front 1 panel between leaf 1 and the back cover; back 1.fold1v"
   })
 }
 
@@ -389,13 +381,12 @@ test "a pass that shot too few loses its labels all through the stretch" with sc
     backs = "slip t4; shot b4; mark b4 4; slip t3; shot b3; shot again; slip t2b; "
       + "shot b2; foldout q2b; foldout q2a; slip t1; shot b1"
     log = "leaves 4; {fronts}; turn; {backs}; pickup x 1.slip1r"
-    expect rows(log, "New reading order")
-      == "1 f1 -; 1.slip1 x -; 2 f2 -; 3 f3 -; 4 f4 b4; 4.slip1 s4 t4"
-    expect rows(log, disagreeing)
+    expect rows(log, :new_order) == "1 f1 -; 1.slip1 x -; 2 f2 -; 3 f3 -; 4 f4 b4; 4.slip1 s4 t4"
+    expect rows(log, :disagreeing)
       == "fronts of the panels between the front cover and leaf 4 1 2; "
         + "fronts of the slips between the front cover and leaf 4 2 3; "
         + "backs between leaf 4 and the front cover 4 3"
-    expect rows(log, needed)
+    expect rows(log, :needed)
       == "back 1v; back 1.slip1v; back 2v to 3v; "
         + "back 2 panels between leaf 4 and the front cover; "
         + "back 2 slips between leaf 4 and the front cover"
@@ -409,13 +400,12 @@ test "stretches that share an end are compared, and those that overlap aren't" w
     backs = "shot b5; slip t5; shot b4; shot b3; mark b3 3; shot b2; shot twice; mark twice 2; "
       + "slip t2; shot b1"
     log = "leaves 5; {fronts}; turn; {backs}"
-    expect rows(log, "New reading order")
-      == "1 - b1; 1.slip1 - t2; 2 - twice; 3 f3 b3; 4 - b4; 5 - b5"
-    expect rows(log, disagreeing)
+    expect rows(log, :new_order) == "1 - b1; 1.slip1 - t2; 2 - twice; 3 f3 b3; 4 - b4; 5 - b5"
+    expect rows(log, :disagreeing)
       == "fronts between the front cover and leaf 3 1 2; "
         + "fronts between leaf 3 and the back cover 3 2; backs between leaf 3 and leaf 2 1 0; "
         + "backs of the slips between the back cover and leaf 3 1 2"
-    expect rows(log, needed)
+    expect rows(log, :needed)
       == "front 1r; front 1.slip1r; front 2r; front 4r to 5r; "
         + "front 1 slip between the front cover and leaf 3; "
         + "front 2 slips between leaf 3 and the back cover"
@@ -425,11 +415,11 @@ test "stretches that share an end are compared, and those that overlap aren't" w
 test "pickups supply the pages that were needed, and move no others" with scenarios {
   with_tool(() => {
     log = "leaves 2; skip; slip a; pickup b 1r; shot c; turn; shot d"
-    expect rows(log, needed) == "back 1v; back 1.slip1v; back 2v"
+    expect rows(log, :needed) == "back 1v; back 1.slip1v; back 2v"
 
     done = "{log}; pickup e 1v; pickup f 1.slip1v; pickup g 2v; retake h"
-    expect rows(done, needed) == "none"
-    expect rows(done, "New reading order") == "1 b e; 1.slip1 a f; 2 c h"
+    expect rows(done, :needed) == "none"
+    expect rows(done, :new_order) == "1 b e; 1.slip1 a f; 2 c h"
   })
 }
 
@@ -451,14 +441,14 @@ test "a foldout with no place is still needed once every leaf has its images" wi
 
 test "once a pickup names a panel, its other side is asked for by name" with scenarios {
   with_tool(() => {
-    expect rows("{lost_foldout}; pickup e 1.fold1r", needed)
+    expect rows("{lost_foldout}; pickup e 1.fold1r", :needed)
       == "front 1r to 3r; back 1v; back 1.fold1v; back 2v to 3v"
   })
 }
 
 test "a slip that the other pass placed is only asked for by name" with scenarios {
   with_tool(() => {
-    expect rows("leaves 3; shot a; slip s; shot b; turn; shot c; shot d; slip t; shot e", needed)
+    expect rows("leaves 3; shot a; slip s; shot b; turn; shot c; shot d; slip t; shot e", :needed)
       == "front 1r; front 1.slip1r; front 2r to 3r"
   })
 }
@@ -468,7 +458,7 @@ test "a stretch doesn't ask for its retakes, or for the panels that are labeled"
     fronts = "shot a; slip s; shot b; mark b 2; foldout m; slip t; retake t2; slip u; shot c; "
       + "foldout p; shot d; mark d 5; shot e"
     backs = "shot f; shot g; mark g 5; shot h; slip v; shot i; mark i 2; foldout n; slip w; shot j"
-    expect rows("leaves 6; {fronts}; turn; {backs}", needed)
+    expect rows("leaves 6; {fronts}; turn; {backs}", :needed)
       == "front 3r to 4r; front 1 panel between leaf 2 and leaf 5; "
         + "front 2 slips between leaf 2 and leaf 5; "
         + "back 3v to 4v; back 1 slip between leaf 5 and leaf 2"
@@ -478,10 +468,10 @@ test "a stretch doesn't ask for its retakes, or for the panels that are labeled"
 test "a stretch with no leaf between its ends asks for slips and panels" with scenarios {
   with_tool(() => {
     fronts = "shot a; mark a 1; foldout p; shot b; foldout q; slip s; shot c"
-    expect rows("leaves 2; {fronts}; mark c 2", needed)
+    expect rows("leaves 2; {fronts}; mark c 2", :needed)
       == "front 1 panel between leaf 1 and leaf 2; front 1 slip between leaf 1 and leaf 2; "
         + "back 1v; back 1.fold1v; back 2v"
-    expect rows("leaves 3; missing 2; {fronts}; mark c 3", needed)
+    expect rows("leaves 3; missing 2; {fronts}; mark c 3", :needed)
       == "front 1 panel between leaf 1 and leaf 3; front 1 slip between leaf 1 and leaf 3; "
         + "back 1v; back 1.fold1v; back 3v"
   })
@@ -490,10 +480,10 @@ test "a stretch with no leaf between its ends asks for slips and panels" with sc
 test "a panel between two marked neighbors is asked for" with scenarios {
   with_tool(() => {
     log = "leaves 2; shot a; shot a2; foldout p; shot b; mark a 1; mark b 2; turn; shot c; shot d"
-    expect rows(log, disagreeing)
+    expect rows(log, :disagreeing)
       == "fronts between leaf 1 and leaf 2 1 0; backs of the panels between leaf 2 and leaf 1 0 1"
-    expect rows(log, needed) == "front 1 panel between leaf 1 and leaf 2"
-    expect rows("{log}; pickup x 1.fold1r", needed) == "back 1.fold1v"
+    expect rows(log, :needed) == "front 1 panel between leaf 1 and leaf 2"
+    expect rows("{log}; pickup x 1.fold1r", :needed) == "back 1.fold1v"
   })
 }
 
@@ -501,10 +491,10 @@ test "a panel with no place may turn out to be a marked leaf's" with scenarios {
   with_tool(() => {
     log = "leaves 2; shot f1; shot f2; foldout p; shot again; mark again 2; "
       + "turn; shot b2; foldout q; shot b1; pickup x 1r; pickup y 2.fold1r"
-    expect rows(log, "New reading order") == "1 x b1; 2 again b2; 2.fold1 y q"
-    expect rows(log, disagreeing)
+    expect rows(log, :new_order) == "1 x b1; 2 again b2; 2.fold1 y q"
+    expect rows(log, :disagreeing)
       == "fronts between the front cover and leaf 2 2 1; fronts of the foldout on leaf 2 0 1"
-    expect rows(log, needed) == "none"
+    expect rows(log, :needed) == "none"
   })
 }
 
@@ -565,9 +555,8 @@ test "two stretches that meet at a marked leaf each count its panels" with scena
       """
 
     mended = "{log}; amend again extra; amend twice extra"
-    expect rows(mended, "New reading order")
-      == "1 f1 b1; 1.fold1 p1 -; 1.fold2 p2 -; 2 f2 b2; 2.fold1 x s"
-    expect rows(mended, needed) == "back 1.fold1v; back 1.fold2v"
+    expect rows(mended, :new_order) == "1 f1 b1; 1.fold1 p1 -; 1.fold2 p2 -; 2 f2 b2; 2.fold1 x s"
+    expect rows(mended, :needed) == "back 1.fold1v; back 1.fold2v"
   })
 }
 
@@ -618,8 +607,8 @@ test "a marked leaf's panels keep their labels beside a panel with no place" wit
       """
 
     mended = "{log}; amend again extra; mark f1 1"
-    expect rows(mended, "New reading order") == "1 f1 b1; 1.fold1 p1 -; 1.fold2 p2 -"
-    expect rows(mended, needed) == "back 1.fold1v; back 1.fold2v"
+    expect rows(mended, :new_order) == "1 f1 b1; 1.fold1 p1 -; 1.fold2 p2 -"
+    expect rows(mended, :needed) == "back 1.fold1v; back 1.fold2v"
   })
 }
 
@@ -627,7 +616,7 @@ test "slips and panels with no place are listed as the pass met their stretches"
   with_tool(() => {
     log =
       "leaves 5; turn; slip a; shot b; foldout c; shot d; mark d 3; shot e; foldout f; foldout g"
-    expect rows(log, needed)
+    expect rows(log, :needed)
       == "front 1r to 5r; back 1v to 2v; back 4v to 5v; "
         + "back 1 panel between the back cover and leaf 3; "
         + "back 1 slip between the back cover and leaf 3; "
@@ -637,10 +626,9 @@ test "slips and panels with no place are listed as the pass met their stretches"
 
 test "the latest shot of a page is chosen, be it a pickup or not" with scenarios {
   with_tool(() => {
-    expect rows("leaves 1; shot a; pickup b 1r", "Replaced shots") == "a 1r b"
-    expect rows("leaves 1; pickup a 1r; shot b", "Replaced shots") == "a 1r b"
-    expect rows("leaves 1; shot a; pickup b 1r; retake c of a", "Replaced shots")
-      == "a 1r c; b 1r c"
+    expect rows("leaves 1; shot a; pickup b 1r", :replaced) == "a 1r b"
+    expect rows("leaves 1; pickup a 1r; shot b", :replaced) == "a 1r b"
+    expect rows("leaves 1; shot a; pickup b 1r; retake c of a", :replaced) == "a 1r c; b 1r c"
   })
 }
 
@@ -651,7 +639,7 @@ test "a pickup has to be of a page that the volume has room for" with scenarios 
       "leaves 3; missing 2; pickup a {label}",
       "there's a pickup for {label}, which isn't in the volume",
     )
-    expect rows("pickup a 0.slip1r; pickup b 1v; leaves 1", needed) == "front 1r; back 0.slip1v"
+    expect rows("pickup a 0.slip1r; pickup b 1v; leaves 1", :needed) == "front 1r; back 0.slip1v"
   })
 }
 
@@ -685,7 +673,7 @@ test "a foldout or a slip can't guess which leaf it's at after a pickup" with sc
 test "a shot, a skip or the turn takes up the pass again after a pickup" with scenarios {
   with_tool(() => {
     fronts = "shot a; pickup p 1r; {each("shot b", "skip")}; foldout q; pickup r 2r"
-    expect rows("leaves 2; {fronts}; turn; slip s; shot c; foldout t; shot d", "New reading order")
+    expect rows("leaves 2; {fronts}; turn; slip s; shot c; foldout t; shot d", :new_order)
       == "1 p d; 2 r c; 2.fold1 q t; 2.slip1 - s"
   })
 }
@@ -698,8 +686,6 @@ test "a retake can't guess which image it replaces" with scenarios {
     )
   })
 }
-
-const set_aside = "Shots set aside"
 
 test "a rejection brings back an earlier take, or asks for the page again" with scenarios {
   with_tool(() => {
@@ -747,15 +733,15 @@ test "a slip keeps its row with no image left, and leaves share one" with scenar
     log = "leaves 3; shot a; slip s; shot b; shot c; turn; shot d; shot e; slip t; shot f; "
       + "pickup p 1v; reject p wrong page; reject s glare; reject t glare; "
       + "reject b dark; reject c dark; reject d dark; reject e dark"
-    expect rows(log, "New reading order") == "1 a f; 1.slip1 - -; 2 to 3 - -"
-    expect rows(log, renamed)
+    expect rows(log, :new_order) == "1 a f; 1.slip1 - -; 2 to 3 - -"
+    expect rows(log, :renamed)
       == "s 2r 1.slip1r; b 3r 2r; c 4r 3r; d 4v 3v; e 3v 2v; t 2v 1.slip1v; p 0v 1v"
-    expect rows(log, "Replaced shots") == "none"
-    expect rows(log, set_aside)
+    expect rows(log, :replaced) == "none"
+    expect rows(log, :set_aside)
       == "s 1.slip1r rejected: glare; b 2r rejected: dark; c 3r rejected: dark; "
         + "d 3v rejected: dark; e 2v rejected: dark; t 1.slip1v rejected: glare; "
         + "p 1v rejected: wrong page"
-    expect rows(log, needed) == "front 1.slip1r; front 2r to 3r; back 1.slip1v; back 2v to 3v"
+    expect rows(log, :needed) == "front 1.slip1r; front 2r to 3r; back 1.slip1v; back 2v to 3v"
   })
 }
 
@@ -763,8 +749,8 @@ test "a rejected pickup still names its slip or panel" with scenarios {
   with_tool(() => {
     sheet = each("1.slip1", "1.fold1")
     log = "leaves 1; shot a; turn; shot b; pickup p {sheet}r; reject p blurred"
-    expect rows(log, "New reading order") == "1 a b; {sheet} - -"
-    expect rows(log, needed) == "front {sheet}r; back {sheet}v"
+    expect rows(log, :new_order) == "1 a b; {sheet} - -"
+    expect rows(log, :needed) == "front {sheet}r; back {sheet}v"
   })
 }
 
@@ -772,15 +758,15 @@ test "a rejected image keeps its mark, and is counted even with no label" with s
   with_tool(() => {
     log = "leaves 3; shot a; retake a2; slip s; shot b; mark b 3; "
       + "reject a2 blurred; reject s blurred; reject b blurred; turn; shot c; shot d; shot e"
-    expect rows(log, "New reading order") == "1 - e; 2 - d; 3 - c"
-    expect rows(log, "Replaced shots") == "none"
-    expect rows(log, set_aside)
+    expect rows(log, :new_order) == "1 - e; 2 - d; 3 - c"
+    expect rows(log, :replaced) == "none"
+    expect rows(log, :set_aside)
       == "a2 - rejected: blurred; s - rejected: blurred; b 3r rejected: blurred"
-    expect rows(log, "Shots with no label") == "a front of a leaf"
-    expect rows(log, disagreeing)
+    expect rows(log, :unlabeled) == "a front of a leaf"
+    expect rows(log, :disagreeing)
       == "fronts between the front cover and leaf 3 1 2; "
         + "backs of the slips between leaf 3 and the front cover 0 1"
-    expect rows(log, needed) == "front 1r to 3r; front 1 slip between the front cover and leaf 3"
+    expect rows(log, :needed) == "front 1r to 3r; front 1 slip between the front cover and leaf 3"
   })
 }
 
@@ -789,14 +775,14 @@ test "an extra and its retakes aren't counted, and their marks are ignored" with
     log = "leaves 3; shot a; shot b; mark b 2; foldout p; shot x; mark x 2; retake x2; foldout y; "
       + "shot c; turn; shot d; shot e; foldout q; shot f; "
       + "reject y creased; amend x2 extra; amend y extra; retake x3 of x"
-    expect rows(log, "Old reading order") == "1 a -; 2 b x3; 3 p f; 4 x2 q; 5 y e; 6 c d"
-    expect rows(log, "New reading order") == "1 a f; 2 b e; 2.fold1 p q; 3 c d"
-    expect rows(log, renamed)
+    expect rows(log, :old_order) == "1 a -; 2 b x3; 3 p f; 4 x2 q; 5 y e; 6 c d"
+    expect rows(log, :new_order) == "1 a f; 2 b e; 2.fold1 p q; 3 c d"
+    expect rows(log, :renamed)
       == "p 3r 2.fold1r; x 4r -; x2 4r -; y 5r -; c 6r 3r; "
         + "d 6v 3v; e 5v 2v; q 4v 2.fold1v; f 3v 1v; x3 2v -"
-    expect rows(log, set_aside) == "x - extra; x2 - extra; y - extra; x3 - extra"
-    for title in ["Replaced shots", "Shots with no label", disagreeing, needed] {
-      expect rows(log, title) == "none"
+    expect rows(log, :set_aside) == "x - extra; x2 - extra; y - extra; x3 - extra"
+    for section in [Section.replaced, :unlabeled, :disagreeing, :needed] {
+      expect rows(log, section) == "none"
     }
   })
 }
@@ -805,11 +791,11 @@ test "the latest amendment of a line counts, whichever take it names" with scena
   with_tool(() => {
     log = "leaves 2; shot a; shot s; shot b; slip p; retake p2; "
       + "turn; shot c; foldout q; slip t; shot d; amend s extra; amend p2 foldout; amend s slip"
-    expect rows(log, "Old reading order") == "1 a d; 2 s t; 3 b q; 4 p2 c"
-    expect rows(log, "New reading order") == "1 a d; 1.slip1 s t; 2 b c; 2.fold1 p2 q"
-    expect rows(log, "Replaced shots") == "p 2.fold1r p2"
-    expect rows(log, needed) == "none"
-    expect not run_log(log).stdout.contains(set_aside)
+    expect rows(log, :old_order) == "1 a d; 2 s t; 3 b q; 4 p2 c"
+    expect rows(log, :new_order) == "1 a d; 1.slip1 s t; 2 b c; 2.fold1 p2 q"
+    expect rows(log, :replaced) == "p 2.fold1r p2"
+    expect rows(log, :needed) == "none"
+    expect not run_log(log).stdout.contains(Section.set_aside.title)
   })
 }
 
@@ -817,7 +803,7 @@ test "the corrected log decides whether a line is allowed where it stands" with 
   with_tool(() => {
     log = "leaves 2; shot a; slip b; foldout p; mark b 2; amend b shot; "
       + "turn; shot c; foldout q; shot d"
-    expect rows(log, "New reading order") == "1 a d; 2 b c; 2.fold1 p q"
+    expect rows(log, :new_order) == "1 a d; 2 b c; 2.fold1 p q"
     expect_refusal(
       "leaves 2; shot a; shot b; foldout p; turn; shot c; shot d; amend b slip",
       "line 4: a foldout has to follow its leaf, with no slip between them",
@@ -832,7 +818,7 @@ test "the corrected log decides whether a line is allowed where it stands" with 
 test "an extra may follow a pickup, but doesn't take up the pass again" with scenarios {
   with_tool(() => {
     log = "leaves 1; shot a; pickup p 1r"
-    expect rows("{log}; slip x; amend x extra", set_aside) == "x - extra"
+    expect rows("{log}; slip x; amend x extra", :set_aside) == "x - extra"
     expect_refusal("{log}; shot x; slip s; amend x extra", "line 5: {after_pickup}")
   })
 }
@@ -841,10 +827,10 @@ test "a late skip adds a leaf, and doesn't change what a retake replaces" with s
   with_tool(() => {
     log = "leaves 4; shot a; slip s; shot c; skip after c; retake c2; "
       + "turn; shot d; shot e; shot f; slip t; shot g; skip before c2"
-    expect rows(log, "Old reading order") == "-1 - g; 0 - t; 1 a f; 2 s e; 3 c2 d"
-    expect rows(log, "New reading order") == "1 a g; 1.slip1 s t; 2 - f; 3 c2 e; 4 - d"
-    expect rows(log, "Replaced shots") == "c 3r c2"
-    expect rows(log, needed) == "front 2r; front 4r"
+    expect rows(log, :old_order) == "-1 - g; 0 - t; 1 a f; 2 s e; 3 c2 d"
+    expect rows(log, :new_order) == "1 a g; 1.slip1 s t; 2 - f; 3 c2 e; 4 - d"
+    expect rows(log, :replaced) == "c 3r c2"
+    expect rows(log, :needed) == "front 2r; front 4r"
   })
 }
 
@@ -852,8 +838,8 @@ test "a late skip after a leaf leaves it its foldout" with scenarios {
   with_tool(() => {
     log = "leaves 3; shot f1; foldout p; shot f3; turn; shot b3; shot b2; shot b1; foldout q; "
       + "skip after f1"
-    expect rows(log, "New reading order") == "1 f1 b1; 1.fold1 p q; 2 - b2; 3 f3 b3"
-    expect rows(log, needed) == "front 2r"
+    expect rows(log, :new_order) == "1 f1 b1; 1.fold1 p q; 2 - b2; 3 f3 b3"
+    expect rows(log, :needed) == "front 2r"
   })
 }
 
@@ -864,16 +850,16 @@ test "a late skip goes below a leaf's panels as the other corrections leave them
     backs = "shot b4; foldout q4; shot b3; foldout q3; slip t; shot b1; foldout q2; foldout q1"
     found = "skip after f1b; amend chart extra; amend p2 foldout; skip after p3; skip after t"
     log = "leaves 4; {fronts}; turn; {backs}; {found}"
-    expect rows(log, "New reading order")
+    expect rows(log, :new_order)
       == "1 f1b b1; 1.fold1 p1 q1; 1.fold2 p2 q2; 2 - -; 2.slip1 s t; "
         + "3 f3 b3; 3.fold1 p3 q3; 4 - b4; 4.fold1 p4 q4"
-    expect rows(log, disagreeing) == "none"
-    expect rows(log, needed) == "front 2r; front 4r; back 2v"
+    expect rows(log, :disagreeing) == "none"
+    expect rows(log, :needed) == "front 2r; front 4r; back 2v"
 
     // Another late skip ends the leaf's panels, so both missed leaves come before q.
     parted = "leaves 3; shot a; foldout p; foldout q; skip after a; "
       + each("skip after p", "skip before q")
-    expect rows(parted, "New reading order") == "1 a -; 1.fold1 p -; 2 to 3 - -; 3.fold1 q -"
+    expect rows(parted, :new_order) == "1 a -; 1.fold1 p -; 2 to 3 - -; 3.fold1 q -"
   })
 }
 
@@ -890,14 +876,14 @@ test "each late skip counts, even beside an extra" with scenarios {
   with_tool(() => {
     log = "leaves 4; shot a; shot x; shot b; amend x extra; skip after x; "
       + "skip {each("before", "after")} x"
-    expect rows(log, "New reading order") == "1 a -; 2 to 3 - -; 4 b -"
+    expect rows(log, :new_order) == "1 a -; 2 to 3 - -; 4 b -"
   })
 }
 
 test "a late skip gives a foldout its leaf, and takes up the pass after a pickup" with scenarios {
   with_tool(() => {
     log = "leaves 1; {each("", "pickup a 1r; reject a dark")}; foldout p; skip before p"
-    expect rows(log, "New reading order") == "1 - -; 1.fold1 p -"
+    expect rows(log, :new_order) == "1 - -; 1.fold1 p -"
   })
 }
 
@@ -962,10 +948,10 @@ test "a later photograph or a later keep replaces a kept image" with scenarios {
   with_tool(() => {
     log = "leaves 2; shot a; retake a2; retake a3; shot b; retake b2; keep a; keep b; "
       + "turn; shot c; shot d; keep a2; retake b3 of b"
-    expect rows(log, "Old reading order") == "0 - b3; 1 a3 d; 2 b2 c"
-    expect rows(log, "New reading order") == "1 a2 d; 2 b3 c"
-    expect rows(log, renamed) == "b3 0v 2r"
-    expect rows(log, "Replaced shots") == "a 1r a2; a3 1r a2; b 2r b3; b2 2r b3"
+    expect rows(log, :old_order) == "0 - b3; 1 a3 d; 2 b2 c"
+    expect rows(log, :new_order) == "1 a2 d; 2 b3 c"
+    expect rows(log, :renamed) == "b3 0v 2r"
+    expect rows(log, :replaced) == "a 1r a2; a3 1r a2; b 2r b3; b2 2r b3"
   })
 }
 
@@ -973,21 +959,21 @@ test "a keep chooses among a page's panels and pickups too" with scenarios {
   with_tool(() => {
     log = "leaves 2; shot a; foldout f; retake f2; shot b; turn; shot c; shot d; foldout g; "
       + "pickup p 2r; pickup q 1v; pickup r 1v; keep f; keep b; keep q"
-    expect rows(log, "Old reading order") == "-2 - r; -1 - q; 0 - p; 1 a g; 2 f2 d; 3 b c"
-    expect rows(log, "New reading order") == "1 a q; 1.fold1 f g; 2 b c"
-    expect rows(log, "Replaced shots") == "f2 1.fold1r f; d 1v q; p 2r b; r 1v q"
-    expect rows(log, needed) == "none"
+    expect rows(log, :old_order) == "-2 - r; -1 - q; 0 - p; 1 a g; 2 f2 d; 3 b c"
+    expect rows(log, :new_order) == "1 a q; 1.fold1 f g; 2 b c"
+    expect rows(log, :replaced) == "f2 1.fold1r f; d 1v q; p 2r b; r 1v q"
+    expect rows(log, :needed) == "none"
   })
 }
 
 test "a kept image with no label replaces its other takes" with scenarios {
   with_tool(() => {
     log = "leaves 3; shot a; retake a2; shot b; keep a; turn; shot c; shot d; shot e"
-    expect rows(log, "New reading order") == "1 - e; 2 - d; 3 - c"
-    expect rows(log, "Replaced shots") == "a2 - a"
-    expect rows(log, "Shots with no label") == "a front of a leaf; b front of a leaf"
-    expect rows(log, disagreeing) == "fronts between the front cover and the back cover 2 3"
-    expect rows(log, needed) == "front 1r to 3r"
+    expect rows(log, :new_order) == "1 - e; 2 - d; 3 - c"
+    expect rows(log, :replaced) == "a2 - a"
+    expect rows(log, :unlabeled) == "a front of a leaf; b front of a leaf"
+    expect rows(log, :disagreeing) == "fronts between the front cover and the back cover 2 3"
+    expect rows(log, :needed) == "front 1r to 3r"
   })
 }
 
@@ -995,14 +981,14 @@ test "a keep follows its image's last label, and doesn't move a plain retake" wi
   with_tool(() => {
     log = "leaves 3; shot a; shot s; retake s2; shot b; keep s; retake b2; "
       + "turn; shot c; shot d; slip t; shot e; amend s slip; skip before b"
-    expect rows(log, "Old reading order") == "0 - e; 1 a t; 2 s2 d; 3 b2 c"
-    expect rows(log, "New reading order") == "1 a e; 1.slip1 s t; 2 - d; 3 b2 c"
-    expect rows(log, "Replaced shots") == "s2 1.slip1r s; b 3r b2"
-    expect rows(log, needed) == "front 2r"
+    expect rows(log, :old_order) == "0 - e; 1 a t; 2 s2 d; 3 b2 c"
+    expect rows(log, :new_order) == "1 a e; 1.slip1 s t; 2 - d; 3 b2 c"
+    expect rows(log, :replaced) == "s2 1.slip1r s; b 3r b2"
+    expect rows(log, :needed) == "front 2r"
 
     // The kept image moves away from the first pickup's page, and onto the second's.
     moved = "leaves 2; shot a; pickup p 1r; pickup q 2r; keep a; skip before a"
-    expect rows(moved, "New reading order") == "1 p -; 2 a -"
+    expect rows(moved, :new_order) == "1 p -; 2 a -"
   })
 }
 
@@ -1012,7 +998,7 @@ test "a rejected or extra image isn't chosen, even if it's kept" with scenarios 
     found = "reject a dark; amend x extra"
     both = each("keep a; keep x; {found}", "{found}; keep a; keep x")
     expect run_log("{log}; {both}") == run_log("{log}; {found}")
-    expect rows("{log}; {both}", "New reading order") == "1 c -"
+    expect rows("{log}; {both}", :new_order) == "1 c -"
   })
 }
 
@@ -1020,7 +1006,7 @@ test "a rejection brings back the image that was kept before" with scenarios {
   with_tool(() => {
     log = "leaves 1; shot a; retake b; retake c; keep a"
     undone = each("keep b; reject b soft", "retake d; reject d soft")
-    expect rows("{log}; {undone}", "New reading order") == "1 a -"
+    expect rows("{log}; {undone}", :new_order) == "1 a -"
   })
 }
 

@@ -1,9 +1,6 @@
 // A slow, plain version of the new labeling, written from README.md. Unlike a real photographer,
 // its sessions may have any number of shots, slips and panels anywhere.
-import ./events { Refusal }
-import ./helpers {
-  chosen_in, needed_in, needed_title, report_on, rows_of, section_of, set_aside_in,
-}
+import ./helpers { answer_to, chosen_in, needed_in, report_on, rows_of, section_of, set_aside_in }
 import ./old_model
 
 type Few = Int where 0 <= it <= 2
@@ -54,7 +51,8 @@ fn Model.count(edit self, walk: Size, command: Str, item: Item) {
 fn Model.take_step(edit self, walk: Size, step: Step) {
   if step is :slip | :panel and @has_left_the_pass() {
     line = if step == :slip { "slip extra" } else { "foldout extra" }
-    expect refusal_of(@log + [line]).ends_with("above the pickup")
+    expect answer_to(@log + [line]) is :refused(some(_), message)
+      and message.ends_with("above the pickup")
     return
   }
 
@@ -107,11 +105,6 @@ fn Model.take_step(edit self, walk: Size, step: Step) {
 fn Model.has_left_the_pass(self) -> Bool {
   latest = @log.last_where(line => line.words().first() is "shot" | "skip" | "turn" | "pickup")
   latest is some(line) and line.starts_with("pickup")
-}
-
-fn refusal_of(log: [Text]) -> Text {
-  _ = report_on(log) catch Refusal(refusal) { return refusal.mistake.message }
-  "accepted"
 }
 
 fn Model.has_shot_on_stand(self) -> Bool {
@@ -242,7 +235,7 @@ fn Model.describe(self, shows: Shows) -> Text {
   "{["front", "back"][walk]} of a {if kind == :fold { "panel" } else { kind.name }}"
 }
 
-// The rows of "Counts that disagree" for one pass: its stretches, and then its slips and panels.
+// The rows of :disagreeing for one pass: its stretches, and then its slips and panels.
 fn Model.disagreements(self, walk: Size) -> List<Text> {
   Walk { letter, route, items } = copy @walks[walk]
   side = if letter == "r" { "fronts" } else { "backs" }
@@ -384,20 +377,20 @@ fn check_against_model(is_lost: [Bool], fronts: [Step], backs: [Step]) {
 
   report = report_on(model.log)
   expect chosen_in(report) == chosen
-  expect section_of(report, "Replaced shots") == replaced
+  expect section_of(report, :replaced) == replaced
   expect set_aside_in(report) == set_aside
-  expect rows_of(report, "Shots with no label") == unlabeled
+  expect rows_of(report, :unlabeled) == unlabeled
   expect needed_in(report).sorted() == pages.filter(page => not chosen.has(page)).sorted()
-  expect rows_of(report, "Counts that disagree") == model.disagreements(0) + model.disagreements(1)
+  expect rows_of(report, :disagreeing) == model.disagreements(0) + model.disagreements(1)
 
   var needed = List<Text>()
-  named = rows_of(report, needed_title).filter(row => not row.contains("between"))
+  named = rows_of(report, :needed).filter(row => not row.contains("between"))
   for walk, side in ["front", "back"] {
     needed += named.filter(row => row.starts_with(side))
     needed += model.walks[walk].unnamed_rows(side, sheets)
   }
 
-  expect rows_of(report, needed_title) == needed
+  expect rows_of(report, :needed) == needed
 
   old_shots = old_model.old_shots(model.log)
   var renamed = List<Text>()
@@ -407,8 +400,8 @@ fn check_against_model(is_lost: [Bool], fronts: [Step], backs: [Step]) {
     }
   }
 
-  expect rows_of(report, "Old reading order") == old_model.old_order(old_shots)
-  expect rows_of(report, "Images with different names") == renamed
+  expect rows_of(report, :old_order) == old_model.old_order(old_shots)
+  expect rows_of(report, :renamed) == renamed
 }
 
 test "the report matches a plain model" (

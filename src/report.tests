@@ -1,6 +1,6 @@
 // A generated volume is shot by a photographer who makes mistakes, and the report is checked
 // against what each image really shows.
-import ./helpers { chosen_in, leaf_in, needed_in, needed_title, report_on, section_of }
+import ./helpers { chosen_in, leaf_in, needed_in, report_on, section_of }
 import ./pages { Side }
 
 type Few = Int where 0 <= it <= 2
@@ -141,7 +141,7 @@ fn pages_after_pickups(session: [Text], volume: [RealLeaf]) -> List<Text> {
   var log = copy session
   loop {
     report = report_on(log)
-    [row, ..] = section_of(report, needed_title) else return chosen_in(report).keys()
+    [row, ..] = section_of(report, :needed) else return chosen_in(report).keys()
     var labels = needed_in(report)
     if labels.is_empty() {
       letter = if row[0] == "front" { "r" } else { "v" }
@@ -173,8 +173,8 @@ fn with_none_missed(volume: [RealLeaf]) -> List<RealLeaf> {
 
 test "every shot is labeled if no leaf was missed" (volume: List<RealLeaf>) {
   report = report_on(session_on(with_none_missed(volume)))
-  expect section_of(report, "Shots with no label") == []
-  expect section_of(report, "Counts that disagree") == []
+  expect section_of(report, :unlabeled) == []
+  expect section_of(report, :disagreeing) == []
 }
 
 type ShortVolume = List<RealLeaf> where it.size <= 5
@@ -323,5 +323,5 @@ test "no name differs without a slip, a foldout, a late retake or a missed leaf"
   log.push("turn")
   for i, (_, back) in reverse volume { sit(edit log, "{i + 1}v", back) }
 
-  expect section_of(report_on(log), "Images with different names") == []
+  expect section_of(report_on(log), :renamed) == []
 }
