@@ -1,179 +1,31 @@
-// These tests run the real main, and the real C module, on a simulated machine.
+// These tests run the real main, and the real C module, on a simulated machine. So do those in
+// cases/, which has a file for each subject, and uses the helpers here.
 import server/scenarios { CommandResult, run_command, start_command, write_file }
 import ./helpers { Section, rows_of }
 
-fn with_tool(scene: fn()) {
+pub fn with_tool(scene: fn()) {
   scenarios.run(main, autostart: false, files: [("log", "leaves 1\nshot a\n")], scene)
 }
 
 // The logs in these tests have "; " between their lines.
-fn run_log(log: Str) -> CommandResult { run_command("", input: log.replace("; ", "\n")) }
+pub fn run_log(log: Str) -> CommandResult { run_command("", input: log.replace("; ", "\n")) }
 
 // Runs a log, and returns `rows_of` one section of its report with "; " between them.
-fn rows(log: Str, section: Section) -> Text {
+pub fn rows(log: Str, section: Section) -> Text {
   outcome = run_log(log)
   expect outcome.exit_code == 0 and outcome.stderr == ""
   found = rows_of(outcome.stdout, section)
   if found.is_empty() { "none" } else { found.join("; ") }
 }
 
-fn expect_refusal(log: Str, message: Str) {
+pub fn expect_refusal(log: Str, message: Str) {
   expect run_log(log) == CommandResult { exit_code: 1, stderr: "leaves: {message}\n" }
 }
 
-test "the old module takes a slip, a foldout or a late retake for a leaf" with scenarios {
-  with_tool(() => {
-    extra = each("slip x", "foldout x", "retake x of a")
-    expect rows("leaves 3; shot a; shot b; {extra}; shot c", :old_order)
-      == "1 a -; 2 b -; 3 x -; 4 c -"
-  })
-}
-
-test "the old module follows a retake of the latest shot, and a skip" with scenarios {
-  with_tool(() => {
-    log = "leaves 2; shot a; retake b; retake c of b; shot d; turn; skip; shot e"
-    expect rows(log, :old_order) == "1 c e; 2 d -"
-  })
-}
-
-test "a second retake isn't late just because it names the first shot" with scenarios {
-  with_tool(() => {
-    log = "leaves 2; shot a; retake b of a; retake c of a; shot d; turn; shot e; shot f"
-    expect rows(log, :old_order) == "1 c f; 2 d e"
-    expect rows(log, :renamed) == "none"
-  })
-}
-
-test "a retake of a page's shot is late after a pickup of that page" with scenarios {
-  with_tool(() => {
-    log = "leaves 2; shot f1; pickup p 1r; retake r of f1; shot f2; turn; shot b2; shot b1; "
-      + "reject r blurred; keep r"
-    expect rows(log, :old_order) == "1 f1 -; 2 p -; 3 r b1; 4 f2 b2"
-    expect rows(log, :new_order) == "1 p b1; 2 f2 b2"
-    expect rows(log, :set_aside) == "r 1r rejected: blurred"
-  })
-}
-
-test "the old module can give two images one label" with scenarios {
-  with_tool(() => {
-    log = "shot a; shot b; turn; shot c; leaves 3; shot d; shot e"
-    expect rows(log, :old_order) == "1 a e; 2 b c, d"
-  })
-}
-
-test "the new order keeps slips, foldouts and retakes out of the count" with scenarios {
-  with_tool(() => {
-    fronts = "shot a; slip b; shot c; foldout d; retake e of a; shot f"
-    backs = "shot g; retake h; shot i; foldout j; slip k; shot l"
-    expect rows("leaves 3; {fronts}; turn; {backs}", :new_order)
-      == "1 e l; 1.slip1 b k; 2 c i; 2.fold1 d j; 3 f h"
-  })
-}
-
-test "leaves with no images share a row" with scenarios {
-  with_tool(() => {
-    expect rows("leaves 5; skip; skip; slip a; skip; shot b; skip", :new_order)
-      == "1 to 2 - -; 2.slip1 a -; 3 - -; 4 b -; 5 - -"
-    expect rows("leaves 72057594037927935", :new_order) == "1 to 72057594037927935 - -"
-    expect rows("leaves 0", :new_order) == "none"
-  })
-}
-
-test "a missing leaf keeps its number, even if it's noticed at the end" with scenarios {
-  with_tool(() => {
-    log = "leaves 3; shot a; slip b; shot c; turn; shot d; slip e; shot f"
-    expect rows(log, :new_order) == "1 to 3 - -"
-    expect rows("{log}; missing 2", :new_order) == "1 a f; 1.slip1 b e; 2 (missing); 3 c d"
-  })
-}
-
-test "the last count is the one that's used, even if it changes among the backs" with scenarios {
-  with_tool(() => {
-    log = "leaves 3; shot f1; slip s1; shot f3; shot f4; "
-      + "turn; shot b4; leaves 5; shot b3; slip t1; shot b1; leaves 4; missing 2; "
-    write_file("session.log", log.replace("; ", "\r\n"))
-    expect run_command("session.log").stdout == """
-      Old reading order:
-        leaf  front  back
-        1     f1     -
-        2     s1     b1
-        3     f3     t1
-        4     f4     b4, b3
-
-      New reading order:
-        leaf     front      back
-        1        f1         b1
-        1.slip1  s1         t1
-        2        (missing)
-        3        f3         b3
-        4        f4         b4
-
-      Images with different names:
-        image  old  new
-        s1     2r   1.slip1r
-        b3     4v   3v
-        t1     3v   1.slip1v
-        b1     2v   1v
-
-      Replaced shots: none
-
-      Shots with no label: none
-
-      Counts that disagree: none
-
-      Pages that need another photograph: none
-
-      """
-  })
-}
-
-test "marks narrow a disagreement down, and a later one corrects an earlier one" with scenarios {
-  with_tool(() => {
-    log = "leaves 5; shot a; shot b; shot c; shot d; shot e; turn; shot f; shot g; shot h; shot i"
-    expect rows(log, :new_order) == "1 a -; 2 b -; 3 c -; 4 d -; 5 e -"
-    expect rows("{log}; mark g 4", :new_order) == "1 a -; 2 b -; 3 c -; 4 d g; 5 e f"
-    expect rows("{log}; mark g 4; mark h 2", :new_order) == "1 a i; 2 b h; 3 c -; 4 d g; 5 e f"
-    expect rows("{log}; mark g 4; retake j of g; mark j 3", :new_order)
-      == "1 a i; 2 b h; 3 c j; 4 d -; 5 e -"
-  })
-}
-
-test "a mark that's out of order can be corrected, in a pass that isn't finished" with scenarios {
-  with_tool(() => {
-    log = "leaves 6; shot f1; shot f2; mark f2 5; shot f3; mark f3 3; mark f2 2"
-    expect run_log(log).stdout == """
-      Old reading order:
-        leaf  front  back
-        1     f1     -
-        2     f2     -
-        3     f3     -
-
-      New reading order:
-        leaf    front  back
-        1       f1     -
-        2       f2     -
-        3       f3     -
-        4 to 6  -      -
-
-      Images with different names: none
-
-      Replaced shots: none
-
-      Shots with no label: none
-
-      Counts that disagree:
-        where                                             counted  expected
-        fronts between leaf 3 and the back cover          0        3
-        backs between the back cover and the front cover  0        6
-
-      Pages that need another photograph:
-        side   pages
-        front  4r to 6r
-        back   1v to 6v
-
-      """
-  })
-}
+// The refusal of a `foldout` or a `slip` that follows a pickup.
+pub const after_pickup =
+  "after a pickup, log this image as a `pickup` of its own or, if it belongs to "
+    + "the pass, above the pickup"
 
 test "a slip beside a leaf that was missed has no place" with scenarios {
   with_tool(() => {
@@ -205,62 +57,6 @@ test "the backs' marks have to come in reverse" with scenarios {
       "leaves 2; shot f1; shot f2; turn; shot b2; shot b1; mark b2 1; mark b1 2",
       "the backs have a mark for leaf 2 after one for leaf 1",
     )
-  })
-}
-
-test "the two labelings agree on a session that the old module can follow" with scenarios {
-  with_tool(() => {
-    expect rows("leaves 2; shot a; retake b; shot c; turn; skip; shot d", :renamed) == "none"
-  })
-}
-
-test "a foldout or a late retake shifts the old labels, and not the new" with scenarios {
-  with_tool(() => {
-    expect rows("leaves 2; shot a; foldout b; shot c", :renamed) == "b 2r 1.fold1r; c 3r 2r"
-    expect rows("leaves 3; shot a; shot b; retake c of a; shot d", :renamed) == "c 3r 1r; d 4r 3r"
-  })
-}
-
-test "the old module pairs across a missed back, and the new labeling doesn't" with scenarios {
-  with_tool(() => {
-    log = "leaves 2; shot a; shot b; turn; shot c"
-    expect rows(log, :old_order) == "1 a -; 2 b c"
-    expect rows(log, :new_order) == "1 a -; 2 b -"
-    expect rows(log, :renamed) == "c 2v -"
-  })
-}
-
-test "shots that are replaced or have no label stay on record" with scenarios {
-  with_tool(() => {
-    log = "leaves 2; shot a; retake b; shot c; turn; shot d; retake e; slip f; retake g of a"
-    expect rows(log, :replaced) == "a 1r g; b 1r g; d - e"
-    expect rows(log, :unlabeled) == "e back of a leaf; f back of a slip"
-  })
-}
-
-test "a skipped side needs a photograph, and a missing leaf doesn't" with scenarios {
-  with_tool(() => {
-    log = "leaves 5; missing 3; skip; skip; skip; shot a; turn; skip; shot b; shot c; shot d"
-    expect rows(log, :needed) == "front 1r to 2r; front 4r; back 5v"
-    expect rows(log, :disagreeing) == "none"
-    expect rows("leaves 1; shot a; turn; shot b", :needed) == "none"
-  })
-}
-
-test "each side in a stretch that disagrees needs a photograph" with scenarios {
-  with_tool(() => {
-    log = "leaves 4; shot a; mark a 1; shot b; turn; shot c; mark c 4; shot d; shot e; mark e 1"
-    expect rows(log, :needed) == "front 2r to 4r; back 2v to 3v"
-    expect rows(log, :disagreeing)
-      == "fronts between leaf 1 and the back cover 1 3; backs between leaf 4 and leaf 1 1 2"
-  })
-}
-
-test "an extra shot between two marks costs no page its image" with scenarios {
-  with_tool(() => {
-    log = "leaves 1; shot a; shot b; mark b 1; turn; shot c"
-    expect rows(log, :needed) == "none"
-    expect rows(log, :disagreeing) == "fronts between the front cover and leaf 1 1 0"
   })
 }
 
@@ -651,9 +447,6 @@ test "an image can't have the name that's printed for no image" with scenarios {
     )
   })
 }
-
-const after_pickup = "after a pickup, log this image as a `pickup` of its own or, if it belongs to "
-  + "the pass, above the pickup"
 
 test "a foldout or a slip can't guess which leaf it's at after a pickup" with scenarios {
   with_tool(() => {
