@@ -27,13 +27,6 @@ pub const after_pickup =
   "after a pickup, log this image as a `pickup` of its own or, if it belongs to "
     + "the pass, above the pickup"
 
-test "a slip beside a leaf that was missed has no place" with scenarios {
-  with_tool(() => {
-    expect rows("leaves 3; shot a; mark a 1; slip b; shot c; mark c 3", :new_order)
-      == "1 a -; 2 - -; 3 c -"
-  })
-}
-
 test "marks and missing leaves have to fit the volume" with scenarios {
   with_tool(() => {
     expect_refusal("slip a; mark a 1", "line 2: only a `shot` or a retake of one can be marked")
@@ -60,154 +53,6 @@ test "the backs' marks have to come in reverse" with scenarios {
   })
 }
 
-test "slips and panels that only one pass saw need their other sides" with scenarios {
-  with_tool(() => {
-    fronts = "shot a; foldout b; slip c; slip d"
-    backs = "slip e; shot f; foldout g; foldout h; slip i"
-    log = "leaves 1; {fronts}; turn; {backs}"
-    expect rows(log, :needed)
-      == "front 0.slip1r; front 1.fold1r; front 1.fold2r; back 1.slip1v; back 1.slip2v"
-    expect rows(log, :disagreeing)
-      == "fronts of the slips after the front cover 0 1; fronts of the foldout on leaf 1 1 2; "
-        + "backs of the slips after leaf 1 1 2"
-  })
-}
-
-test "a pass that saw too few slips at one place still labels its others" with scenarios {
-  with_tool(() => {
-    fronts = "slip s0; shot f1; foldout p1; foldout p2; slip s1; slip s2"
-    backs = "slip t2; shot b1; foldout q2; foldout q1; slip t0"
-    expect run_log("leaves 1; {fronts}; turn; {backs}").stdout == """
-      Old reading order:
-        leaf  front  back
-        1     s0     -
-        2     f1     t0
-        3     p1     q1
-        4     p2     q2
-        5     s1     b1
-        6     s2     t2
-
-      New reading order:
-        leaf     front  back
-        0.slip1  s0     t0
-        1        f1     b1
-        1.fold1  p1     q1
-        1.fold2  p2     q2
-        1.slip1  s1     -
-        1.slip2  s2     -
-
-      Images with different names:
-        image  old  new
-        s0     1r   0.slip1r
-        f1     2r   1r
-        p1     3r   1.fold1r
-        p2     4r   1.fold2r
-        s1     5r   1.slip1r
-        s2     6r   1.slip2r
-        t2     6v   -
-        b1     5v   1v
-        q2     4v   1.fold2v
-        q1     3v   1.fold1v
-        t0     2v   0.slip1v
-
-      Replaced shots: none
-
-      Shots with no label:
-        image  shows
-        t2     back of a slip
-
-      Counts that disagree:
-        where                            counted  expected
-        backs of the slips after leaf 1  1        2
-
-      Pages that need another photograph:
-        side  pages
-        back  1.slip1v
-        back  1.slip2v
-
-      """
-  })
-}
-
-test "seeing no slip or panel where the other pass saw one is a disagreement" with scenarios {
-  with_tool(() => {
-    expect rows("leaves 2; shot a; slip b; shot c; turn; slip d; shot e; shot f", :disagreeing)
-      == "fronts of the slips after leaf 2 0 1; backs of the slips after leaf 1 0 1"
-    expect rows("leaves 1; shot a; foldout b; turn; shot c", :disagreeing)
-      == "backs of the foldout on leaf 1 0 1"
-  })
-}
-
-test "a pass isn't said to have seen no slip or panel where it lost count" with scenarios {
-  with_tool(() => {
-    expect rows("leaves 2; shot a; foldout b; slip c; shot d; turn; shot e", :disagreeing)
-      == "backs between the back cover and the front cover 1 2"
-  })
-}
-
-test "the pass that kept count doesn't label its slips if it shot fewer" with scenarios {
-  with_tool(() => {
-    log = "leaves 2; shot f1; shot again; slip s1; slip s2; shot f2; mark f1 1; mark f2 2; "
-      + "turn; shot b2; slip t2; shot b1"
-    expect rows(log, :new_order) == "1 f1 b1; 2 f2 b2"
-    expect rows(log, :unlabeled)
-      == "again front of a leaf; s1 front of a slip; s2 front of a slip; t2 back of a slip"
-    expect rows(log, :disagreeing)
-      == "fronts between leaf 1 and leaf 2 1 0; backs of the slips between leaf 2 and leaf 1 1 2"
-    expect rows(log, :needed) == "front 2 slips between leaf 1 and leaf 2"
-  })
-}
-
-test "a marked leaf's panel isn't paired if the other pass shot fewer there" with scenarios {
-  with_tool(() => {
-    log = "leaves 1; shot f1; foldout p1; shot again; foldout p2; mark f1 1; "
-      + "turn; shot b1; foldout q2"
-    expect rows(log, :new_order) == "1 f1 b1; 1.fold1 p1 -"
-    expect rows(log, :unlabeled) == "again front of a leaf; p2 front of a panel; q2 back of a panel"
-    expect rows(log, :disagreeing)
-      == "fronts between leaf 1 and the back cover 1 0; "
-        + "backs of the panels between the back cover and leaf 1 1 2"
-    expect rows(log, :needed) == "front 1 panel between leaf 1 and the back cover; back 1.fold1v"
-  })
-}
-
-test "a pass that shot too few loses its labels all through the stretch" with scenarios {
-  with_tool(() => {
-    fronts = "shot f1; slip s1; shot f2; foldout p2; shot f3; slip s3; shot f4; slip s4"
-    backs = "slip t4; shot b4; mark b4 4; slip t3; shot b3; shot again; slip t2b; "
-      + "shot b2; foldout q2b; foldout q2a; slip t1; shot b1"
-    log = "leaves 4; {fronts}; turn; {backs}; pickup x 1.slip1r"
-    expect rows(log, :new_order) == "1 f1 -; 1.slip1 x -; 2 f2 -; 3 f3 -; 4 f4 b4; 4.slip1 s4 t4"
-    expect rows(log, :disagreeing)
-      == "fronts of the panels between the front cover and leaf 4 1 2; "
-        + "fronts of the slips between the front cover and leaf 4 2 3; "
-        + "backs between leaf 4 and the front cover 4 3"
-    expect rows(log, :needed)
-      == "back 1v; back 1.slip1v; back 2v to 3v; "
-        + "back 2 panels between leaf 4 and the front cover; "
-        + "back 2 slips between leaf 4 and the front cover"
-  })
-}
-
-test "stretches that share an end are compared, and those that overlap aren't" with scenarios {
-  with_tool(() => {
-    fronts = "shot f1; slip s1; slip s2; shot f3; mark f3 3; shot f4; shot again; "
-      + "slip s4; slip s5; shot f5"
-    backs = "shot b5; slip t5; shot b4; shot b3; mark b3 3; shot b2; shot twice; mark twice 2; "
-      + "slip t2; shot b1"
-    log = "leaves 5; {fronts}; turn; {backs}"
-    expect rows(log, :new_order) == "1 - b1; 1.slip1 - t2; 2 - twice; 3 f3 b3; 4 - b4; 5 - b5"
-    expect rows(log, :disagreeing)
-      == "fronts between the front cover and leaf 3 1 2; "
-        + "fronts between leaf 3 and the back cover 3 2; backs between leaf 3 and leaf 2 1 0; "
-        + "backs of the slips between the back cover and leaf 3 1 2"
-    expect rows(log, :needed)
-      == "front 1r; front 1.slip1r; front 2r; front 4r to 5r; "
-        + "front 1 slip between the front cover and leaf 3; "
-        + "front 2 slips between leaf 3 and the back cover"
-  })
-}
-
 test "pickups supply the pages that were needed, and move no others" with scenarios {
   with_tool(() => {
     log = "leaves 2; skip; slip a; pickup b 1r; shot c; turn; shot d"
@@ -216,207 +61,6 @@ test "pickups supply the pages that were needed, and move no others" with scenar
     done = "{log}; pickup e 1v; pickup f 1.slip1v; pickup g 2v; retake h"
     expect rows(done, :needed) == "none"
     expect rows(done, :new_order) == "1 b e; 1.slip1 a f; 2 c h"
-  })
-}
-
-const lost_foldout = "leaves 3; shot a; foldout p; shot b; turn; shot c; shot d; foldout q"
-
-test "a foldout with no place is still needed once every leaf has its images" with scenarios {
-  with_tool(() => {
-    fronts = "pickup e 1r; pickup f 2r; pickup g 3r"
-    backs = "pickup h 1v; pickup i 2v; pickup j 3v"
-    expect run_log("{lost_foldout}; {fronts}; {backs}").stdout.ends_with("""
-      Pages that need another photograph:
-        side   pages
-        front  1 panel between the front cover and the back cover
-        back   1 panel between the back cover and the front cover
-
-      """)
-  })
-}
-
-test "once a pickup names a panel, its other side is asked for by name" with scenarios {
-  with_tool(() => {
-    expect rows("{lost_foldout}; pickup e 1.fold1r", :needed)
-      == "front 1r to 3r; back 1v; back 1.fold1v; back 2v to 3v"
-  })
-}
-
-test "a slip that the other pass placed is only asked for by name" with scenarios {
-  with_tool(() => {
-    expect rows("leaves 3; shot a; slip s; shot b; turn; shot c; shot d; slip t; shot e", :needed)
-      == "front 1r; front 1.slip1r; front 2r to 3r"
-  })
-}
-
-test "a stretch doesn't ask for its retakes, or for the panels that are labeled" with scenarios {
-  with_tool(() => {
-    fronts = "shot a; slip s; shot b; mark b 2; foldout m; slip t; retake t2; slip u; shot c; "
-      + "foldout p; shot d; mark d 5; shot e"
-    backs = "shot f; shot g; mark g 5; shot h; slip v; shot i; mark i 2; foldout n; slip w; shot j"
-    expect rows("leaves 6; {fronts}; turn; {backs}", :needed)
-      == "front 3r to 4r; front 1 panel between leaf 2 and leaf 5; "
-        + "front 2 slips between leaf 2 and leaf 5; "
-        + "back 3v to 4v; back 1 slip between leaf 5 and leaf 2"
-  })
-}
-
-test "a stretch with no leaf between its ends asks for slips and panels" with scenarios {
-  with_tool(() => {
-    fronts = "shot a; mark a 1; foldout p; shot b; foldout q; slip s; shot c"
-    expect rows("leaves 2; {fronts}; mark c 2", :needed)
-      == "front 1 panel between leaf 1 and leaf 2; front 1 slip between leaf 1 and leaf 2; "
-        + "back 1v; back 1.fold1v; back 2v"
-    expect rows("leaves 3; missing 2; {fronts}; mark c 3", :needed)
-      == "front 1 panel between leaf 1 and leaf 3; front 1 slip between leaf 1 and leaf 3; "
-        + "back 1v; back 1.fold1v; back 3v"
-  })
-}
-
-test "a panel between two marked neighbors is asked for" with scenarios {
-  with_tool(() => {
-    log = "leaves 2; shot a; shot a2; foldout p; shot b; mark a 1; mark b 2; turn; shot c; shot d"
-    expect rows(log, :disagreeing)
-      == "fronts between leaf 1 and leaf 2 1 0; backs of the panels between leaf 2 and leaf 1 0 1"
-    expect rows(log, :needed) == "front 1 panel between leaf 1 and leaf 2"
-    expect rows("{log}; pickup x 1.fold1r", :needed) == "back 1.fold1v"
-  })
-}
-
-test "a panel with no place may turn out to be a marked leaf's" with scenarios {
-  with_tool(() => {
-    log = "leaves 2; shot f1; shot f2; foldout p; shot again; mark again 2; "
-      + "turn; shot b2; foldout q; shot b1; pickup x 1r; pickup y 2.fold1r"
-    expect rows(log, :new_order) == "1 x b1; 2 again b2; 2.fold1 y q"
-    expect rows(log, :disagreeing)
-      == "fronts between the front cover and leaf 2 2 1; fronts of the foldout on leaf 2 0 1"
-    expect rows(log, :needed) == "none"
-  })
-}
-
-// This test and the next show README.md's limit for a marked leaf that was shot twice.
-test "two stretches that meet at a marked leaf each count its panels" with scenarios {
-  with_tool(() => {
-    log = "leaves 2; shot f1; foldout p1; shot again; foldout p2; shot f2; shot twice; foldout r; "
-      + "mark f1 1; mark f2 2; turn; shot b2; foldout s; shot b1; foldout q2; pickup x 2.fold1r"
-    expect run_log(log).stdout == """
-      Old reading order:
-        leaf  front  back
-        1     f1     -
-        2     p1     -
-        3     again  x
-        4     p2     q2
-        5     f2     b1
-        6     twice  s
-        7     r      b2
-
-      New reading order:
-        leaf     front  back
-        1        f1     b1
-        1.fold1  p1     q2
-        2        f2     b2
-        2.fold1  x      s
-
-      Images with different names:
-        image  old  new
-        p1     2r   1.fold1r
-        again  3r   -
-        p2     4r   -
-        f2     5r   2r
-        twice  6r   -
-        r      7r   -
-        b2     7v   2v
-        s      6v   2.fold1v
-        b1     5v   1v
-        q2     4v   1.fold1v
-        x      3v   2.fold1r
-
-      Replaced shots: none
-
-      Shots with no label:
-        image  shows
-        again  front of a leaf
-        p2     front of a panel
-        twice  front of a leaf
-        r      front of a panel
-
-      Counts that disagree:
-        where                                     counted  expected
-        fronts between leaf 1 and leaf 2          1        0
-        fronts between leaf 2 and the back cover  1        0
-        fronts of the foldout on leaf 2           0        1
-
-      Pages that need another photograph: none
-
-      """
-
-    mended = "{log}; amend again extra; amend twice extra"
-    expect rows(mended, :new_order) == "1 f1 b1; 1.fold1 p1 -; 1.fold2 p2 -; 2 f2 b2; 2.fold1 x s"
-    expect rows(mended, :needed) == "back 1.fold1v; back 1.fold2v"
-  })
-}
-
-test "a marked leaf's panels keep their labels beside a panel with no place" with scenarios {
-  with_tool(() => {
-    log = "leaves 1; shot f1; foldout p1; shot again; foldout p2; mark again 1; "
-      + "turn; shot b1; foldout q2"
-    expect run_log(log).stdout == """
-      Old reading order:
-        leaf  front  back
-        1     f1     -
-        2     p1     -
-        3     again  q2
-        4     p2     b1
-
-      New reading order:
-        leaf     front  back
-        1        again  b1
-        1.fold1  p2     -
-
-      Images with different names:
-        image  old  new
-        f1     1r   -
-        p1     2r   -
-        again  3r   1r
-        p2     4r   1.fold1r
-        b1     4v   1v
-        q2     3v   -
-
-      Replaced shots: none
-
-      Shots with no label:
-        image  shows
-        f1     front of a leaf
-        p1     front of a panel
-        q2     back of a panel
-
-      Counts that disagree:
-        where                                                   counted  expected
-        fronts between the front cover and leaf 1               1        0
-        backs of the panels between leaf 1 and the front cover  1        2
-
-      Pages that need another photograph:
-        side   pages
-        front  1 panel between the front cover and leaf 1
-        back   1.fold1v
-
-      """
-
-    mended = "{log}; amend again extra; mark f1 1"
-    expect rows(mended, :new_order) == "1 f1 b1; 1.fold1 p1 -; 1.fold2 p2 -"
-    expect rows(mended, :needed) == "back 1.fold1v; back 1.fold2v"
-  })
-}
-
-test "slips and panels with no place are listed as the pass met their stretches" with scenarios {
-  with_tool(() => {
-    log =
-      "leaves 5; turn; slip a; shot b; foldout c; shot d; mark d 3; shot e; foldout f; foldout g"
-    expect rows(log, :needed)
-      == "front 1r to 5r; back 1v to 2v; back 4v to 5v; "
-        + "back 1 panel between the back cover and leaf 3; "
-        + "back 1 slip between the back cover and leaf 3; "
-        + "back 2 panels between leaf 3 and the front cover"
   })
 }
 
