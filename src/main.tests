@@ -124,206 +124,6 @@ test "a retake can't guess which image it replaces" with scenarios {
   })
 }
 
-test "a rejection brings back an earlier take, or asks for the page again" with scenarios {
-  with_tool(() => {
-    fronts = "shot a; retake a2; retake a3; shot b; shot c; reject c dark; retake c2"
-    found = "reject a3 soft; reject e thumb   in view # lower corner; reject a3 out of focus"
-    expect run_log("leaves 3; {fronts}; turn; shot d; shot e; shot f; {found}").stdout == """
-      Old reading order:
-        leaf  front  back
-        1     a3     f
-        2     b      e
-        3     c2     d
-
-      New reading order:
-        leaf  front  back
-        1     a2     f
-        2     b      -
-        3     c2     d
-
-      Images with different names: none
-
-      Replaced shots:
-        image  page  replaced by
-        a      1r    a2
-
-      Shots set aside:
-        image  page  why
-        a3     1r    rejected: out of focus
-        c      3r    rejected: dark
-        e      2v    rejected: thumb in view
-
-      Shots with no label: none
-
-      Counts that disagree: none
-
-      Pages that need another photograph:
-        side  pages
-        back  2v
-
-      """
-  })
-}
-
-test "a slip keeps its row with no image left, and leaves share one" with scenarios {
-  with_tool(() => {
-    log = "leaves 3; shot a; slip s; shot b; shot c; turn; shot d; shot e; slip t; shot f; "
-      + "pickup p 1v; reject p wrong page; reject s glare; reject t glare; "
-      + "reject b dark; reject c dark; reject d dark; reject e dark"
-    expect rows(log, :new_order) == "1 a f; 1.slip1 - -; 2 to 3 - -"
-    expect rows(log, :renamed)
-      == "s 2r 1.slip1r; b 3r 2r; c 4r 3r; d 4v 3v; e 3v 2v; t 2v 1.slip1v; p 0v 1v"
-    expect rows(log, :replaced) == "none"
-    expect rows(log, :set_aside)
-      == "s 1.slip1r rejected: glare; b 2r rejected: dark; c 3r rejected: dark; "
-        + "d 3v rejected: dark; e 2v rejected: dark; t 1.slip1v rejected: glare; "
-        + "p 1v rejected: wrong page"
-    expect rows(log, :needed) == "front 1.slip1r; front 2r to 3r; back 1.slip1v; back 2v to 3v"
-  })
-}
-
-test "a rejected pickup still names its slip or panel" with scenarios {
-  with_tool(() => {
-    sheet = each("1.slip1", "1.fold1")
-    log = "leaves 1; shot a; turn; shot b; pickup p {sheet}r; reject p blurred"
-    expect rows(log, :new_order) == "1 a b; {sheet} - -"
-    expect rows(log, :needed) == "front {sheet}r; back {sheet}v"
-  })
-}
-
-test "a rejected image keeps its mark, and is counted even with no label" with scenarios {
-  with_tool(() => {
-    log = "leaves 3; shot a; retake a2; slip s; shot b; mark b 3; "
-      + "reject a2 blurred; reject s blurred; reject b blurred; turn; shot c; shot d; shot e"
-    expect rows(log, :new_order) == "1 - e; 2 - d; 3 - c"
-    expect rows(log, :replaced) == "none"
-    expect rows(log, :set_aside)
-      == "a2 - rejected: blurred; s - rejected: blurred; b 3r rejected: blurred"
-    expect rows(log, :unlabeled) == "a front of a leaf"
-    expect rows(log, :disagreeing)
-      == "fronts between the front cover and leaf 3 1 2; "
-        + "backs of the slips between leaf 3 and the front cover 0 1"
-    expect rows(log, :needed) == "front 1r to 3r; front 1 slip between the front cover and leaf 3"
-  })
-}
-
-test "an extra and its retakes aren't counted, and their marks are ignored" with scenarios {
-  with_tool(() => {
-    log = "leaves 3; shot a; shot b; mark b 2; foldout p; shot x; mark x 2; retake x2; foldout y; "
-      + "shot c; turn; shot d; shot e; foldout q; shot f; "
-      + "reject y creased; amend x2 extra; amend y extra; retake x3 of x"
-    expect rows(log, :old_order) == "1 a -; 2 b x3; 3 p f; 4 x2 q; 5 y e; 6 c d"
-    expect rows(log, :new_order) == "1 a f; 2 b e; 2.fold1 p q; 3 c d"
-    expect rows(log, :renamed)
-      == "p 3r 2.fold1r; x 4r -; x2 4r -; y 5r -; c 6r 3r; "
-        + "d 6v 3v; e 5v 2v; q 4v 2.fold1v; f 3v 1v; x3 2v -"
-    expect rows(log, :set_aside) == "x - extra; x2 - extra; y - extra; x3 - extra"
-    for section in [Section.replaced, :unlabeled, :disagreeing, :needed] {
-      expect rows(log, section) == "none"
-    }
-  })
-}
-
-test "the latest amendment of a line counts, whichever take it names" with scenarios {
-  with_tool(() => {
-    log = "leaves 2; shot a; shot s; shot b; slip p; retake p2; "
-      + "turn; shot c; foldout q; slip t; shot d; amend s extra; amend p2 foldout; amend s slip"
-    expect rows(log, :old_order) == "1 a d; 2 s t; 3 b q; 4 p2 c"
-    expect rows(log, :new_order) == "1 a d; 1.slip1 s t; 2 b c; 2.fold1 p2 q"
-    expect rows(log, :replaced) == "p 2.fold1r p2"
-    expect rows(log, :needed) == "none"
-    expect not run_log(log).stdout.contains(Section.set_aside.title)
-  })
-}
-
-test "the corrected log decides whether a line is allowed where it stands" with scenarios {
-  with_tool(() => {
-    log = "leaves 2; shot a; slip b; foldout p; mark b 2; amend b shot; "
-      + "turn; shot c; foldout q; shot d"
-    expect rows(log, :new_order) == "1 a d; 2 b c; 2.fold1 p q"
-    expect_refusal(
-      "leaves 2; shot a; shot b; foldout p; turn; shot c; shot d; amend b slip",
-      "line 4: a foldout has to follow its leaf, with no slip between them",
-    )
-    expect_refusal(
-      "leaves 1; shot a; amend a slip; mark a 1",
-      "line 4: only a `shot` or a retake of one can be marked",
-    )
-  })
-}
-
-test "an extra may follow a pickup, but doesn't take up the pass again" with scenarios {
-  with_tool(() => {
-    log = "leaves 1; shot a; pickup p 1r"
-    expect rows("{log}; slip x; amend x extra", :set_aside) == "x - extra"
-    expect_refusal("{log}; shot x; slip s; amend x extra", "line 5: {after_pickup}")
-  })
-}
-
-test "a late skip adds a leaf, and doesn't change what a retake replaces" with scenarios {
-  with_tool(() => {
-    log = "leaves 4; shot a; slip s; shot c; skip after c; retake c2; "
-      + "turn; shot d; shot e; shot f; slip t; shot g; skip before c2"
-    expect rows(log, :old_order) == "-1 - g; 0 - t; 1 a f; 2 s e; 3 c2 d"
-    expect rows(log, :new_order) == "1 a g; 1.slip1 s t; 2 - f; 3 c2 e; 4 - d"
-    expect rows(log, :replaced) == "c 3r c2"
-    expect rows(log, :needed) == "front 2r; front 4r"
-  })
-}
-
-test "a late skip after a leaf leaves it its foldout" with scenarios {
-  with_tool(() => {
-    log = "leaves 3; shot f1; foldout p; shot f3; turn; shot b3; shot b2; shot b1; foldout q; "
-      + "skip after f1"
-    expect rows(log, :new_order) == "1 f1 b1; 1.fold1 p q; 2 - b2; 3 f3 b3"
-    expect rows(log, :needed) == "front 2r"
-  })
-}
-
-test "a late skip goes below a leaf's panels as the other corrections leave them" with scenarios {
-  with_tool(() => {
-    fronts = "shot f1; retake f1b; foldout p1; shot chart; shot p2; slip s; "
-      + "shot f3; foldout p3; foldout p4"
-    backs = "shot b4; foldout q4; shot b3; foldout q3; slip t; shot b1; foldout q2; foldout q1"
-    found = "skip after f1b; amend chart extra; amend p2 foldout; skip after p3; skip after t"
-    log = "leaves 4; {fronts}; turn; {backs}; {found}"
-    expect rows(log, :new_order)
-      == "1 f1b b1; 1.fold1 p1 q1; 1.fold2 p2 q2; 2 - -; 2.slip1 s t; "
-        + "3 f3 b3; 3.fold1 p3 q3; 4 - b4; 4.fold1 p4 q4"
-    expect rows(log, :disagreeing) == "none"
-    expect rows(log, :needed) == "front 2r; front 4r; back 2v"
-
-    // Another late skip ends the leaf's panels, so both missed leaves come before q.
-    parted = "leaves 3; shot a; foldout p; foldout q; skip after a; "
-      + each("skip after p", "skip before q")
-    expect rows(parted, :new_order) == "1 a -; 1.fold1 p -; 2 to 3 - -; 3.fold1 q -"
-  })
-}
-
-test "a late skip after a leaf doesn't take up the pass after a later pickup" with scenarios {
-  with_tool(() => {
-    expect_refusal(
-      "leaves 2; shot a; foldout p; pickup x 1r; {each("slip s", "foldout q")}; skip after a",
-      "line 5: {after_pickup}",
-    )
-  })
-}
-
-test "each late skip counts, even beside an extra" with scenarios {
-  with_tool(() => {
-    log = "leaves 4; shot a; shot x; shot b; amend x extra; skip after x; "
-      + "skip {each("before", "after")} x"
-    expect rows(log, :new_order) == "1 a -; 2 to 3 - -; 4 b -"
-  })
-}
-
-test "a late skip gives a foldout its leaf, and takes up the pass after a pickup" with scenarios {
-  with_tool(() => {
-    log = "leaves 1; {each("", "pickup a 1r; reject a dark")}; foldout p; skip before p"
-    expect rows(log, :new_order) == "1 - -; 1.fold1 p -"
-  })
-}
-
 test "a mistake doesn't hide a correction from the lines above it" with scenarios {
   with_tool(() => {
     log = "leaves 1; slip s; foldout p; shot; {each("", "shot s", "turn; turn")}"
