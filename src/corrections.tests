@@ -35,7 +35,7 @@ fn Logged.write(edit self, line: Str) {
   @explicit.push(line)
 }
 
-// Leaves out a line that's wrong in itself. main.tests has those.
+// Leaves out a line that's wrong in itself. The tests in cases/ have those.
 fn Logged.add(edit self, entry: Entry) {
   image = "i{@takes.size}"
   match entry {

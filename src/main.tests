@@ -1,6 +1,6 @@
 // These tests run the real main, and the real C module, on a simulated machine. So do those in
 // cases/, which has a file for each subject, and uses the helpers here.
-import server/scenarios { CommandResult, run_command, start_command, write_file }
+import server/scenarios { CommandResult, run_command, start_command }
 import ./helpers { Section, rows_of }
 
 pub fn with_tool(scene: fn()) {

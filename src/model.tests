@@ -47,7 +47,7 @@ fn Model.count(edit self, walk: Size, command: Str, item: Item) {
   @walks[walk].items.push(item)
 }
 
-// Leaves out a step that the log would be refused for. main.tests has those that aren't tried here.
+// Leaves out a step that the log would be refused for. cases/ has those that aren't tried here.
 fn Model.take_step(edit self, walk: Size, step: Step) {
   if step is :slip | :panel and @has_left_the_pass() {
     line = if step == :slip { "slip extra" } else { "foldout extra" }
