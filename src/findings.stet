@@ -34,7 +34,7 @@ pub fn Findings.new(session: Session) -> Findings {
     identical(result.placement.layout, session.layout)
       and session.layout.leaves == result.placement.volume.last_leaf
       and every leaf: Size {
-        result.placement.volume.is_lost(leaf) == session.layout.missing.has(leaf)
+        result.placement.volume.is_missing(leaf) == session.layout.missing.has(leaf)
       }
   }
 

@@ -195,23 +195,23 @@ fn Model.label(self, shows: Shows) -> Text? {
 // `leaves` are those that the slips or panels would have been named for.
 data Shortage { kind: Kind, leaves: List<Int>, row: Text }
 
-// Where this pass kept count, but shot fewer slips or panels than the other, which lost it.
+// Where this pass kept count, but shot fewer slips or panels than the other, which didn't.
 fn Model.shortages(self, walk: Size) -> List<Shortage> {
   (own, other) = (@walks[walk], @walks[1 - walk])
   var found = List<Shortage>()
-  for lost in reverse other.lost_stretches() {
+  for stretch in reverse other.miscounted_stretches() {
     // Two stretches overlap if a slip could be in both.
-    gaps = other.leaves_in(lost, :slip)
-    if own.lost_stretches().any(its => own.leaves_in(its, :slip).any(leaf => gaps.has(leaf))) {
+    gaps = other.leaves_in(stretch, :slip)
+    if own.miscounted_stretches()
+        .any(its => own.leaves_in(its, :slip).any(leaf => gaps.has(leaf))) {
       continue
     }
 
-    from = landmark(other.route[lost.to], other.route)
-    to = landmark(other.route[lost.from], other.route)
+    place = between(stretch.to, stretch.from, other.route)
     for (kind, noun) in [(Kind.fold, "panels"), (Kind.slip, "slips")] {
-      leaves = other.leaves_in(lost, kind)
-      (counted, expected) = (own.placed_on(leaves, kind), other.seen_in(lost, kind))
-      row = "of the {noun} between {from} and {to} {counted} {expected}"
+      leaves = other.leaves_in(stretch, kind)
+      (counted, expected) = (own.placed_on(leaves, kind), other.seen_in(stretch, kind))
+      row = "of the {noun} {place} {counted} {expected}"
       if counted < expected { found.push(Shortage { kind, leaves, row }) }
     }
   }
@@ -237,18 +237,11 @@ fn Model.describe(self, shows: Shows) -> Text {
 
 // The rows of :disagreeing for one pass: its stretches, and then its slips and panels.
 fn Model.disagreements(self, walk: Size) -> List<Text> {
-  Walk { letter, route, items } = copy @walks[walk]
-  side = if letter == "r" { "fronts" } else { "backs" }
-  var rows = List<Text>(), from = 0, counted = 0
-  for item in items + [Item { kind: :leaf, mark: route.size - 1 }] {
-    if item.mark is some(to) {
-      place = "between {landmark(route[from], route)} and {landmark(route[to], route)}"
-      if counted != to - from - 1 { rows.push("{side} {place} {counted} {to - from - 1}") }
-      (from, counted) = (to, 0)
-    } else if item.kind == :leaf {
-      counted += 1
-    }
-  }
+  side = ["fronts", "backs"][walk]
+  route = @walks[walk].route
+  var rows = @walks[walk].miscounted_stretches().map(stretch => {
+    "{side} {between(stretch.from, stretch.to, route)} {stretch.counted} {stretch.expected()}"
+  })
 
   for (kind, leaf) in @walks[walk].places() {
     own = @walks[walk].all_of(kind, leaf).size
@@ -262,14 +255,18 @@ fn Model.disagreements(self, walk: Size) -> List<Text> {
   rows + @shortages(walk).map(short => "{side} {short.row}")
 }
 
-// A stretch that disagrees, by the indexes of its ends in the route and in the items.
-data Lost { from: Int, to: Int, start: Int, end: Int }
+// A stretch, by the indexes of its ends in the route and in the items, and the leaves counted in
+// it.
+data Stretch { from: Int, to: Int, start: Int, end: Int, counted: Int }
 
-fn Walk.lost_stretches(self) -> List<Lost> {
-  var found = List<Lost>(), from = 0, start = 0, counted = 0
+fn Stretch.expected(self) -> Int { @to - @from - 1 }
+
+fn Walk.miscounted_stretches(self) -> List<Stretch> {
+  var found = List<Stretch>(), from = 0, start = 0, counted = 0
   for end, item in @items + [Item { kind: :leaf, mark: @route.size - 1 }] {
     if item.mark is some(to) {
-      if counted != to - from - 1 { found.push(Lost { from, to, start, end }) }
+      stretch = Stretch { from, to, start, end, counted }
+      if counted != stretch.expected() { found.push(stretch) }
       (from, start, counted) = (to, end, 0)
     } else if item.kind == :leaf {
       counted += 1
@@ -280,19 +277,19 @@ fn Walk.lost_stretches(self) -> List<Lost> {
 }
 
 // The leaves that a stretch's slips or panels could be named for.
-fn Walk.leaves_in(self, lost: Lost, kind: Kind) -> List<Int> {
-  leaves = @route[lost.from..=lost.to].sorted()
+fn Walk.leaves_in(self, stretch: Stretch, kind: Kind) -> List<Int> {
+  leaves = @route[stretch.from..=stretch.to].sorted()
   if kind == :slip { leaves[..leaves.size - 1] } else { leaves }
 }
 
 // A stretch's slips or panels with no place and, if it has any, those that do have one there.
-fn Walk.seen_in(self, lost: Lost, kind: Kind) -> Int {
+fn Walk.seen_in(self, stretch: Stretch, kind: Kind) -> Int {
   var unplaced = 0
-  for i in lost.start..lost.end {
+  for i in stretch.start..stretch.end {
     if @items[i].kind == kind and @leaf_of(i) is none { unplaced += 1 }
   }
 
-  if unplaced == 0 { 0 } else { unplaced + @placed_on(@leaves_in(lost, kind), kind) }
+  if unplaced == 0 { 0 } else { unplaced + @placed_on(@leaves_in(stretch, kind), kind) }
 }
 
 fn Walk.placed_on(self, leaves: [Int], kind: Kind) -> Int {
@@ -302,10 +299,10 @@ fn Walk.placed_on(self, leaves: [Int], kind: Kind) -> Int {
 // The rows that ask for this pass's slips and panels by number, given the reading order's sheets.
 fn Walk.unnamed_rows(self, side: Str, sheets: Set<Text>) -> List<Text> {
   var rows = List<Text>()
-  for lost in @lost_stretches() {
-    place = "between {landmark(@route[lost.from], @route)} and {landmark(@route[lost.to], @route)}"
+  for stretch in @miscounted_stretches() {
+    place = between(stretch.from, stretch.to, @route)
     for (kind, noun) in [(Kind.fold, "panel"), (Kind.slip, "slip")] {
-      lacking = @seen_in(lost, kind) - sheets_on(@leaves_in(lost, kind), kind, sheets)
+      lacking = @seen_in(stretch, kind) - sheets_on(@leaves_in(stretch, kind), kind, sheets)
       if lacking > 0 { rows.push("{side} {lacking.with_noun(noun)} {place}") }
     }
   }
@@ -317,18 +314,22 @@ fn sheets_on(leaves: [Int], kind: Kind, sheets: Set<Text>) -> Int {
   sheets.count(sheet => leaves.any(leaf => sheet.starts_with("{leaf}.{kind.name}")))
 }
 
+fn between(from: Int, to: Int, route: [Int]) -> Text {
+  "between {landmark(route[from], route)} and {landmark(route[to], route)}"
+}
+
 fn landmark(leaf: Int, route: [Int]) -> Text {
   if leaf == route.min() { return "the front cover" }
   if leaf == route.max() { "the back cover" } else { "leaf {leaf}" }
 }
 
-fn check_against_model(is_lost: [Bool], fronts: [Step], backs: [Step]) {
-  var log: List<Text> = ["leaves {is_lost.size}"], present = List<Int>()
-  for i, lost in is_lost {
-    if lost { log.push("missing {i + 1}") } else { present.push(i + 1) }
+fn check_against_model(is_missing: [Bool], fronts: [Step], backs: [Step]) {
+  var log: List<Text> = ["leaves {is_missing.size}"], present = List<Int>()
+  for i, is_gone in is_missing {
+    if is_gone { log.push("missing {i + 1}") } else { present.push(i + 1) }
   }
 
-  route: List<Int> = [0] + present + [is_lost.size + 1]
+  route: List<Int> = [0] + present + [is_missing.size + 1]
   var model = Model {
     log,
     walks: [Walk { letter: "r", route }, Walk { letter: "v", route: route.reversed() }],
@@ -337,7 +338,7 @@ fn check_against_model(is_lost: [Bool], fronts: [Step], backs: [Step]) {
   for step in fronts { model.take_step(0, step) }
   model.log.push("turn")
   for step in backs { model.take_step(1, step) }
-  model.log.push("leaves {is_lost.size}")  // This corrects any recount.
+  model.log.push("leaves {is_missing.size}")  // This corrects any recount.
 
   // Each shot belongs in exactly one of these.
   var chosen = Map<Text, Text>(), replaced = List<List<Text>>(), unlabeled = List<Text>()
@@ -405,11 +406,11 @@ fn check_against_model(is_lost: [Bool], fronts: [Step], backs: [Step]) {
 }
 
 test "the report matches a plain model" (
-  is_lost: List<Bool>,
+  is_missing: List<Bool>,
   fronts: List<Step>,
   backs: List<Step>,
 ) {
-  check_against_model(is_lost, fronts, backs)
+  check_against_model(is_missing, fronts, backs)
 }
 
 // Counts seldom agree by chance, so here both passes have the right number of leaves.
@@ -473,11 +474,11 @@ fn Inserts.steps(self) -> List<Step> {
 
 // Here both passes seldom keep count, and their stretches are full of slips, panels and pickups.
 test "the report matches a plain model where slips and panels have no place" (
-  is_lost: [Bool; 6],
+  is_missing: [Bool; 6],
   fronts: Stops,
   backs: Stops,
 ) {
-  check_against_model(is_lost, steps_at(fronts), steps_at(backs))
+  check_against_model(is_missing, steps_at(fronts), steps_at(backs))
 }
 
 type Stops = List<Stop> where it.size <= 5

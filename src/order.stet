@@ -92,7 +92,7 @@ spec fn is_pair_of(pair: Pair, sheet: Sheet, outcomes: [Outcome]) -> Bool {
 pub spec fn Row.is_true(self, outcomes: [Outcome], volume: Volume) -> Bool {
   match self {
     :sheet(sheet, pair) => is_pair_of(pair, sheet, outcomes) and volume.fits(sheet)
-    :missing(leaf) => volume.is_lost(leaf)
+    :missing(leaf) => volume.is_missing(leaf)
     :unshot(first, last) => 1 <= first <= last <= volume.last_leaf
   }
 }

@@ -37,7 +37,7 @@ pub fn Placement.new(layout: Layout) -> Placement {
   }
 
   claim if succeeds {
-    every leaf: Size { result.volume.is_lost(leaf) == layout.missing.has(leaf) }
+    every leaf: Size { result.volume.is_missing(leaf) == layout.missing.has(leaf) }
   }
 
   // A log is refused exactly if it has no count, or its missing leaves or marks don't fit.

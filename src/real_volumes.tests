@@ -16,7 +16,7 @@ type Handling =
   | missed
 
 data RealLeaf {
-  is_lost: Bool,
+  is_missing: Bool,
   panels: Few,
   slips: Few,
   front: Handling,
@@ -53,7 +53,7 @@ fn shoot_insert(edit log: List<Text>, command: Str, page: Str, is_retaken: Bool)
 fn session_on(volume: [RealLeaf]) -> List<Text> {
   var log: List<Text> = ["leaves 3"], late: List<Text> = ["leaves {volume.size}"]
   for i, leaf in volume {
-    if leaf.is_lost {
+    if leaf.is_missing {
       late.push("missing {i + 1}")
       continue
     }
@@ -73,7 +73,7 @@ fn session_on(volume: [RealLeaf]) -> List<Text> {
   log.push("turn")
   for i in reverse 0..volume.size {
     leaf = volume[i]
-    if leaf.is_lost { continue }
+    if leaf.is_missing { continue }
     for n in reverse 1..leaf.slips + 1 {
       shoot_insert(edit log, "slip", "{i + 1}.slip{n}v", n == leaf.retaken_insert)
     }
@@ -100,7 +100,7 @@ test "no image gets another page's label, whichever leaves were missed" (volume:
   needed = needed_in(report)
   for i, leaf in volume {
     for label in ["{i + 1}r", "{i + 1}v"] {
-      expect needed.has(label) == (not leaf.is_lost and not chosen.has(label))
+      expect needed.has(label) == (not leaf.is_missing and not chosen.has(label))
     }
   }
 
@@ -122,7 +122,7 @@ fn sheets_for(row: [Text], volume: [RealLeaf], chosen: Map<Text, Text>) -> List<
   var sheets = List<Text>()
   for number in max(min(ends[0], ends[1]), 1)..=min(high, volume.size) {
     leaf = volume[number - 1]
-    if leaf.is_lost { continue }
+    if leaf.is_missing { continue }
     if row[2].starts_with("panel") {
       for n in 1..=leaf.panels { sheets.push("{number}.fold{n}") }
     } else if number < high {
@@ -156,7 +156,7 @@ fn pages_after_pickups(session: [Text], volume: [RealLeaf]) -> List<Text> {
 test "no slip or panel is left out once nothing is needed" (volume: List<RealLeaf>) {
   // A pass sees every slip, but misses a leaf's panels along with the leaf.
   labels = pages_after_pickups(session_on(volume), volume)
-  present = volume.filter(leaf => not leaf.is_lost)
+  present = volume.filter(leaf => not leaf.is_missing)
   expect labels.count(label => label.contains("slip")) == 2 * present.sum(leaf => leaf.slips)
   panels = labels.count(label => label.contains("fold"))
   expect panels >= 2 * present.filter(leaf => leaf.front != :missed).sum(leaf => leaf.panels)
@@ -205,7 +205,7 @@ fn Doubling.session_on(self, volume: [RealLeaf]) -> List<Text> {
 fn pages_of(volume: [RealLeaf]) -> List<Text> {
   var sheets = List<Text>()
   for i, leaf in volume {
-    if leaf.is_lost { continue }
+    if leaf.is_missing { continue }
     sheets.push("{i + 1}")
     for n in 1..=leaf.panels { sheets.push("{i + 1}.fold{n}") }
     for n in 1..=leaf.slips { sheets.push("{i + 1}.slip{n}") }

@@ -17,12 +17,12 @@ spec fn is_rising(leaves: [Size]) -> Bool {
   }
 }
 
-pub spec fn Volume.is_lost(self, leaf: Int) -> Bool {
-  any lost in @missing { lost == leaf }
+pub spec fn Volume.is_missing(self, leaf: Int) -> Bool {
+  any each in @missing { each == leaf }
 }
 
 pub spec fn Volume.is_present(self, leaf: Int) -> Bool {
-  1 <= leaf <= @last_leaf and not @is_lost(leaf)
+  1 <= leaf <= @last_leaf and not @is_missing(leaf)
 }
 
 // A slip may also come before the first leaf.
@@ -33,7 +33,7 @@ pub spec fn Volume.fits(self, sheet: Sheet) -> Bool {
 // How many times the fronts' pass moves on to get from the front cover to this leaf.
 pub spec fn Volume.steps_to(self, leaf: Int) -> Int {
   if leaf <= 0 { return 0 }
-  @steps_to(leaf - 1) + Int(not @is_lost(leaf))
+  @steps_to(leaf - 1) + Int(not @is_missing(leaf))
 }
 
 // The same for either pass, from the cover that it starts at.
@@ -44,7 +44,7 @@ pub spec fn Volume.steps_from_cover(self, side: Side, leaf: Int) -> Int {
 pub fn Volume.new(last_leaf: LeafNumber, missing: Set<Size>) -> Volume {
   require missing.all(leaf => 1 <= leaf <= last_leaf)
   claim result.last_leaf == last_leaf
-  claim every leaf: Size { result.is_lost(leaf) == missing.has(leaf) }
+  claim every leaf: Size { result.is_missing(leaf) == missing.has(leaf) }
 
   in_order = missing.keys().sorted()
   present_before = List.filled_by(in_order.size, i => in_order[i] - 1 - i)
@@ -86,21 +86,21 @@ pub fn Volume.leaf_at(self, side: Side, position: Size) -> Size {
   claim never panics
 
   // No position is a missing leaf, and no two are the same leaf.
-  claim not @is_lost(result) and @steps_from_cover(side, result) == position
+  claim not @is_missing(result) and @steps_from_cover(side, result) == position
   claim if 0 < position < @steps_to(@last_leaf + 1) { @is_present(result) }
 
   from_front = @as_seen_from(side, position)
-  lost = @present_before.partition_point(present => present < from_front)
+  passed = @present_before.partition_point(present => present < from_front)
   proof spreads_out(@missing)
-  proof steps_skip_missing(self, from_front + lost, lost)
-  from_front + lost
+  proof steps_skip_missing(self, from_front + passed, passed)
+  from_front + passed
 }
 
 fn Volume.missing_before(self, leaf: Size) -> Size {
   claim result <= @missing.size
   claim every i in 0..@missing.size { (@missing[i] < leaf) == (i < result) }
 
-  @missing.partition_point(lost => lost < leaf)
+  @missing.partition_point(each => each < leaf)
 }
 
 fn Volume.as_seen_from(self, side: Side, position: Size) -> Size {
@@ -122,7 +122,7 @@ pub proof fn leaves_keep_their_order(volume: Volume, earlier: Size, later: Size)
 pub proof fn steps_rise(volume: Volume, low: Int, high: Int) {
   about volume.steps_to(low), volume.steps_to(high)
   claim if low <= high { volume.steps_to(low) <= volume.steps_to(high) }
-  claim if 0 <= low < high and not volume.is_lost(high) {
+  claim if 0 <= low < high and not volume.is_missing(high) {
     volume.steps_to(low) < volume.steps_to(high)
   }
 }
@@ -134,18 +134,18 @@ proof fn spreads_out(leaves: [Size]) {
   }
 }
 
-// `lost` is how many missing leaves there are up to this one.
-proof fn steps_skip_missing(volume: Volume, leaf: Int, lost: Int) {
-  require 0 <= leaf and 0 <= lost <= volume.missing.size
-  require every i in 0..volume.missing.size { (volume.missing[i] <= leaf) == (i < lost) }
-  claim volume.steps_to(leaf) == leaf - lost
+// `passed` is how many missing leaves there are up to this one.
+proof fn steps_skip_missing(volume: Volume, leaf: Int, passed: Int) {
+  require 0 <= leaf and 0 <= passed <= volume.missing.size
+  require every i in 0..volume.missing.size { (volume.missing[i] <= leaf) == (i < passed) }
+  claim volume.steps_to(leaf) == leaf - passed
   decreases leaf
 
   if leaf > 0 {
-    if lost > 0 and volume.missing[lost - 1] == leaf {
-      steps_skip_missing(volume, leaf - 1, lost - 1)
+    if passed > 0 and volume.missing[passed - 1] == leaf {
+      steps_skip_missing(volume, leaf - 1, passed - 1)
     } else {
-      steps_skip_missing(volume, leaf - 1, lost)
+      steps_skip_missing(volume, leaf - 1, passed)
     }
   }
 }

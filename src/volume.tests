@@ -1,7 +1,7 @@
 test "each pass meets the leaves that are there, in its own direction" (is_missing: List<Bool>) {
   var missing = Set<Size>(), present = List<Size>()
-  for i, is_lost in is_missing {
-    if is_lost { _ = missing.add(i + 1) } else { present.push(i + 1) }
+  for i, is_gone in is_missing {
+    if is_gone { _ = missing.add(i + 1) } else { present.push(i + 1) }
   }
 
   volume = Volume(is_missing.size, missing)

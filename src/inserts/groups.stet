@@ -8,7 +8,7 @@ pub data Group { leaf: Size, kind: Insert }
 pub spec fn is_group(group: Group, walk: Walk, stop: Size, kind: Insert) -> Bool {
   group.kind == kind
     and walk.places(stop, kind)
-    and not walk.volume.is_lost(group.leaf)
+    and not walk.volume.is_missing(group.leaf)
     and walk.volume.steps_to(group.leaf) == walk.group_steps(stop, kind)
 }
 
