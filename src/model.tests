@@ -323,7 +323,8 @@ fn landmark(leaf: Int, route: [Int]) -> Text {
   if leaf == route.max() { "the back cover" } else { "leaf {leaf}" }
 }
 
-fn check_against_model(is_missing: [Bool], fronts: [Step], backs: [Step]) {
+// Makes the log of a volume with these leaves missing, whose passes take these steps.
+fn model_of(is_missing: [Bool], fronts: [Step], backs: [Step]) -> Model {
   var log: List<Text> = ["leaves {is_missing.size}"], present = List<Int>()
   for i, is_gone in is_missing {
     if is_gone { log.push("missing {i + 1}") } else { present.push(i + 1) }
@@ -339,51 +340,91 @@ fn check_against_model(is_missing: [Bool], fronts: [Step], backs: [Step]) {
   model.log.push("turn")
   for step in backs { model.take_step(1, step) }
   model.log.push("leaves {is_missing.size}")  // This corrects any recount.
+  model
+}
 
-  // Each shot belongs in exactly one of these.
-  var chosen = Map<Text, Text>(), replaced = List<List<Text>>(), unlabeled = List<Text>()
-  var set_aside = List<Text>(), sheets = Set.of(present.map(leaf => "{leaf}"))
-  labels = model.shots.map(shows => model.label(shows))
-  lines = List.filled_by(labels.size, shot => model.line_of(shot))
-  for shot, label in labels {
+fn Model.labels(self) -> List<Text?> { @shots.map(shows => @label(shows)) }
+
+// The leaves that are there, and each slip or panel that a shot is labeled as.
+fn Model.sheets(self, labels: [Text?]) -> Set<Text> {
+  route = @walks[0].route
+  var sheets = Set.of(route[1..route.size - 1].map(leaf => "{leaf}"))
+  for label in labels {
     if label is some(page) { _ = sheets.add(page[..page.size - 1]) }
-    if model.why_set_aside(shot) is some(why) {
-      set_aside.push("i{shot} {label else "-"} {why}")
+  }
+
+  sheets
+}
+
+// Each shot belongs in exactly one of these.
+data Record {
+  chosen: Map<Text, Text> = Map(),
+  replaced: List<List<Text>> = [],
+  set_aside: List<Text> = [],
+  unlabeled: List<Text> = [],
+}
+
+fn Model.record(self, labels: [Text?]) -> Record {
+  var record = Record {}
+  lines = List.filled_by(labels.size, shot => @line_of(shot))
+  for shot, label in labels {
+    if @why_set_aside(shot) is some(why) {
+      record.set_aside.push("i{shot} {label else "-"} {why}")
       continue
     }
 
-    var best = shot
-    for other in 0..labels.size {
-      is_alike = if label is none {
-        model.shots[other] == model.shots[shot]
-      } else {
-        labels[other] == label
-      }
-
-      if is_alike and model.why_set_aside(other) is none and lines[other] > lines[best] {
-        best = other
-      }
-    }
-
+    best = @best_take(shot, labels, lines)
     if best != shot {
-      replaced.push(["i{shot}", label else "-", "i{best}"])
+      record.replaced.push(["i{shot}", label else "-", "i{best}"])
     } else if label is some(page) {
-      chosen[page] = "i{shot}"
+      record.chosen[page] = "i{shot}"
     } else {
-      unlabeled.push("i{shot} {model.describe(model.shots[shot])}")
+      record.unlabeled.push("i{shot} {@describe(@shots[shot])}")
     }
   }
 
-  pages = sheets.map(sheet => "{sheet}r") + sheets.map(sheet => "{sheet}v")
+  record
+}
 
+// Of the usable shots that are like this one, the one whose line comes last.
+fn Model.best_take(self, shot: Int, labels: [Text?], lines: [Int]) -> Int {
+  var best = shot
+  for other in 0..labels.size {
+    is_alike = if labels[shot] is none {
+      @shots[other] == @shots[shot]
+    } else {
+      labels[other] == labels[shot]
+    }
+
+    if is_alike and @why_set_aside(other) is none and lines[other] > lines[best] { best = other }
+  }
+
+  best
+}
+
+// Compares every section of the report on the model's log.
+fn check_report(model: Model) {
   report = report_on(model.log)
-  expect chosen_in(report) == chosen
-  expect section_of(report, :replaced) == replaced
-  expect set_aside_in(report) == set_aside
-  expect rows_of(report, :unlabeled) == unlabeled
-  expect needed_in(report).sorted() == pages.filter(page => not chosen.has(page)).sorted()
+  labels = model.labels()
+  record = model.record(labels)
+  check_record(report, record)
+  check_needed(report, model, model.sheets(labels), record.chosen)
   expect rows_of(report, :disagreeing) == model.disagreements(0) + model.disagreements(1)
+  check_old_names(report, model.log, labels)
+}
 
+fn check_record(report: Str, record: Record) {
+  expect chosen_in(report) == record.chosen
+  expect section_of(report, :replaced) == record.replaced
+  expect set_aside_in(report) == record.set_aside
+  expect rows_of(report, :unlabeled) == record.unlabeled
+}
+
+fn check_needed(report: Str, model: Model, sheets: Set<Text>, chosen: Map<Text, Text>) {
+  pages = sheets.map(sheet => "{sheet}r") + sheets.map(sheet => "{sheet}v")
+  expect needed_in(report).sorted() == pages.filter(page => not chosen.has(page)).sorted()
+
+  // Each side's named pages are followed by the slips and panels that it asks for by number.
   var needed = List<Text>()
   named = rows_of(report, :needed).filter(row => not row.contains("between"))
   for walk, side in ["front", "back"] {
@@ -392,8 +433,10 @@ fn check_against_model(is_missing: [Bool], fronts: [Step], backs: [Step]) {
   }
 
   expect rows_of(report, :needed) == needed
+}
 
-  old_shots = old_model.old_shots(model.log)
+fn check_old_names(report: Str, log: [Text], labels: [Text?]) {
+  old_shots = old_model.old_shots(log)
   var renamed = List<Text>()
   for shot, was in old_shots {
     if labels[shot] != was.label() {
@@ -410,7 +453,7 @@ test "the report matches a plain model" (
   fronts: List<Step>,
   backs: List<Step>,
 ) {
-  check_against_model(is_missing, fronts, backs)
+  check_report(model_of(is_missing, fronts, backs))
 }
 
 // Counts seldom agree by chance, so here both passes have the right number of leaves.
@@ -421,7 +464,7 @@ test "the report matches a plain model where the counts agree" (between: List<(E
     backs += back + [:shot]
   }
 
-  check_against_model(List.filled(between.size, false), fronts, backs)
+  check_report(model_of(List.filled(between.size, false), fronts, backs))
 }
 
 type Extras = List<Step> where it.size <= 3 and it.all(step => keeps_the_count(step))
@@ -446,7 +489,7 @@ test "the report matches a plain model where one page has many takes" (
     :reject(back) => Step.reject(back, 0)
   })
 
-  check_against_model(List.filled(1 + Int(is_miscounted), false), [:shot] + steps, [])
+  check_report(model_of(List.filled(1 + Int(is_miscounted), false), [:shot] + steps, []))
 }
 
 type Take = retake | pickup | keep(u8) | reject(u8)
@@ -460,7 +503,7 @@ test "the report matches a plain model where each leaf has slips and panels" (le
   }
 
   // Each pass also has a slip inside the cover that it starts at.
-  check_against_model(List.filled(leaves.size, false), [:slip] + fronts, [:slip] + backs)
+  check_report(model_of(List.filled(leaves.size, false), [:slip] + fronts, [:slip] + backs))
 }
 
 // The model is too slow for a long volume that's this full.
@@ -478,7 +521,7 @@ test "the report matches a plain model where slips and panels have no place" (
   fronts: Stops,
   backs: Stops,
 ) {
-  check_against_model(is_missing, steps_at(fronts), steps_at(backs))
+  check_report(model_of(is_missing, steps_at(fronts), steps_at(backs)))
 }
 
 type Stops = List<Stop> where it.size <= 5
@@ -502,7 +545,7 @@ fn steps_at(stops: [Stop]) -> List<Step> {
 test "the report matches a plain model where a pass loses count in places" (leaves: Visits) {
   fronts = steps_through(leaves.map(((front, _)) => front))
   backs = steps_through(leaves.map(((_, back)) => back).reversed())
-  check_against_model(List.filled(leaves.size, false), fronts, backs)
+  check_report(model_of(List.filled(leaves.size, false), fronts, backs))
 }
 
 type Visits = List<(Visit, Visit)> where it.size <= 4
