@@ -1,5 +1,5 @@
 // A generated log with corrections is checked against the same log, rewritten by hand as if it had
-// been logged right at first. model.tests checks what a log like that should get.
+// been logged right at first. model_checks.tests checks what a log like that should get.
 import ./helpers { Answer, Section, answer_to, chosen_in, rows_of, set_aside_in }
 import ./old_model
 
