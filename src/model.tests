@@ -118,7 +118,7 @@ fn Model.describe(self, shows: Shows) -> Text {
   "{["front", "back"][walk]} of a {if kind == :fold { "panel" } else { kind.name }}"
 }
 
-// The rows of :disagreeing for one pass: its stretches, and then its slips and panels.
+// The rows of "Counts that disagree" for one pass: its stretches, and then its slips and panels.
 pub fn Model.disagreements(self, walk: Size) -> List<Text> {
   side = ["fronts", "backs"][walk]
   route = @walks[walk].route
@@ -138,8 +138,7 @@ pub fn Model.disagreements(self, walk: Size) -> List<Text> {
   rows + @shortages(walk).map(short => "{side} {short.row}")
 }
 
-// A stretch, by the indexes of its ends in the route and in the items, and the leaves counted in
-// it.
+// A stretch, by the indexes of its ends in the route and in the items, and its count of leaves.
 data Stretch { from: Int, to: Int, start: Int, end: Int, counted: Int }
 
 fn Stretch.expected(self) -> Int { @to - @from - 1 }
