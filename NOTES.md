@@ -38,10 +38,12 @@ These are the ones that neither SPEC.md nor README.md gives.
 ### Labels and choices
 - If the fronts and backs agree with each other, but not with the count of leaves, neither is
   labeled, since each pass may have missed a different leaf. Correcting the count labels both.
+- A mark in one pass is enough even if the passes' totals differ, since a second set of marks would
+  burden the common case.
 - An unfinished pass is a stretch that disagrees. Marking its last shot labels the part that's done.
 - A later mark on the same shot, or on a retake of it, replaces an earlier one.
-- A marked shot keeps its label, even between stretches that disagree. So do its panels, unless the
-  other pass shot more on that leaf, or rule 4 applies.
+- A marked shot's panels keep their labels between stretches that disagree, unless the other pass
+  shot more on that leaf, or rule 4 applies.
 - A slip is named for the last leaf before it that isn't missing, or for leaf 0 if there's none.
 - An extra has no part in the corrected log. So it doesn't take up the pass again after a pickup,
   come between a `foldout` and its leaf, or get refused for where it stands.
@@ -49,7 +51,6 @@ These are the ones that neither SPEC.md nor README.md gives.
   again. One also counts again if the photograph that replaced its image is rejected.
 
 ### The report
-- A missing leaf needs no photograph, and a skipped one does.
 - Consecutive leaves with no images, or that need the same side, are printed as a range.
 - A slip or a panel with no label stays under "Shots with no label" after a pickup.
 - A pass that saw fewer slips or panels than the other, or none, has a row in "Counts that
@@ -61,6 +62,6 @@ These are the ones that neither SPEC.md nor README.md gives.
   the pass met their stretches. A stretch's panels come before its slips.
 
 ### The old module
-- It takes a pickup for the next leaf, and never hears of marks or missing leaves.
+- It takes a pickup for the next leaf, and never hears of missing leaves.
 - A retake is late unless it and the latest shot are takes of one line, or pickups of one page.
   Labels play no part, and nor do amendments.
